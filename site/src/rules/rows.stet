@@ -1,0 +1,81 @@
+// The row of glass letters, and the shadows that it casts.
+import ./light { Lamp, Tint }
+import ./spelling { Letter, Word }
+
+// The id lets the page follow a glass as it moves.
+pub data Glass { key id: Int, letter: Letter, tint: Tint }
+
+// A shadow has exactly the letters that block its lamp, in the row's order.
+pub fn shadow(glasses: [Glass], lamp: Lamp) -> Word {
+  claim result == cast_by(glasses, lamp)
+
+  var letters = Word()
+  for glass in glasses {
+    if glass.tint.blocks(lamp) { letters.push(glass.letter) }
+  }
+
+  letters
+}
+
+pub spec fn cast_by(glasses: [Glass], lamp: Lamp) -> [Letter] {
+  glasses.flat_map(glass => if glass.tint.blocks(lamp) { [glass.letter] } else { [] })
+}
+
+pub type Refusal = no_free_stand | would_be_clear
+
+// The glasses fill the stands from the left.
+pub type Row { pub readonly stands: Size, pub readonly glasses: List<Glass> }
+  claim @glasses.size <= @stands
+
+pub fn Row.new(stands: Size) -> Row { Row { stands, glasses: [] } }
+
+pub fn Row.shadow(self, lamp: Lamp) -> Word { shadow(@glasses, lamp) }
+
+pub fn Row.free_stands(self) -> Int { @stands - @glasses.size }
+
+pub fn Row.insert(edit self, at: Size, letter: Letter, tint: Tint) {
+  require at <= @glasses.size
+  claim fails == (old @glasses.size == @stands)
+  claim if fails { identical(self, old self) }
+  claim if succeeds { @glasses[at].letter == letter and @glasses[at].tint == tint }
+  claim every lamp: Lamp {
+    tint.blocks(lamp) or cast_by(@glasses, lamp) == cast_by(old @glasses, lamp)
+  }
+
+  if @free_stands() == 0 { fail Refusal.no_free_stand }
+  id = (@glasses.map(glass => glass.id).max() else 0) + 1
+  @glasses.insert(at, Glass { id, letter, tint })
+}
+
+pub fn Row.remove(edit self, at: Size) {
+  require at < @glasses.size
+  claim @glasses == old @glasses[..at] + old @glasses[at + 1..]
+
+  _ = @glasses.remove(at)
+}
+
+pub fn Row.move(edit self, from: Size, to: Size) {
+  require from < @glasses.size and to < @glasses.size
+  claim @glasses[to] == old @glasses[from]
+  claim is_permutation(@glasses, old @glasses)
+
+  glass = @glasses.remove(from)
+  @glasses.insert(to, glass)
+}
+
+// Puts a glass into a lamp's shadow, or takes it out.
+pub fn Row.toggle(edit self, at: Size, lamp: Lamp) {
+  require at < @glasses.size
+  claim fails == (old @glasses[at].tint == Tint.only(lamp))
+  claim if fails { identical(self, old self) }
+  claim if succeeds {
+    @glasses[at].tint.blocks(lamp) != old @glasses[at].tint.blocks(lamp)
+  }
+
+  // Work on one word never spoils the other two.
+  claim every other: Lamp {
+    other == lamp or cast_by(@glasses, other) == cast_by(old @glasses, other)
+  }
+
+  @glasses[at].tint = @glasses[at].tint.toggled(lamp) else fail Refusal.would_be_clear
+}
