@@ -1,0 +1,27 @@
+import ./shows { Show }
+
+// These figures were worked out by a separate program.
+test "the season gets harder" {
+  staged = season.map(entry => Show(entry.bill))
+  expect staged.map(show => show.fitting_trios) == [135, 64, 55, 38, 37, 23, 20, 16, 14, 10, 4, 2]
+  expect staged.map(show => Int(show.stands)) == [9, 9, 10, 9, 10, 10, 9, 10, 9, 9, 8, 8]
+}
+
+expect next_in_season(season[0].bill) == season[1].bill
+expect next_in_season(season[11].bill) is none
+
+test "a code names its bill" (bill: Bill) { expect parse_code(code_of(bill)) == bill }
+
+test "a damaged code names nothing" {
+  code = each("", "bird-tool-fruit", "bird-bird-fruit-1", "bird-tool-pie-1", "bird-tool-fruit-3")
+  expect parse_code(code) is none
+}
+
+test "the nightly show changes every day of a year" {
+  var date = time.Date.parse("2027-01-01") else panic("it's a date")
+  for _ in 0..365 {
+    tomorrow = date.plus_days(1) else panic("it's in range")
+    expect nightly(date) != nightly(tomorrow)
+    date = tomorrow
+  }
+}

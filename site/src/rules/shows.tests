@@ -1,0 +1,35 @@
+import ./notation { row_of }
+import ./spelling { spell }
+
+const bill = Bill { subjects: Trio { red: :bird, green: :tool, blue: :fruit }, spare: 1 }
+
+// These figures were worked out by a separate program.
+test "a bird, a tool and a fruit get nine stands" {
+  show = Show(bill)
+  expect show.stands == 9
+  expect show.fitting_trios == 135
+  expect spell(show.house_row.map(glass => glass.letter)) == "CRDANKTE"
+}
+
+test "every trio that fits is accepted, and no other" {
+  show = Show(bill)
+  expect all_trios(show.lists).count(trio => show.accepts(merge(trio))) == 135
+}
+
+test "stars go by the stands that are used" {
+  show = Show(Bill { ..bill, spare: 2 })
+  expect show.stars(row_of(11, "Cr Gb Rrgb Argb Nr Kg Pb Ergb").glasses) == 3
+  expect show.stars(row_of(11, "Cr Gb Rrgb Argb Nr Kg Pb Erg Eb").glasses) == 2
+  expect show.stars(row_of(11, "Cr Gb Rrgb Argb Nr Kg Pb Er Eg Eb").glasses) == 1
+  expect show.stars(row_of(11, "Cr Gb Rrgb Ar Agb Nr Kg Pb Er Eg Eb").glasses) == 0
+}
+
+test "a missing letter, an extra one or a wrong order is refused" {
+  notation = each(
+    "",
+    "Cr Gb Rrgb Argb Nr Kg Pb Erg",
+    "Crg Gb Rrgb Argb Nr Kg Pb Ergb",
+    "Gb Rrgb Cr Argb Nr Kg Pb Ergb",
+  )
+  expect not Show(bill).accepts(row_of(9, notation).glasses)
+}
