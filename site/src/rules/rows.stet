@@ -26,8 +26,17 @@ pub type Refusal = no_free_stand | would_be_clear
 // The glasses fill the stands from the left.
 pub type Row { pub readonly stands: Size, pub readonly glasses: List<Glass> }
   claim @glasses.size <= @stands
+  claim every later in 0..@glasses.size {
+    every earlier in 0..later { @glasses[earlier].id != @glasses[later].id }
+  }
 
 pub fn Row.new(stands: Size) -> Row { Row { stands, glasses: [] } }
+
+pub fn Row.holding(stands: Size, glasses: [Glass]) -> Row {
+  require glasses.size <= stands
+
+  Row { stands, glasses: List.filled_by(glasses.size, id => Glass { ..glasses[id], id }) }
+}
 
 pub fn Row.shadow(self, lamp: Lamp) -> Word { shadow(@glasses, lamp) }
 
@@ -78,4 +87,23 @@ pub fn Row.toggle(edit self, at: Size, lamp: Lamp) {
   }
 
   @glasses[at].tint = @glasses[at].tint.toggled(lamp) else fail Refusal.would_be_clear
+}
+
+// Empties one lamp's shadow, and takes away any glass that only that lamp used.
+pub fn Row.wash(edit self, lamp: Lamp) {
+  claim cast_by(@glasses, lamp).size == 0
+  claim every other: Lamp {
+    other == lamp or cast_by(@glasses, other) == cast_by(old @glasses, other)
+  }
+
+  var kept = List<Glass>()
+  for glass in @glasses {
+    if not glass.tint.blocks(lamp) {
+      kept.push(glass)
+    } else if glass.tint.toggled(lamp) is some(tint) {
+      kept.push(Glass { ..glass, tint })
+    }
+  }
+
+  @glasses = kept
 }
