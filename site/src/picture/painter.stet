@@ -1,0 +1,32 @@
+// Paints a whole scene, from the back of the stage to the front.
+import browser
+import ./layout { Layout }
+import ./motion { Scene }
+import ./wall
+
+pub fn paint(
+  pen: CanvasRenderingContext2D,
+  scratch: CanvasRenderingContext2D,
+  stage: Layout,
+  scene: Scene,
+) {
+  fit(pen, stage)
+  fit(scratch, stage)
+  pen.fill_style = "#08050c"
+  pen.fill_rect(0, 0, stage.width, stage.height)
+  wall.paint(pen, scratch, stage, scene)
+}
+
+// Gives the canvas enough pixels to be sharp, and lets the pen work in CSS pixels.
+fn fit(pen: CanvasRenderingContext2D, stage: Layout) {
+  ratio = min(window.device_pixel_ratio, 2.0)
+  width = (stage.width * ratio).to_int_clamped(1, 8192)
+  height = (stage.height * ratio).to_int_clamped(1, 8192)
+  canvas = pen.canvas
+  if canvas.width != width or canvas.height != height {
+    canvas.width = width
+    canvas.height = height
+  }
+
+  pen.set_transform(F64(width) / stage.width, 0, 0, F64(height) / stage.height, 0, 0)
+}

@@ -1,0 +1,56 @@
+// The canvas, and the loop that keeps it up to date.
+import browser
+import ./picture/layout { Layout }
+import ./picture/motion { Cue, Scene }
+import ./picture/painter
+import ./rules/light { Lamp }
+import ./rules/rows { Glass, shadow }
+import ./rules/spelling { spell }
+
+pub fn prefers_stillness() -> Bool { Window.matches_media("(prefers-reduced-motion: reduce)") }
+
+pub view Stage(cue: Cue, stands: Int) {
+  var size = (0.0, 0.0)
+  live stage = Layout { width: @size.0, height: @size.1, stands }
+  live latest_cue = cue
+
+  fn animate(canvas: HTMLCanvasElement) {
+    ResizeObserver(_ => @size = (F64(canvas.client_width), F64(canvas.client_height)))
+      .observe(canvas)
+    pen = canvas.get_context("2d") else return
+    scratch = document.create_element("canvas").get_context("2d") else return
+    var scene = Scene {}, painted: (Layout, Scene)? = none
+    var last_frame = await Window.next_frame()
+    loop {
+      now = await Window.next_frame()
+
+      // A step of a minute skips to the end of any movement.
+      scene.follow(
+        @latest_cue,
+        if prefers_stillness() { 60.0 } else { (now - last_frame) / 1000.0 },
+      )
+      last_frame = now
+      if @stage.width > 0.0 and painted != some((@stage, scene)) {
+        painter.paint(pen, scratch, @stage, scene)
+        painted = (@stage, scene)
+      }
+    }
+  }
+
+  <div class="stage">
+    <canvas
+      role="img"
+      aria-label={describe(cue.glasses)}
+      on.mount={await animate(element)}
+    ></canvas>
+  </div>
+}
+
+fn describe(glasses: [Glass]) -> Text {
+  readings = Lamp.all.map(lamp => {
+    letters = spell(shadow(glasses, lamp))
+    "The {lamp.name} lamp casts {if letters.is_empty() { "nothing" } else { letters }}."
+  })
+
+  readings.join(" ")
+}
