@@ -19,7 +19,7 @@ pub view Stage(cue: Cue, stands: Int) {
       .observe(canvas)
     pen = canvas.get_context("2d") else return
     scratch = document.create_element("canvas").get_context("2d") else return
-    var scene = Scene {}, painted: (Layout, Scene)? = none
+    var scene = Scene {}, painted_scene = Scene {}, painted_stage: Layout? = none
     var last_frame = await Window.next_frame()
     loop {
       now = await Window.next_frame()
@@ -30,9 +30,10 @@ pub view Stage(cue: Cue, stands: Int) {
         if prefers_stillness() { 60.0 } else { (now - last_frame) / 1000.0 },
       )
       last_frame = now
-      if @stage.width > 0.0 and painted != some((@stage, scene)) {
+      if @stage.width > 0.0 and (painted_stage != @stage or painted_scene != scene) {
         painter.paint(pen, scratch, @stage, scene)
-        painted = (@stage, scene)
+        painted_stage = @stage
+        painted_scene = copy scene
       }
     }
   }

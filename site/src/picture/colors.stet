@@ -1,8 +1,26 @@
-import ../rules/light { Lamp }
+import ../rules/light { Lamp, Trio }
+import ./motion { mix }
 
 pub data Color { red: F64, green: F64, blue: F64 }
 
 pub fn Color.css(self, opacity: F64 = 1.0) -> Text { "rgb({@red} {@green} {@blue} / {opacity})" }
+
+pub fn Color.lightened(self, share: F64) -> Color {
+  Color {
+    red: mix(@red, 255.0, share),
+    green: mix(@green, 255.0, share),
+    blue: mix(@blue, 255.0, share),
+  }
+}
+
+// A glass has the color of the light that it lets through, so one that blocks red looks cyan.
+pub fn glass_color(blocking: Trio<F64>) -> Color {
+  Color {
+    red: mix(250.0, 58.0, blocking.red),
+    green: mix(226.0, 66.0, blocking.green),
+    blue: mix(250.0, 72.0, blocking.blue),
+  }
+}
 
 // These add up to white. They aren't pure, since a shadow on pure blue is too dark to read.
 pub table light_of(lamp: Lamp) -> Color {

@@ -1,7 +1,10 @@
 // Paints a whole scene, from the back of the stage to the front.
 import browser
+import ./footlights
+import ./glassware
 import ./layout { Layout }
 import ./motion { Scene }
+import ./scenery
 import ./wall
 
 pub fn paint(
@@ -15,6 +18,11 @@ pub fn paint(
   pen.fill_style = "#08050c"
   pen.fill_rect(0, 0, stage.width, stage.height)
   wall.paint(pen, scratch, stage, scene)
+  scenery.paint_floor(pen, stage)
+  footlights.paint_beams(pen, stage, scene)
+  glassware.paint(pen, stage, scene)
+  footlights.paint_lamps(pen, stage, scene)
+  scenery.paint_curtains(pen, stage)
 }
 
 // Gives the canvas enough pixels to be sharp, and lets the pen work in CSS pixels.

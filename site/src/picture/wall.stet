@@ -36,7 +36,7 @@ pub fn paint(
 
 fn paint_band(pen: CanvasRenderingContext2D, stage: Layout, scene: Scene, lamp: Lamp) {
   middle = stage.band_y(lamp, scene.spread)
-  reach = stage.band_height() * mix(1.5, 0.66, scene.spread)
+  reach = stage.band_height() * mix(1.5, 0.6, scene.spread)
   band = pen.create_linear_gradient(0, middle - reach, 0, middle + reach)
   for (offset, strength) in [(0.0, spill), (0.08, 0.24), (0.18, 0.72), (0.28, 0.93), (0.5, 1.0)] {
     band.add_color_stop(offset, light_of(lamp).css(strength))
