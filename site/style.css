@@ -2,5 +2,34 @@
 
 @palette { color: #e8b85c }
 
-.stage { position: relative; width: 860px; height: 640px; overflow: hidden; }
-.stage canvas { position: absolute; inset: 0; width: 100%; height: 100%; }
+/* Each view's own rules are in the sheet beside its file. */
+:root {
+  --font-heading: "Iowan Old Style", "Palatino Linotype", Palatino, Georgia, "Liberation Serif", serif;
+  --night: #100a14;
+  --panel: #1b1321;
+  --rule: #3a2c40;
+  --gold: #e8b85c;
+  --cream: #f6ead6;
+  --faint: #a89aae;
+}
+
+body, .dark { background: var(--night); color: var(--cream); }
+
+.lamp-red { --lamp: #ff7468; }
+.lamp-green { --lamp: #4fdb7c; }
+.lamp-blue { --lamp: #7ca0ff; }
+
+/* Both screens have the stage on the left, and a column beside it. */
+.house {
+  display: grid;
+  grid-template-columns: minmax(0, 1fr) 26rem;
+  gap: 0.75rem 1.25rem;
+  max-width: 100rem;
+  height: clamp(38rem, 100dvh, 64rem);
+  margin-inline: auto;
+  padding: 0.75rem 1.25rem;
+}
+
+@media (width < 60rem) {
+  .house { display: flex; flex-direction: column; gap: 0.5rem; height: auto; padding: 0.5rem; }
+}

@@ -1,5 +1,20 @@
+// The address says which show is on. With none, or one that can't be read, this shows the lobby.
+import router
+import ./game
 import ./lobby { Lobby }
+import ./performance { Performance }
+import ./rules/program { code_of, parse_code }
+
+live requested = parse_code(router.query("show") else "")
+
+task follow_the_address {
+  restart on @requested
+
+  if @requested is some(bill) { game.open(bill) }
+}
 
 view Page() {
-  <div class="app dark"><Lobby/></div>
+  <div class="dark">
+    if @requested is none { <Lobby/> } else { <Performance key={code_of(game.bill)}/> }
+  </div>
 }

@@ -1,7 +1,10 @@
 // The first screen, where the stage performs by itself.
+import router
+import ./game
 import ./picture/motion { Cue }
-import ./rules/light { Trio }
+import ./rules/light { Lamp, Trio }
 import ./rules/merging { merge }
+import ./rules/program { code_of, season, surprise }
 import ./rules/spelling { word_of }
 import ./theater { Stage, prefers_stillness }
 
@@ -9,6 +12,48 @@ const overture =
   merge(Trio { red: word_of("THREE"), green: word_of("SHARED"), blue: word_of("SHADES") })
 
 pub view Lobby() {
+  <main class="house">
+    <Overture/>
+    <div class="playbill">
+      <h1>"Three Shadows, " <br/> "Three Words"</h1>
+      <p class="pitch">
+        "One row of glass letters stands before three lamps. Tint and order the glass so that each "
+        "lamp casts a word of its own. There are too few stands, so the words will have to share."
+      </p>
+      <div class="doors">
+        <a class="button primary" href="?show={code_of(season[0].bill)}">"Raise the curtain"</a>
+        <a class="button" href="?show={code_of(game.tonight)}">"Tonight’s show"</a>
+        <button on.click={open_a_surprise()}>"Surprise me"</button>
+      </div>
+      <Season/>
+    </div>
+  </main>
+}
+
+pub fn open_a_surprise() {
+  router.push("?show={code_of(surprise(Random.below(1_000_000)))}")
+}
+
+view Season() {
+  <h2>"The season"</h2>
+  <ol>
+    for place, entry in season {
+      <li>
+        <a href="?show={code_of(entry.bill)}">
+          <span class="place">{place + 1}</span>
+          <b>{entry.title}</b>
+          <small>
+            for lamp in Lamp.all {
+              <span class="lamp-{lamp.name}">"{entry.bill.subjects.at(lamp).name} "</span>
+            }
+          </small>
+        </a>
+      </li>
+    }
+  </ol>
+}
+
+view Overture() {
   var spread = 1.0
 
   task swing_the_lamps {
@@ -20,9 +65,5 @@ pub view Lobby() {
     }
   }
 
-  <main class="house">
-    <div class="playhouse">
-      <Stage cue={Cue { glasses: overture, spread: @spread }} stands={overture.size}/>
-    </div>
-  </main>
+  <Stage cue={Cue { glasses: overture, spread: @spread }} stands={overture.size}/>
 }

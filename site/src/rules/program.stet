@@ -59,3 +59,8 @@ pub fn parse_code(code: Str) -> Bill? {
   if not are_different(subjects) { return none }
   Bill { subjects, spare: try Spare.of(try spare.to_int()) }
 }
+
+// Such as "a bird, a tool and a fruit".
+pub fn request_of(bill: Bill) -> Text {
+  "{bill.subjects.red.request}, {bill.subjects.green.request} and {bill.subjects.blue.request}"
+}

@@ -1,0 +1,54 @@
+main.house { grid-template-rows: minmax(0, 1fr); column-gap: 2rem; padding-block: 1.25rem; }
+
+.playbill { display: flex; flex-direction: column; justify-content: safe center; gap: 1rem; }
+
+h1 { margin: 0; color: var(--gold); font-size: clamp(2.25rem, 6.5vh, 3.25rem); line-height: 1; }
+.pitch { margin: 0; font: 1.125rem / 1.4 var(--font-heading); }
+
+.doors { display: flex; flex-wrap: wrap; gap: 0.5rem; }
+.doors > * { flex: auto; min-height: 2.75rem; }
+
+h2 {
+  display: flex;
+  justify-content: space-between;
+  margin: 0.5rem 0 -0.5rem;
+  color: var(--faint);
+  font: 600 0.75rem var(--font-sans);
+  letter-spacing: 0.12em;
+  text-transform: uppercase;
+}
+
+ol {
+  display: grid;
+  grid-template-columns: repeat(auto-fill, minmax(10.5rem, 1fr));
+  gap: 0.375rem;
+  margin: 0;
+  padding: 0;
+  list-style: none;
+}
+
+li { display: grid; margin: 0; }
+
+li a {
+  display: grid;
+  grid-template-columns: 2rem 1fr;
+  align-items: center;
+  column-gap: 0.375rem;
+  padding: clamp(0.125rem, 3vh - 1rem, 0.5rem) 0.375rem;
+  border: 1px solid var(--rule);
+  border-radius: 0.5rem;
+  background: var(--panel);
+  color: inherit;
+  text-decoration: none;
+}
+
+li a:hover { border-color: var(--gold); }
+li b { font: 600 1rem var(--font-heading); }
+li small { grid-column: 2; font-size: 0.75rem; }
+li small span { color: var(--lamp); }
+.place { color: var(--gold); font: italic 1rem var(--font-heading); text-align: center; }
+
+@media (width < 60rem) {
+  main.house { padding-top: 0.5rem; }
+  .playbill { padding: 1rem 0.25rem; }
+}

@@ -1,0 +1,30 @@
+// The screen on which a show is played.
+import icons { Icon }
+import ./game
+import ./picture/motion { Cue }
+import ./rules/light { trio_of }
+import ./rules/program { request_of }
+import ./theater { Stage }
+
+pub view Performance() {
+  live cue = Cue {
+    glasses: game.draft.row.glasses,
+    spread: 1.0,
+    emblems: trio_of(lamp => Text(game.bill.subjects.at(lamp).emblem)),
+  }
+
+  <main class="house">
+    <header>
+      <a class="button ghost icon" href="?" aria-label="All shows">
+        <Icon name={icons.arrow_left}/>
+      </a>
+      <hgroup>
+        <h1>{game.title}</h1>
+        <p>"Cast {request_of(game.bill)} with " <b>"{game.show.stands} stands"</b> "."</p>
+      </hgroup>
+    </header>
+    <div class="playhouse">
+      <Stage cue={@cue} stands={game.show.stands}/>
+    </div>
+  </main>
+}

@@ -1,0 +1,14 @@
+.stage {
+  position: relative;
+  min-height: 0;
+  overflow: clip;
+  border-radius: 0.75rem;
+  background: #08050c;
+  box-shadow: 0 0 0 1px #5d4622, 0 1rem 3rem rgb(0 0 0 / 0.5);
+}
+
+canvas { position: absolute; inset: 0; width: 100%; height: 100%; }
+
+@media (width < 60rem) {
+  .stage { height: clamp(21.5rem, min(62vw, 50svh), 32rem); box-shadow: 0 0 0 1px #5d4622; }
+}
