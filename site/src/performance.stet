@@ -1,8 +1,10 @@
 // The screen on which a show is played.
 import icons { Icon }
+import ./cards { Card }
 import ./game
 import ./picture/motion { Cue }
-import ./rules/light { trio_of }
+import ./rules/coaching { advice, explain }
+import ./rules/light { Lamp, trio_of }
 import ./rules/program { request_of }
 import ./theater { Stage }
 
@@ -11,6 +13,7 @@ pub view Performance() {
     glasses: game.draft.row.glasses,
     spread: 1.0,
     emblems: trio_of(lamp => Text(game.bill.subjects.at(lamp).emblem)),
+    is_listed: game.is_listed,
   }
 
   <main class="house">
@@ -25,6 +28,19 @@ pub view Performance() {
     </header>
     <div class="playhouse">
       <Stage cue={@cue} stands={game.show.stands}/>
+      <Prompter/>
+    </div>
+    <div class="cards">
+      for lamp in Lamp.all { <Card lamp={lamp}/> }
     </div>
   </main>
+}
+
+view Prompter() {
+  <div class="prompter" role="status">
+    <p>
+      if game.refusal is some(refusal) { <strong>"{explain(refusal)} "</strong> }
+      if game.refusal != :would_be_clear { {advice(game.bill, game.show, game.draft)} }
+    </p>
+  </div>
 }

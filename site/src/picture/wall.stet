@@ -22,8 +22,6 @@ pub fn paint(
   for lamp in Lamp.all {
     scratch.save()
     scratch.clear_rect(0, 0, stage.width, stage.height)
-    paint_emblems(scratch, stage, scene, lamp)
-    scratch.global_composite_operation = :destination_over
     paint_band(scratch, stage, scene, lamp)
     scratch.global_composite_operation = :destination_out
     dim_the_ends(scratch, stage)
@@ -33,28 +31,36 @@ pub fn paint(
     pen.draw_image(scratch.canvas, 0, 0, stage.width, stage.height)
   }
 
+  if not stage.is_narrow() {
+    scratch.clear_rect(0, 0, stage.width, stage.height)
+    for lamp in Lamp.all { paint_emblems(scratch, stage, scene, lamp) }
+
+    pen.global_alpha = 0.5 * scene.spread * scene.spread
+    pen.draw_image(scratch.canvas, 0, 0, stage.width, stage.height)
+  }
+
   pen.restore()
 }
 
 // A lamp's subject shines at each end of its band. It's light, so that only letters are ever dark.
 fn paint_emblems(pen: CanvasRenderingContext2D, stage: Layout, scene: Scene, lamp: Lamp) {
-  if stage.is_narrow() { return }
-  size = min(stage.width * 0.055, stage.band_height() * 0.55)
+  size = min(stage.width * 0.05, stage.band_height() * 0.55)
   y = stage.band_y(lamp, scene.spread)
+  pen.save()
   pen.font = "{size}px sans-serif"
   pen.text_align = :center
   pen.text_baseline = :middle
-  for x in [stage.width * 0.103, stage.width * 0.897] {
+  for x in [stage.width * 0.1, stage.width * 0.9] {
     pen.global_composite_operation = :source_over
-    pen.global_alpha = scene.spread
     pen.fill_text(scene.emblems.at(lamp), x, y)
 
     // Painting over the emoji leaves just its outline, filled with the lamp's color.
     pen.global_composite_operation = :source_atop
-    pen.global_alpha = 1
-    pen.fill_style = light_of(lamp).lightened(0.6).css()
+    pen.fill_style = light_of(lamp).lightened(0.3).css()
     pen.fill_rect(x - size, y - size, size * 2.0, size * 2.0)
   }
+
+  pen.restore()
 }
 
 fn paint_band(pen: CanvasRenderingContext2D, stage: Layout, scene: Scene, lamp: Lamp) {

@@ -1,0 +1,61 @@
+// What to tell a player who hasn't finished yet.
+import ./drafts { Draft }
+import ./light { Lamp, Trio }
+import ./merging { stands_needed }
+import ./rows { Refusal }
+import ./shows { Bill, Show }
+import ./spelling { Word, spell }
+
+pub table explain(refusal: Refusal) -> Str {
+  :no_free_stand  => "Every stand is taken."
+  :would_be_clear => "A glass has to block at least one lamp. Its × takes it away."
+}
+
+// A spoiled shadow comes first, then a word that's under way, and then a lamp with no word.
+pub fn advice(bill: Bill, show: Show, draft: Draft) -> Text {
+  unfinished = Lamp.all.filter(lamp => not show.is_listed(lamp, draft.row.shadow(lamp)))
+  under_way = unfinished.filter_map(lamp => draft.picks.at(lamp).map(word => (lamp, word)))
+  for (lamp, word) in under_way {
+    if not draft.strays(show, lamp).is_empty() {
+      return "The {lamp.name} lamp casts {spell(draft.row.shadow(lamp))}, not {spell(word)}. "
+        + "Drag its letters into order, or switch off the ringed bead."
+    }
+  }
+
+  if under_way.first() is some((lamp, word)) { return advice_on_word(show, draft, lamp, word) }
+  lamp = unfinished.first() else return ""
+  request = bill.subjects.at(lamp).request
+  if draft.row.glasses.is_empty() {
+    return "Pick {request} for the {lamp.name} lamp, or start with any list."
+  }
+
+  "Now pick {request}. Gold letters can share glass that’s already in the row."
+}
+
+fn advice_on_word(show: Show, draft: Draft, lamp: Lamp, word: Word) -> Text {
+  lacking = draft.matches(lamp).count(found => found is :missing) - draft.row.free_stands()
+  if lacking <= 0 {
+    return "Press each letter of {spell(word)}. A gold tile shares a glass, and a dashed one takes a stand."
+  }
+
+  shortage = "{spell(word)} is {lacking.with_noun("stand", "stands")} short."
+  match intended_words(show, draft).map(stands_needed) {
+    some(needed) if needed <= show.stands =>
+      "{shortage} These three can fit, so reorder the glass or share more of it."
+    some(needed) => "However they’re merged, these three need {needed} stands. Change a word."
+    none => "{shortage} Try words that have more in common."
+  }
+}
+
+fn intended_words(show: Show, draft: Draft) -> Trio<Word>? {
+  Trio {
+    red: try intended_word(show, draft, :red),
+    green: try intended_word(show, draft, :green),
+    blue: try intended_word(show, draft, :blue),
+  }
+}
+
+fn intended_word(show: Show, draft: Draft, lamp: Lamp) -> Word? {
+  cast = draft.row.shadow(lamp)
+  if show.is_listed(lamp, cast) { cast } else { draft.picks.at(lamp) }
+}

@@ -1,0 +1,27 @@
+import ./light { trio_of }
+import ./notation { row_of }
+import ./program { season }
+import ./spelling { word_of }
+
+fn advice_for(picks: [Str], notation: Str) -> Text {
+  draft = Draft {
+    row: row_of(9, notation),
+    picks: trio_of(lamp => picks.get(Int(lamp)).map(word_of)),
+  }
+
+  advice(season[0].bill, Show(season[0].bill), draft)
+}
+
+expect advice_for([], "").starts_with("Pick a bird for the red lamp")
+expect advice_for(["WREN"], "Wr Rr Er Nr").starts_with("Now pick a tool.")
+expect advice_for(["WREN", "CLAMP"], "Wr Rr Er Nr").starts_with("Press each letter of CLAMP.")
+expect advice_for(["HERON", "CLAMP"], "Hr Er Rr Or Nr").starts_with("CLAMP is 1 stand short. Try")
+expect advice_for(["WREN", "RAKE"], "Wr Kg Ag").starts_with("The green lamp casts KA, not RAKE.")
+
+test "a player who's out of stands is told whether their words can fit at all" {
+  expect advice_for(["LARK", "RAKE", "GRAPE"], "Lr Ar Rrg Ag Krg Eg").starts_with("Press each")
+  expect advice_for(["CRANE", "RAKE", "GRAPE"], "Cr Rr Ar Nr Er Rg Ag Kg Eg")
+    == "GRAPE is 2 stands short. These three can fit, so reorder the glass or share more of it."
+  expect advice_for(["CRANE", "RAKE", "PLUM"], "Cr Rrg Arg Nr Kg Erg")
+    == "However they’re merged, these three need 10 stands. Change a word."
+}
