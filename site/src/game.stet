@@ -19,6 +19,8 @@ pub var refusal: Refusal? = none
 
 pub live is_listed = trio_of(lamp => @show.is_listed(lamp, @draft.row.shadow(lamp)))
 
+pub live strays = trio_of(lamp => @draft.strays(@show, lamp))
+
 pub live title: Text = match place_in_season(@bill) {
   some(index) => season[index].title
   none => if @bill == @tonight { "Tonight’s Show" } else { "By Request" }
@@ -34,6 +36,9 @@ pub fn open(requested: Bill) {
 pub fn pick(lamp: Lamp, word: Word) { attempt(it => it.pick(lamp, word)) }
 pub fn put_back(lamp: Lamp) { attempt(it => it.put_back(lamp)) }
 pub fn place(lamp: Lamp, position: Size) { attempt(it => it.place(lamp, position)) }
+pub fn toggle(stand: Size, lamp: Lamp) { attempt(it => it.row.toggle(stand, lamp)) }
+pub fn move(from: Size, to: Size) { attempt(it => it.row.move(from, to)) }
+pub fn remove(stand: Size) { attempt(it => it.row.remove(stand)) }
 
 // A move is made on a copy, so one that's refused partway changes nothing.
 fn attempt(make_move: fn(edit Draft) fails Refusal) {

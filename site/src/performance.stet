@@ -2,20 +2,12 @@
 import icons { Icon }
 import ./cards { Card }
 import ./game
-import ./picture/motion { Cue }
+import ./rack { PlayableStage }
 import ./rules/coaching { advice, explain }
-import ./rules/light { Lamp, trio_of }
+import ./rules/light { Lamp }
 import ./rules/program { request_of }
-import ./theater { Stage }
 
 pub view Performance() {
-  live cue = Cue {
-    glasses: game.draft.row.glasses,
-    spread: 1.0,
-    emblems: trio_of(lamp => Text(game.bill.subjects.at(lamp).emblem)),
-    is_listed: game.is_listed,
-  }
-
   <main class="house">
     <header>
       <a class="button ghost icon" href="?" aria-label="All shows">
@@ -27,7 +19,7 @@ pub view Performance() {
       </hgroup>
     </header>
     <div class="playhouse">
-      <Stage cue={@cue} stands={game.show.stands}/>
+      <PlayableStage/>
       <Prompter/>
     </div>
     <div class="cards">

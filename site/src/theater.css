@@ -8,6 +8,7 @@
 }
 
 canvas { position: absolute; inset: 0; width: 100%; height: 100%; }
+.over-stands { position: absolute; }
 
 @media (width < 60rem) {
   .stage { height: clamp(21.5rem, min(62vw, 50svh), 32rem); box-shadow: 0 0 0 1px #5d4622; }

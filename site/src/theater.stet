@@ -1,5 +1,6 @@
 // The canvas, and the loop that keeps it up to date.
 import browser
+import page
 import ./picture/layout { Layout }
 import ./picture/motion { Cue, Scene }
 import ./picture/painter
@@ -9,10 +10,17 @@ import ./rules/spelling { spell }
 
 pub fn prefers_stillness() -> Bool { Window.matches_media("(prefers-reduced-motion: reduce)") }
 
-pub view Stage(cue: Cue, stands: Int) {
+// The children lie over the stands, and get their measurements as CSS variables.
+pub view Stage(cue: Cue, stands: Int, children: view()) {
   var size = (0.0, 0.0)
   live stage = Layout { width: @size.0, height: @size.1, stands }
   live latest_cue = cue
+
+  // The sortable list moves the controls of a glass that's dragged, and the painted glass follows.
+  fn dragged_place() -> F64? {
+    left = (try page.rect(".over-stands .lifted")).x - (try page.rect(".over-stands")).x
+    (left / @stage.pitch()).clamp(-0.3, F64(@stage.stands) - 0.7)
+  }
 
   fn animate(canvas: HTMLCanvasElement) {
     ResizeObserver(_ => @size = (F64(canvas.client_width), F64(canvas.client_height)))
@@ -25,10 +33,8 @@ pub view Stage(cue: Cue, stands: Int) {
       now = await Window.next_frame()
 
       // A step of a minute skips to the end of any movement.
-      scene.follow(
-        @latest_cue,
-        if prefers_stillness() { 60.0 } else { (now - last_frame) / 1000.0 },
-      )
+      seconds = if prefers_stillness() { 60.0 } else { (now - last_frame) / 1000.0 }
+      scene.follow(Cue { ..@latest_cue, dragged_place: dragged_place() }, seconds)
       last_frame = now
       if @stage.width > 0.0 and (painted_stage != @stage or painted_scene != scene) {
         painter.paint(pen, scratch, @stage, scene)
@@ -44,6 +50,19 @@ pub view Stage(cue: Cue, stands: Int) {
       aria-label={describe(cue.glasses)}
       on.mount={await animate(element)}
     ></canvas>
+    if @stage.width > 0.0 {
+      <div
+        class="over-stands"
+        style.left="{@stage.x_of(-0.5)}px"
+        style.top="{@stage.glass_top()}px"
+        style.width="{@stage.pitch() * F64(stands)}px"
+        style.--pitch="{@stage.pitch()}px"
+        style.--glass-height="{@stage.glass_height()}px"
+        style.--control-height="{@stage.control_height()}px"
+      >
+        children()
+      </div>
+    }
   </div>
 }
 

@@ -35,10 +35,10 @@ pub fn brass(pen: CanvasRenderingContext2D, x: F64, reach: F64) -> CanvasGradien
   sheen
 }
 
-// A glass comes down onto its stand as it appears.
+// A glass comes down onto its stand as it appears, and is lifted while it's held.
 fn paint_glass(pen: CanvasRenderingContext2D, stage: Layout, sprite: Sprite) {
   color = glass_color(sprite.blocking)
-  rise = (1.0 - sprite.presence) * 0.5
+  rise = (1.0 - sprite.presence) * 0.5 + sprite.lift * 0.25
   y = stage.stand_top() - stage.glass_height() * (0.5 + rise)
   pen.save()
   pen.global_alpha = sprite.presence

@@ -7,13 +7,23 @@ import ../rules/spelling { Letter }
 pub data Cue {
   glasses: List<Glass>,
   spread: F64,
+  held_id: Int? = none,
+  // This is where the held glass has been dragged to, which may be between two stands.
+  dragged_place: F64? = none,
   emblems: Trio<Text> = Trio { red: "", green: "", blue: "" },
   is_listed: Trio<Bool> = Trio { red: false, green: false, blue: false },
   is_solved: Bool = false,
 }
 
 // A glass as it's drawn. Apart from its place, its numbers run from 0 to 1.
-pub data Sprite { id: Int, letter: Letter, place: F64, presence: F64, blocking: Trio<F64> }
+pub data Sprite {
+  id: Int,
+  letter: Letter,
+  place: F64,
+  presence: F64,
+  lift: F64,
+  blocking: Trio<F64>,
+}
 
 pub data Scene {
   sprites: List<Sprite> = [],
@@ -43,7 +53,16 @@ fn Scene.follow_glasses(edit self, cue: Cue, step: F64) {
   var sprites = List<Sprite>()
   for stand, glass in cue.glasses {
     blocking = trio_of(lamp => level(glass.tint.blocks(lamp)))
-    goal = Sprite { id: glass.id, letter: glass.letter, place: F64(stand), presence: 1.0, blocking }
+    is_held = cue.held_id == glass.id
+    goal = Sprite {
+      id: glass.id,
+      letter: glass.letter,
+      place: if is_held and cue.dragged_place is some(place) { place } else { F64(stand) },
+      presence: 1.0,
+      lift: level(is_held),
+      blocking,
+    }
+
     current = @sprites.first_where(sprite => sprite.shows(glass))
       else Sprite { ..goal, presence: 0.0 }
     sprites.push(current.moved_toward(goal, step))
@@ -65,6 +84,7 @@ fn Sprite.moved_toward(self, goal: Sprite, step: F64) -> Sprite {
     ..goal,
     place: toward(@place, goal.place, step),
     presence: toward(@presence, goal.presence, step),
+    lift: toward(@lift, goal.lift, step),
     blocking: trio_of(lamp => toward(@blocking.at(lamp), goal.blocking.at(lamp), step)),
   }
 }

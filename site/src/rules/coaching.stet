@@ -18,7 +18,7 @@ pub fn advice(bill: Bill, show: Show, draft: Draft) -> Text {
   for (lamp, word) in under_way {
     if not draft.strays(show, lamp).is_empty() {
       return "The {lamp.name} lamp casts {spell(draft.row.shadow(lamp))}, not {spell(word)}. "
-        + "Drag its letters into order, or switch off the ringed bead."
+        + "Drag its letters into order, or take out the one whose bead is ringed."
     }
   }
 

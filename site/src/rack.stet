@@ -1,0 +1,62 @@
+// The stage during a show, with the controls that lie over its painted stands: a handle on each
+// glass, a bead for each lamp, and a button that takes the glass away.
+import icons { Icon }
+import extra/sortable
+import ./game
+import ./picture/motion { Cue }
+import ./rules/light { Lamp, trio_of }
+import ./rules/rows { Glass }
+import ./rules/spelling { spell }
+import ./theater { Stage }
+
+pub view PlayableStage() {
+  live lists = [game.draft.row.glasses]
+  live board = sortable.board(
+    @lists,
+    glass => glass.id,
+    glass => spell([glass.letter]),
+    flow: :across,
+    on.move: game.move(value.from.index, value.to.index),
+  )
+
+  <Stage cue={cue_during(@board.planned)} stands={game.show.stands}>
+    <div class="rack">
+      <sortable.Column board={@board} index={0} label="the row" by_handle_only={true}>
+        view row(glass) { <Controls glass={glass}/> }
+      </sortable.Column>
+    </div>
+  </Stage>
+}
+
+// During a drag, the stage shows the row as it would be if the glass were dropped now.
+fn cue_during(drag: sortable.Move<Int>?) -> Cue {
+  var row = copy game.draft.row
+  if drag is some(move) { row.move(move.from.index, move.to.index) }
+  Cue {
+    glasses: row.glasses,
+    held_id: drag?.id,
+    spread: 1.0,
+    emblems: trio_of(lamp => Text(game.bill.subjects.at(lamp).emblem)),
+    is_listed: game.is_listed,
+  }
+}
+
+view Controls(glass: Glass) {
+  stand = game.draft.row.glasses.find_where(other => other.id == glass.id) else return
+  name = "{Char(glass.letter)} on stand {stand + 1}"
+
+  <div class="controls">
+    for lamp in Lamp.all {
+      <button
+        class="plain bead lamp-{lamp.name}"
+        class.stray={game.strays.at(lamp).has(Size(stand))}
+        aria-label="{name} blocks {lamp.name}"
+        aria-pressed={glass.tint.blocks(lamp)}
+        on.click={game.toggle(stand, lamp)}
+      ></button>
+    }
+    <button class="plain remove" aria-label="Remove {name}" on.click={game.remove(stand)}>
+      <Icon name={icons.x}/>
+    </button>
+  </div>
+}

@@ -1,0 +1,82 @@
+import test_tabs { BrowserTab, css, wait }
+import ./audience { layout_of, wall_pattern }
+import ./player { cast, opening_night, prompt, shadows }
+
+with test_tabs
+
+test "beads tint a glass for one, two or three lamps, but never for none" {
+  tab = opening_night()
+  tab.click("WREN")
+  tab.click("R on stand 2 blocks green")
+  tab.click("R on stand 2 blocks blue")
+  expect shadows(tab) == ["WREN", "R", "R"]
+  tab.click("R on stand 2 blocks red")
+  tab.click("R on stand 2 blocks green")
+  tab.click("R on stand 2 blocks blue")
+  expect shadows(tab) == ["WEN", "nothing", "R"]
+  expect prompt(tab) == "A glass has to block at least one lamp. Its × takes it away."
+  expect tab.attribute("R on stand 2 blocks blue", "aria-pressed") == "true"
+  expect tab.attribute("R on stand 2 blocks red", "aria-pressed") == "false"
+  tab.click("Remove R on stand 2")
+  expect shadows(tab) == ["WEN", "nothing", "nothing"]
+}
+
+test "the bead that spoils a word is ringed" {
+  tab = opening_night()
+  cast(tab, ["CRANE", "RAKE"])
+  tab.click("N on stand 5 blocks green")
+  expect tab.name_of(css(".stray")) == "N on stand 5 blocks green"
+  expect prompt(tab).starts_with("The green lamp casts RAKNE, not RAKE.")
+}
+
+fn carry_first_glass_to_third_stand(tab: BrowserTab) {
+  pitch = layout_of(tab, 9).pitch()
+  tab.point_at(css(".rack"), pitch * 0.5, 30.0)
+  tab.pointer_down()
+  for place in [1.0, 2.0, 2.6] { tab.point_at(css(".rack"), pitch * place, 30.0) }
+
+  wait(300ms)
+}
+
+test "the shadows follow a glass while it's dragged, and after it's dropped" {
+  tab = opening_night()
+  cast(tab, ["CRANE", "RAKE"])
+  carry_first_glass_to_third_stand(tab)
+  expect shadows(tab) == ["RACNE", "RAKE", "nothing"]
+  tab.pointer_up()
+  wait(2s)
+  expect tab.texts(css(".verdict")) == ["red lamp", "RAKE", "blue lamp"]
+  expect wall_pattern(tab, 9) == ["###.##...", "##.#.#...", "........."]
+}
+
+test "Escape puts a dragged glass back" {
+  tab = opening_night()
+  tab.click("WREN")
+  carry_first_glass_to_third_stand(tab)
+  tab.press("escape")
+  tab.pointer_up()
+  expect shadows(tab)[0] == "WREN"
+}
+
+test "the keys move a glass" {
+  tab = opening_night()
+  tab.click("WREN")
+  tab.focus("Move N")
+  for key in ["space", "left", "left", "space"] { tab.press(key) }
+
+  expect shadows(tab)[0] == "WNRE"
+}
+
+test "a finger moves a glass, unless its touch is interrupted" {
+  tab = opening_night()
+  tab.resize(390, 800)
+  tab.tap("WREN")
+  for is_interrupted in [true, false] {
+    tab.finger_down(css(".rack"), 20.0, 20.0)
+    tab.finger_move(css(".rack"), 100.0, 20.0)
+    wait(300ms)
+    if is_interrupted { tab.cancel_touch() } else { tab.finger_up() }
+    wait(1s)
+    expect shadows(tab)[0] == if is_interrupted { "WREN" } else { "REWN" }
+  }
+}
