@@ -1,5 +1,6 @@
 // The address says which show is on. With none, or one that can't be read, this shows the lobby.
 import router
+import ./commands
 import ./game
 import ./lobby { Lobby }
 import ./performance { Performance }
@@ -10,11 +11,12 @@ live requested = parse_code(router.query("show") else "")
 task follow_the_address {
   restart on @requested
 
+  commands.close_help()
   if @requested is some(bill) { game.open(bill) }
 }
 
 view Page() {
-  <div class="dark">
+  <div class="dark" on.keydown={if @requested is not none { commands.hear(event) }}>
     if @requested is none { <Lobby/> } else { <Performance key={code_of(game.bill)}/> }
   </div>
 }

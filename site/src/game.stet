@@ -1,18 +1,23 @@
 // The state of the show that's being played, and the moves that change it.
 import locale
 import time
+import extra/undo
 import ./rules/drafts { Draft }
 import ./rules/light { Lamp, trio_of }
 import ./rules/program { nightly, place_in_season, season }
 import ./rules/rows { Refusal }
 import ./rules/shows { Bill, Show }
-import ./rules/spelling { Word }
+import ./rules/spelling { Letter, Word }
 
 pub var tonight = nightly(locale.local_date(Clock.now()) else time.date(Clock.now()))
 
 pub var bill = season[0].bill
 pub var show = Show(season[0].bill)
 pub var draft = Draft(@show.stands)
+pub var history = undo.History<Draft>.new()
+
+// How far apart the lamps are.
+pub var spread_percent = 100
 
 // Why the latest move was refused, if it was.
 pub var refusal: Refusal? = none
@@ -30,8 +35,12 @@ pub fn open(requested: Bill) {
   @bill = requested
   @show = Show(requested)
   @draft = Draft(@show.stands)
+  @history.clear()
   @refusal = none
+  spread_lamps(100)
 }
+
+pub fn spread_lamps(percent: Int) { @spread_percent = percent }
 
 pub fn pick(lamp: Lamp, word: Word) { attempt(it => it.pick(lamp, word)) }
 pub fn put_back(lamp: Lamp) { attempt(it => it.put_back(lamp)) }
@@ -39,6 +48,29 @@ pub fn place(lamp: Lamp, position: Size) { attempt(it => it.place(lamp, position
 pub fn toggle(stand: Size, lamp: Lamp) { attempt(it => it.row.toggle(stand, lamp)) }
 pub fn move(from: Size, to: Size) { attempt(it => it.row.move(from, to)) }
 pub fn remove(stand: Size) { attempt(it => it.row.remove(stand)) }
+pub fn type_letter(letter: Letter) { attempt(it => it.type_letter(letter)) }
+pub fn clear() { advance_to(Draft(@show.stands)) }
+
+pub fn remove_last() {
+  if not @draft.row.glasses.is_empty() { remove(@draft.row.glasses.size - 1) }
+}
+
+pub fn take_hint() {
+  match @draft.next_hint(@show) {
+    some((lamp, word)) => pick(lamp, word)
+    none => advance_to(Draft.revealed(@show))
+  }
+}
+
+pub fn step_back() {
+  var earlier = copy @draft
+  if @history.undo(edit earlier) { set_draft(earlier) }
+}
+
+pub fn step_forward() {
+  var later = copy @draft
+  if @history.redo(edit later) { set_draft(later) }
+}
 
 // A move is made on a copy, so one that's refused partway changes nothing.
 fn attempt(make_move: fn(edit Draft) fails Refusal) {
@@ -48,6 +80,17 @@ fn attempt(make_move: fn(edit Draft) fails Refusal) {
     return
   }
 
+  advance_to(changed)
+}
+
+// A move that changes nothing isn't a step to undo.
+fn advance_to(next: Draft) {
+  if next == @draft { return }
+  @history.record(@draft)
+  set_draft(next)
+}
+
+fn set_draft(next: Draft) {
+  @draft = next
   @refusal = none
-  @draft = changed
 }

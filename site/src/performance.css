@@ -1,6 +1,6 @@
 main.house { grid-template-rows: auto minmax(0, 1fr); }
 
-header { grid-column: 1 / -1; display: flex; align-items: center; gap: 0.5rem; }
+header { display: flex; align-items: center; gap: 0.5rem; }
 hgroup { flex: 1; display: flex; flex-flow: row wrap; align-items: baseline; gap: 0 1rem; }
 h1 { margin: 0; color: var(--gold); font-size: 1.75rem; }
 hgroup p { margin: 0; color: var(--cream); font: italic 1.2rem var(--font-heading); }

@@ -1,11 +1,14 @@
 // The screen on which a show is played.
 import icons { Icon }
 import ./cards { Card }
+import ./commands
 import ./game
+import ./help { Help }
 import ./rack { PlayableStage }
 import ./rules/coaching { advice, explain }
 import ./rules/light { Lamp }
 import ./rules/program { request_of }
+import ./toolbar { Toolbar }
 
 pub view Performance() {
   <main class="house">
@@ -18,6 +21,7 @@ pub view Performance() {
         <p>"Cast {request_of(game.bill)} with " <b>"{game.show.stands} stands"</b> "."</p>
       </hgroup>
     </header>
+    <Toolbar/>
     <div class="playhouse">
       <PlayableStage/>
       <Prompter/>
@@ -25,6 +29,7 @@ pub view Performance() {
     <div class="cards">
       for lamp in Lamp.all { <Card lamp={lamp}/> }
     </div>
+    if commands.is_help_open { <Help/> }
   </main>
 }
 

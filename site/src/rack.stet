@@ -35,7 +35,7 @@ fn cue_during(drag: sortable.Move<Int>?) -> Cue {
   Cue {
     glasses: row.glasses,
     held_id: drag?.id,
-    spread: 1.0,
+    spread: F64(game.spread_percent) / 100.0,
     emblems: trio_of(lamp => Text(game.bill.subjects.at(lamp).emblem)),
     is_listed: game.is_listed,
   }

@@ -1,0 +1,40 @@
+// The keys that work during a show.
+import widgets/shortcuts { Command }
+import ./game
+import ./rules/spelling { Letter }
+
+pub type Order = undo | redo | remove_last | help
+
+pub const all: List<Command<Order>> = [
+  Command { id: :remove_last, label: "Remove the last glass", keys: "backspace" },
+  Command { id: :undo, label: "Undo", keys: "mod+z" },
+  Command { id: :redo, label: "Redo", keys: "mod+shift+z" },
+  Command { id: :help, label: "How to play", keys: "?" },
+]
+
+var listener = shortcuts.Listener()
+pub var is_help_open = false
+
+pub fn close_help() { @is_help_open = false }
+
+pub fn obey(order: Order) {
+  match order {
+    :undo => game.step_back()
+    :redo => game.step_forward()
+    :remove_last => game.remove_last()
+    :help => @is_help_open = true
+  }
+}
+
+pub fn hear(event: KeyEvent) {
+  if @listener.press(event, all) is some(order) { return obey(order) }
+  if typed_letter(event) is some(letter) {
+    event.prevent_default()
+    game.type_letter(letter)
+  }
+}
+
+fn typed_letter(event: KeyEvent) -> Letter? {
+  if event.key.size != 1 or event.ctrl or event.meta or event.alt or event.repeat { return none }
+  Letter.of(event.key.upper_ascii()[0])
+}

@@ -1,0 +1,40 @@
+import widgets/dialog
+import widgets/shortcuts
+import ./commands
+
+pub view Help() {
+  <dialog.Dialog aria-label="How to play" on.close={commands.close_help()}>
+    <div class="stack">
+      <h2 tabindex="-1" autofocus>"How to play"</h2>
+      <p>
+        "Make each lamp cast a word from its list. A shadow has just the letters that block its "
+        "lamp, in the order that they stand. Any listed words that fit will do."
+      </p>
+      <ul>
+        <li>
+          <b>"Pick"</b>
+          " a word, and press its tiles. A gold tile shares a glass, and a dashed one takes a stand."
+        </li>
+        <li>
+          <b>"Tint"</b>
+          " a glass with the beads below it, one for each lamp that it blocks. It shows the color that "
+          "gets through, so one that blocks red looks cyan."
+        </li>
+        <li>
+          <b>"Drag"</b>
+          " a glass along the row, or use Space and the arrows. Another order may let the third word share more."
+        </li>
+        <li>
+          <b>"Type"</b>
+          " a letter to press its tile. If it has none, it joins the end of the row, for you to tint."
+        </li>
+      </ul>
+      <p>
+        "The shortest possible row earns three stars. Each hint picks one of the theater’s own "
+        "words, and after three you can reveal its row, which earns none."
+      </p>
+      <div class="wide-only"><shortcuts.Sheet commands={commands.all}/></div>
+      <button class="primary" on.click={commands.close_help()}>"On with the show"</button>
+    </div>
+  </dialog.Dialog>
+}

@@ -1,0 +1,10 @@
+.toolbar { display: flex; align-items: center; gap: 0.125rem; }
+label { display: flex; flex: 1; align-items: center; gap: 0.5rem; margin-inline-end: 0.375rem; color: var(--faint); }
+input { flex: 1; width: 3rem; min-width: 0; max-width: 12rem; }
+.hint { min-width: 5.75rem; padding-inline: 0.5rem; }
+
+@media (width < 30rem) {
+  .icon { width: 2rem; min-width: 0; }
+  .hint { min-width: 4rem; }
+  .hint :global(svg) { display: none; }
+}
