@@ -1,5 +1,6 @@
 // The address says which show is on. With none, or one that can't be read, this shows the lobby.
 import router
+import widgets/toasts
 import ./commands
 import ./game
 import ./lobby { Lobby }
@@ -18,5 +19,6 @@ task follow_the_address {
 view Page() {
   <div class="dark" on.keydown={if @requested is not none { commands.hear(event) }}>
     if @requested is none { <Lobby/> } else { <Performance key={code_of(game.bill)}/> }
+    <toasts.ToastList/>
   </div>
 }

@@ -8,6 +8,7 @@ import ./rules/program { nightly, place_in_season, season }
 import ./rules/rows { Refusal }
 import ./rules/shows { Bill, Show }
 import ./rules/spelling { Letter, Word }
+import ./theater { prefers_stillness }
 
 pub var tonight = nightly(locale.local_date(Clock.now()) else time.date(Clock.now()))
 
@@ -24,6 +25,7 @@ pub var refusal: Refusal? = none
 
 pub live is_listed = trio_of(lamp => @show.is_listed(lamp, @draft.row.shadow(lamp)))
 
+pub live is_solved = @show.accepts(@draft.row.glasses)
 pub live strays = trio_of(lamp => @draft.strays(@show, lamp))
 
 pub live title: Text = match place_in_season(@bill) {
@@ -40,7 +42,20 @@ pub fn open(requested: Bill) {
   spread_lamps(100)
 }
 
-pub fn spread_lamps(percent: Int) { @spread_percent = percent }
+pub fn spread_lamps(percent: Int) {
+  curtain_call.stop()
+  @spread_percent = percent
+}
+
+// The lamps close until the wall shows one jumbled row, and then part to reveal the three words.
+pub action curtain_call() {
+  restart if running
+
+  await sleep(500ms)
+  @spread_percent = 0
+  await sleep(1700ms)
+  @spread_percent = 100
+}
 
 pub fn pick(lamp: Lamp, word: Word) { attempt(it => it.pick(lamp, word)) }
 pub fn put_back(lamp: Lamp) { attempt(it => it.put_back(lamp)) }
@@ -91,6 +106,9 @@ fn advance_to(next: Draft) {
 }
 
 fn set_draft(next: Draft) {
+  has_new_row = next.row != @draft.row
   @draft = next
   @refusal = none
+  if curtain_call.running { spread_lamps(100) }
+  if has_new_row and @is_solved and not prefers_stillness() { curtain_call() }
 }

@@ -8,16 +8,10 @@ hgroup p { margin: 0; color: var(--cream); font: italic 1.2rem var(--font-headin
 .playhouse { display: grid; grid-template: minmax(0, 1fr) / minmax(0, 1fr); gap: 0.5rem; }
 .cards { display: grid; grid-auto-rows: 1fr; gap: 0.625rem; }
 
-/* Its height is fixed, so that the stage never moves under the pointer as the advice changes. */
-.prompter { display: grid; align-items: center; height: 3.75rem; }
-.prompter > p { margin: 0; font: 1.125rem / 1.25 var(--font-heading); text-align: center; text-wrap: balance; }
-.prompter strong { color: #ffb067; }
-
 @media (width < 60rem) {
   header { gap: 0.125rem; }
   h1 { font-size: 1.25rem; }
   hgroup p { font-size: 0.9rem; }
   .playhouse { display: contents; }
   .cards { grid-template-columns: repeat(auto-fit, minmax(18rem, 1fr)); gap: 0.375rem; }
-  .prompter > p { font-size: 1rem; }
 }

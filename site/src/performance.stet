@@ -4,8 +4,8 @@ import ./cards { Card }
 import ./commands
 import ./game
 import ./help { Help }
+import ./prompter { Prompter }
 import ./rack { PlayableStage }
-import ./rules/coaching { advice, explain }
 import ./rules/light { Lamp }
 import ./rules/program { request_of }
 import ./toolbar { Toolbar }
@@ -31,13 +31,4 @@ pub view Performance() {
     </div>
     if commands.is_help_open { <Help/> }
   </main>
-}
-
-view Prompter() {
-  <div class="prompter" role="status">
-    <p>
-      if game.refusal is some(refusal) { <strong>"{explain(refusal)} "</strong> }
-      if game.refusal != :would_be_clear { {advice(game.bill, game.show, game.draft)} }
-    </p>
-  </div>
 }

@@ -3,7 +3,7 @@ import test_tabs { BrowserTab, css, open_tab }
 
 pub fn opening_night() -> BrowserTab {
   tab = open_tab("/?show=bird-tool-fruit-1")
-  tab.set_frame_rate(10)
+  tab.set_frame_rate(4)
   tab
 }
 

@@ -12,7 +12,7 @@ pub data Cue {
   dragged_place: F64? = none,
   emblems: Trio<Text> = Trio { red: "", green: "", blue: "" },
   is_listed: Trio<Bool> = Trio { red: false, green: false, blue: false },
-  is_solved: Bool = false,
+  is_taking_a_bow: Bool = false,
 }
 
 // A glass as it's drawn. Apart from its place, its numbers run from 0 to 1.
@@ -33,8 +33,11 @@ pub data Scene {
   glow: Trio<F64> = Trio { red: 0.0, green: 0.0, blue: 0.0 },
   // For the curtain call, each shadow closes up the gaps between its letters.
   closeness: F64 = 0.0,
+  // How many seconds the confetti has been falling.
+  applause: F64 = 0.0,
 }
 
+pub const applause_length = 4.5
 const glass_speed = 13.0
 const lamp_speed = 4.0
 
@@ -44,8 +47,15 @@ pub fn Scene.follow(edit self, cue: Cue, seconds: F64) {
   @emblems = cue.emblems
   @spread = toward(@spread, cue.spread, step)
   @glow = trio_of(lamp => toward(@glow.at(lamp), level(cue.is_listed.at(lamp)), step))
-  @closeness =
-    toward(@closeness, level(cue.is_solved and cue.spread == 1.0 and @spread > 0.9), step)
+
+  // The bow waits for the lamps to part.
+  is_bowing = cue.is_taking_a_bow and cue.spread == 1.0 and @spread > 0.95
+  @closeness = toward(@closeness, level(is_bowing), step)
+  if not cue.is_taking_a_bow {
+    @applause = 0.0
+  } else if is_bowing or @applause > 0.0 {
+    @applause = min(@applause + seconds, applause_length)
+  }
 }
 
 // The sprites end up in the row's order, followed by any that are fading away.

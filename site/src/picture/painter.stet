@@ -1,5 +1,6 @@
 // Paints a whole scene, from the back of the stage to the front.
 import browser
+import ./confetti
 import ./footlights
 import ./glassware
 import ./layout { Layout }
@@ -22,6 +23,7 @@ pub fn paint(
   footlights.paint_beams(pen, stage, scene)
   glassware.paint(pen, stage, scene)
   footlights.paint_lamps(pen, stage, scene)
+  confetti.paint(pen, stage, scene.applause)
   scenery.paint_curtains(pen, stage)
 }
 

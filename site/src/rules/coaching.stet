@@ -1,4 +1,4 @@
-// What to tell a player who hasn't finished yet.
+// What the theater tells the player.
 import ./drafts { Draft }
 import ./light { Lamp, Trio }
 import ./merging { stands_needed }
@@ -58,4 +58,16 @@ fn intended_words(show: Show, draft: Draft) -> Trio<Word>? {
 fn intended_word(show: Show, draft: Draft, lamp: Lamp) -> Word? {
   cast = draft.row.shadow(lamp)
   if show.is_listed(lamp, cast) { cast } else { draft.picks.at(lamp) }
+}
+
+// What the theater says of a row that it has accepted.
+pub fn review(show: Show, draft: Draft) -> Text {
+  (used, fewest) = (draft.row.glasses.size, show.house_row.size)
+  feat = "{Lamp.all.sum(lamp => draft.row.shadow(lamp).size)} letters from {used} stands"
+  trios = show.lists.red.size * show.lists.green.size * show.lists.blue.size
+  match draft.stars(show) {
+    0 => "That’s the theater’s answer. To earn stars, clear the stage and build a row yourself."
+    3 => "Bravo! {feat}, and no row is shorter. Just {show.fitting_trios} of {trios.with_commas()} trios can fit."
+    else => "Well cast! That’s {feat}. It can be done with {fewest}."
+  }
 }

@@ -1,0 +1,50 @@
+import test_tabs { css, wait }
+import ./audience { wall_pattern }
+import ./player { cast, opening_night, prompt, shadows }
+
+with test_tabs
+
+test "a trio that isn't the theater's own wins, and can be shared" {
+  tab = opening_night()
+  cast(tab, ["CRANE", "RAKE", "GRAPE"])
+  expect prompt(tab)
+    == "Bravo! 14 letters from 8 stands, and no row is shorter. Just 135 of 1,728 trios can fit."
+  expect tab.name_of(css(".rating")) == "3 of 3 stars"
+
+  tab.click("Share")
+  riddle = tab.copied() else ""
+  expect riddle.starts_with("GCRAPKNE hides a bird, a tool and a fruit. Can you find them? http")
+  expect riddle.ends_with("/?show=bird-tool-fruit-1")
+
+  tab.click("Next show")
+  wait(1s)
+  expect tab.texts(css("h1")) == ["The Gold Rush"] and shadows(tab)[0] == "nothing"
+  expect tab.value("Lamps") == "100"
+}
+
+test "a longer row earns less, and is told what's possible" {
+  tab = opening_night()
+  cast(tab, ["WREN", "WRENCH", "LEMON"])
+  expect prompt(tab) == "Well cast! That’s 15 letters from 9 stands. It can be done with 8."
+  expect tab.name_of(css(".rating")) == "2 of 3 stars"
+}
+
+test "at the curtain call the lamps close and part, and the words draw together" {
+  tab = opening_night()
+  for label in ["Hint", "Hint", "Hint", "Reveal"] { tab.click(label) }
+
+  expect tab.name_of(css(".rating")) == "0 of 3 stars"
+  wait(1s)
+  expect tab.value("Lamps") == "0"
+  wait(8s)
+  expect wall_pattern(tab, 9)[0] == "..#####.."
+}
+
+test "a move in the middle of the curtain call ends it, with the lamps apart" {
+  tab = opening_night()
+  for label in ["Hint", "Hint", "Hint", "Reveal"] { tab.click(label) }
+
+  wait(1s)
+  tab.click("Remove C on stand 1")
+  expect tab.value("Lamps") == "100" and tab.count(css(".rating")) == 0
+}
