@@ -2,6 +2,7 @@
 import locale
 import time
 import extra/undo
+import ./progress
 import ./rules/drafts { Draft }
 import ./rules/light { Lamp, trio_of }
 import ./rules/program { nightly, place_in_season, season }
@@ -36,7 +37,12 @@ pub live title: Text = match place_in_season(@bill) {
 pub fn open(requested: Bill) {
   @bill = requested
   @show = Show(requested)
-  @draft = Draft(@show.stands)
+  @draft = if progress.draft(requested) is some(saved) and saved.suits(@show) {
+    saved
+  } else {
+    Draft(@show.stands)
+  }
+
   @history.clear()
   @refusal = none
   spread_lamps(100)
@@ -109,6 +115,7 @@ fn set_draft(next: Draft) {
   has_new_row = next.row != @draft.row
   @draft = next
   @refusal = none
+  progress.save(@bill, @draft, @draft.stars(@show))
   if curtain_call.running { spread_lamps(100) }
   if has_new_row and @is_solved and not prefers_stillness() { curtain_call() }
 }

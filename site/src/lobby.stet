@@ -2,6 +2,8 @@
 import router
 import ./game
 import ./picture/motion { Cue }
+import ./progress
+import ./rating { Rating }
 import ./rules/light { Lamp, Trio }
 import ./rules/merging { merge }
 import ./rules/program { code_of, season, surprise }
@@ -21,7 +23,12 @@ pub view Lobby() {
         "lamp casts a word of its own. There are too few stands, so the words will have to share."
       </p>
       <div class="doors">
-        <a class="button primary" href="?show={code_of(season[0].bill)}">"Raise the curtain"</a>
+        <a
+          class="button primary"
+          href="?show={code_of(progress.first_unsolved else season[0].bill)}"
+        >
+          if progress.season_stars == 0 { "Raise the curtain" } else { "Play on" }
+        </a>
         <a class="button" href="?show={code_of(game.tonight)}">"Tonight’s show"</a>
         <button on.click={open_a_surprise()}>"Surprise me"</button>
       </div>
@@ -35,13 +42,14 @@ pub fn open_a_surprise() {
 }
 
 view Season() {
-  <h2>"The season"</h2>
+  <h2>"The season " <span>"{progress.season_stars} of {season.size * 3} stars"</span></h2>
   <ol>
     for place, entry in season {
       <li>
         <a href="?show={code_of(entry.bill)}">
           <span class="place">{place + 1}</span>
           <b>{entry.title}</b>
+          <Rating stars={progress.stars(entry.bill)}/>
           <small>
             for lamp in Lamp.all {
               <span class="lamp-{lamp.name}">"{entry.bill.subjects.at(lamp).name} "</span>

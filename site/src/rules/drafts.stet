@@ -1,4 +1,5 @@
 // The player's work on a show: a row, and the word that they're aiming at with each lamp.
+import json { Json }
 import ./light { Lamp, Tint, Trio, trio_of }
 import ./matching { Match, line_up, strays }
 import ./rows { Row, cast_by, shadow }
@@ -12,12 +13,20 @@ pub data Draft {
   has_peeked: Bool = false,
 }
 
+pub Draft is Json
+
 pub fn Draft.new(stands: Size) -> Draft { Draft { row: Row(stands) } }
 
 // The game's own answer, for a player who gives up.
 pub fn Draft.revealed(show: Show) -> Draft {
   picks = trio_of(lamp => some(shadow(show.house_row, lamp)))
   Draft { row: Row.holding(show.stands, show.house_row), picks, has_peeked: true }
+}
+
+// A saved draft may come from a version of the page that had other lists.
+pub fn Draft.suits(self, show: Show) -> Bool {
+  @row.stands == show.stands
+    and Lamp.all.all(lamp => @picks.at(lamp).map(word => show.is_listed(lamp, word)) else true)
 }
 
 pub fn Draft.matches(self, lamp: Lamp) -> List<Match> {

@@ -1,9 +1,11 @@
 // The three lamps, and the tints of glass that block them.
+import json { Json }
 
 pub type Lamp = red | green | blue
 
 // One value for each lamp.
 pub data Trio<T> { red: T, green: T, blue: T }
+pub Trio<T: Json> is Json
 
 pub fn trio_of<T>(make: fn(Lamp) -> T) -> Trio<T> {
   Trio { red: make(:red), green: make(:green), blue: make(:blue) }
@@ -20,6 +22,7 @@ pub fn Trio.at<T>(self, lamp: Lamp) -> edit T {
 // A tint says which lamps a glass blocks. There's no clear glass, so every letter is in one, two or
 // all three shadows.
 pub data Tint { red: Bool, green: Bool, blue: Bool } where red or green or blue
+pub Tint is Json
 
 pub fn Tint.blocks(self, lamp: Lamp) -> Bool {
   match lamp {

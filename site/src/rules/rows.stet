@@ -1,9 +1,11 @@
 // The row of glass letters, and the shadows that it casts.
+import json { Json }
 import ./light { Lamp, Tint }
 import ./spelling { Letter, Word }
 
 // The id lets the page follow a glass as it moves.
 pub data Glass { key id: Int, letter: Letter, tint: Tint }
+pub Glass is Json
 
 // A shadow has exactly the letters that block its lamp, in the row's order.
 pub fn shadow(glasses: [Glass], lamp: Lamp) -> Word {
@@ -26,9 +28,12 @@ pub type Refusal = no_free_stand | would_be_clear
 // The glasses fill the stands from the left.
 pub type Row { pub readonly stands: Size, pub readonly glasses: List<Glass> }
   claim @glasses.size <= @stands
+  // allow(slow-guard): A row has only about a dozen stands.
   claim every later in 0..@glasses.size {
     every earlier in 0..later { @glasses[earlier].id != @glasses[later].id }
   }
+
+pub Row is Json
 
 pub fn Row.new(stands: Size) -> Row { Row { stands, glasses: [] } }
 
