@@ -29,7 +29,7 @@ pub fn Layout.letter_scale(self) -> F64 {
 }
 
 pub fn Layout.wall_top(self) -> F64 { @height * 0.06 }
-pub fn Layout.wall_bottom(self) -> F64 { @glass_top() - @height * 0.02 }
+pub fn Layout.wall_bottom(self) -> F64 { (@glass_top() - @height * 0.02).round() }
 pub fn Layout.band_height(self) -> F64 { (@wall_bottom() - @wall_top()) / 3.1 }
 
 pub fn Layout.glass_height(self) -> F64 { 104.0 * @letter_scale() }

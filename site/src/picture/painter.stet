@@ -14,8 +14,8 @@ pub fn paint(
   stage: Layout,
   scene: Scene,
 ) {
-  fit(pen, stage)
-  fit(scratch, stage)
+  fit(pen, stage.width, stage.height)
+  fit(scratch, stage.width, stage.wall_bottom())
   pen.fill_style = "#08050c"
   pen.fill_rect(0, 0, stage.width, stage.height)
   wall.paint(pen, scratch, stage, scene)
@@ -28,15 +28,15 @@ pub fn paint(
 }
 
 // Gives the canvas enough pixels to be sharp, and lets the pen work in CSS pixels.
-fn fit(pen: CanvasRenderingContext2D, stage: Layout) {
+fn fit(pen: CanvasRenderingContext2D, width: F64, height: F64) {
   ratio = min(window.device_pixel_ratio, 2.0)
-  width = (stage.width * ratio).to_int_clamped(1, 8192)
-  height = (stage.height * ratio).to_int_clamped(1, 8192)
+  columns = (width * ratio).to_int_clamped(1, 8192)
+  rows = (height * ratio).to_int_clamped(1, 8192)
   canvas = pen.canvas
-  if canvas.width != width or canvas.height != height {
-    canvas.width = width
-    canvas.height = height
+  if canvas.width != columns or canvas.height != rows {
+    canvas.width = columns
+    canvas.height = rows
   }
 
-  pen.set_transform(F64(width) / stage.width, 0, 0, F64(height) / stage.height, 0, 0)
+  pen.set_transform(F64(columns) / width, 0, 0, F64(rows) / height, 0, 0)
 }

@@ -10,7 +10,7 @@ import ./motion { Scene, Sprite, mix }
 // This much of a lamp's light strays beyond its band, and colors the other lamps' shadows.
 const spill = 0.11
 
-// The scratch pen belongs to a spare canvas of the same size.
+// The scratch pen belongs to a spare canvas that's the size of the wall.
 pub fn paint(
   pen: CanvasRenderingContext2D,
   scratch: CanvasRenderingContext2D,
@@ -21,22 +21,22 @@ pub fn paint(
   pen.global_composite_operation = :lighter
   for lamp in Lamp.all {
     scratch.save()
-    scratch.clear_rect(0, 0, stage.width, stage.height)
+    scratch.clear_rect(0, 0, stage.width, stage.wall_bottom())
     paint_band(scratch, stage, scene, lamp)
     scratch.global_composite_operation = :destination_out
     dim_the_ends(scratch, stage)
     cut_shadow(scratch, stage, scene, lamp)
     scratch.restore()
     pen.global_alpha = mix(0.76, mix(0.84, 1.0, scene.glow.at(lamp)), scene.spread)
-    pen.draw_image(scratch.canvas, 0, 0, stage.width, stage.height)
+    pen.draw_image(scratch.canvas, 0, 0, stage.width, stage.wall_bottom())
   }
 
   if not stage.is_narrow() {
-    scratch.clear_rect(0, 0, stage.width, stage.height)
+    scratch.clear_rect(0, 0, stage.width, stage.wall_bottom())
     for lamp in Lamp.all { paint_emblems(scratch, stage, scene, lamp) }
 
     pen.global_alpha = 0.5 * scene.spread * scene.spread
-    pen.draw_image(scratch.canvas, 0, 0, stage.width, stage.height)
+    pen.draw_image(scratch.canvas, 0, 0, stage.width, stage.wall_bottom())
   }
 
   pen.restore()
