@@ -2,6 +2,7 @@
 import locale
 import time
 import extra/undo
+import ./chimes
 import ./progress
 import ./rules/drafts { Draft }
 import ./rules/light { Lamp, trio_of }
@@ -98,6 +99,7 @@ fn attempt(make_move: fn(edit Draft) fails Refusal) {
   var changed = copy @draft
   make_move(edit changed) catch reason {
     @refusal = reason
+    chimes.knock()
     return
   }
 
@@ -113,9 +115,15 @@ fn advance_to(next: Draft) {
 
 fn set_draft(next: Draft) {
   has_new_row = next.row != @draft.row
+  changed_lamps = Lamp.all.filter(lamp => next.row.shadow(lamp) != @draft.row.shadow(lamp))
   @draft = next
   @refusal = none
   progress.save(@bill, @draft, @draft.stars(@show))
   if curtain_call.running { spread_lamps(100) }
-  if has_new_row and @is_solved and not prefers_stillness() { curtain_call() }
+  if has_new_row and @is_solved { celebrate() } else { chimes.ring(changed_lamps) }
+}
+
+fn celebrate() {
+  chimes.fanfare()
+  if not prefers_stillness() { curtain_call() }
 }

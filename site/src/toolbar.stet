@@ -1,8 +1,11 @@
 import icons { Icon }
+import ./chimes
 import ./commands
 import ./game
 
 pub view Toolbar() {
+  live sound_label = if chimes.is_on { "Mute" } else { "Unmute" }
+
   <div class="toolbar">
     <label title="Bring the lamps together, or part them">
       "Lamps"
@@ -43,6 +46,14 @@ pub view Toolbar() {
     <button class="hint" on.click={game.take_hint()}>
       <Icon name={icons.lightbulb}/>
       if game.draft.next_hint(game.show) is none { "Reveal" } else { "Hint" }
+    </button>
+    <button
+      class="ghost icon"
+      aria-label={@sound_label}
+      title={@sound_label}
+      on.click={chimes.toggle()}
+    >
+      <Icon name={if chimes.is_on { icons.volume_2 } else { icons.volume_x }}/>
     </button>
     <button
       class="ghost icon"

@@ -45,3 +45,11 @@ test "the slider brings the lamps together into white light" {
   wait(2s)
   expect lights_at(tab, stage.x_of(4.0), stage.band_y(:green, 1.0)) == "rgb"
 }
+
+test "muting is remembered" {
+  tab = opening_night()
+  tab.click("Mute")
+  tab.reload()
+  tab.click("Unmute")
+  expect tab.is_visible("Mute")
+}
