@@ -13,7 +13,17 @@
   --faint: #a89aae;
 }
 
-body, .dark { background: var(--night); color: var(--cream); }
+html { color-scheme: dark; }
+html, body, .dark { background: var(--night); color: var(--cream); }
+
+dialog { background: var(--panel); color: var(--cream); }
+
+:is(button, .button):not(.primary, .ghost, .plain, .rack *) {
+  background: #33253c;
+  color: var(--cream);
+
+  &:hover { background: #44324f; }
+}
 
 .lamp-red { --lamp: #ff7468; }
 .lamp-green { --lamp: #4fdb7c; }

@@ -1,4 +1,5 @@
 section {
+  container-type: inline-size;
   display: grid;
   grid-template: auto 1fr auto / minmax(0, 1fr);
   gap: 0.375rem;
@@ -66,6 +67,10 @@ h2::first-letter { text-transform: uppercase; }
 .tile.missing { border: 2px dashed var(--faint); background: none; color: var(--cream); }
 .tile.cast { border-color: transparent; background: var(--lamp); color: var(--night); cursor: default; }
 .put-back { margin-inline-start: auto; }
+
+@container (width < 19rem) {
+  .answers { grid-template-columns: repeat(3, 1fr); }
+}
 
 @media (width < 60rem) {
   section { padding: 0.5rem; }

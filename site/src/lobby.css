@@ -52,4 +52,7 @@ li :global(.rating) { font-size: 0.6875rem; text-align: center; }
 @media (width < 60rem) {
   main.house { padding-top: 0.5rem; }
   .playbill { padding: 1rem 0.25rem; }
+  .doors > .primary { flex-basis: 100%; }
+  ol { grid-template-columns: repeat(auto-fill, minmax(13rem, 1fr)); }
+  li a { padding-block: 0.375rem; }
 }

@@ -12,6 +12,16 @@ hgroup p { margin: 0; color: var(--cream); font: italic 1.2rem var(--font-headin
   header { gap: 0.125rem; }
   h1 { font-size: 1.25rem; }
   hgroup p { font-size: 0.9rem; }
-  .playhouse { display: contents; }
-  .cards { grid-template-columns: repeat(auto-fit, minmax(18rem, 1fr)); gap: 0.375rem; }
+  .playhouse { display: block; }
+  .cards { gap: 0.375rem; }
+}
+
+@media (46rem <= width < 60rem) {
+  .cards { grid-template-columns: repeat(3, minmax(0, 1fr)); }
+}
+
+/* On a phone, the cards scroll beneath the stage, so that a move's shadows are always in sight. */
+@media (width < 60rem) and (height >= 38rem) {
+  .playhouse { position: sticky; top: 0; z-index: 1; margin-block: -0.25rem -0.5rem; padding-top: 0.25rem; background: var(--night); }
+  .cards :global(button) { scroll-margin-top: max(25rem, 45svh + 5rem); }
 }

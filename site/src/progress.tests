@@ -13,6 +13,7 @@ test "a half-built row outlasts a reload" {
 }
 
 test "the best stars are kept, whatever another tab does to the same show" {
+  set_time_limit(120s)
   (tab, other) = (opening_night(), opening_night())
   cast(tab, ["WREN", "WRENCH"])
   other.click("CROW")

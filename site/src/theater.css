@@ -4,12 +4,12 @@
   overflow: clip;
   border-radius: 0.75rem;
   background: #08050c;
-  box-shadow: 0 0 0 1px #5d4622, 0 1rem 3rem rgb(0 0 0 / 0.5);
+  box-shadow: 0 0 0 1px #5d4622;
 }
 
 canvas { position: absolute; inset: 0; width: 100%; height: 100%; }
 .over-stands { position: absolute; }
 
 @media (width < 60rem) {
-  .stage { height: clamp(21.5rem, min(62vw, 50svh), 32rem); box-shadow: 0 0 0 1px #5d4622; }
+  .stage { height: clamp(20rem, min(90vw, 45svh), 32rem); }
 }

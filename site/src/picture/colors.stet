@@ -16,9 +16,9 @@ pub fn Color.lightened(self, share: F64) -> Color {
 // A glass has the color of the light that it lets through, so one that blocks red looks cyan.
 pub fn glass_color(blocking: Trio<F64>) -> Color {
   Color {
-    red: mix(250.0, 58.0, blocking.red),
-    green: mix(226.0, 66.0, blocking.green),
-    blue: mix(250.0, 72.0, blocking.blue),
+    red: mix(250.0, 76.0, blocking.red),
+    green: mix(226.0, 82.0, blocking.green),
+    blue: mix(250.0, 92.0, blocking.blue),
   }
 }
 

@@ -47,7 +47,7 @@ fn paint_glass(pen: CanvasRenderingContext2D, stage: Layout, sprite: Sprite) {
   // From the outside in, there's a halo, a bright rim, the dark wall of the rod and its core.
   alphabet.stroke(pen, sprite.letter, thickness + 16.0, color.css(0.06))
   alphabet.stroke(pen, sprite.letter, thickness + 8.0, color.css(0.12))
-  alphabet.stroke(pen, sprite.letter, thickness + 2.0, color.lightened(0.5).css(0.9))
+  alphabet.stroke(pen, sprite.letter, thickness + 2.0, color.lightened(0.6).css(0.95))
   alphabet.stroke(pen, sprite.letter, thickness - 1.0, "rgb(8 4 16 / 0.8)")
   alphabet.stroke(pen, sprite.letter, thickness - 1.0, color.css(0.5))
   pen.translate(1.2, 1.4)

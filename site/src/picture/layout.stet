@@ -25,7 +25,7 @@ pub fn Layout.x_of(self, place: F64) -> F64 {
 }
 
 pub fn Layout.letter_scale(self) -> F64 {
-  min(@pitch() / 88.0, (@stand_top() - @wall_top()) / 560.0)
+  min(@pitch() / 88.0, (@stand_top() - @wall_top()) / 510.0)
 }
 
 pub fn Layout.wall_top(self) -> F64 { @height * 0.06 }

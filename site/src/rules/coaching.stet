@@ -66,7 +66,7 @@ pub fn review(show: Show, draft: Draft) -> Text {
   feat = "{Lamp.all.sum(lamp => draft.row.shadow(lamp).size)} letters from {used} stands"
   trios = show.lists.red.size * show.lists.green.size * show.lists.blue.size
   match draft.stars(show) {
-    0 => "That’s the theater’s answer. To earn stars, clear the stage and build a row yourself."
+    0 => "That’s the theater’s answer. For stars, clear the stage and build your own."
     3 => "Bravo! {feat}, and no row is shorter. Just {show.fitting_trios} of {trios.with_commas()} trios can fit."
     else => "Well cast! That’s {feat}. It can be done with {fewest}."
   }

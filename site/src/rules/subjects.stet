@@ -19,7 +19,7 @@ pub table Subject | request: Str    | emblem: Str | listing: Str {
   gem             | "a gem"         | "💎"        | "AGATE AMBER BERYL CORAL GARNET JADE JASPER ONYX OPAL PEARL RUBY TOPAZ"
   dance           | "a dance"       | "💃"        | "BALLET BOLERO CONGA MAMBO MINUET POLKA RUMBA SALSA SAMBA SWING TANGO WALTZ"
   weather         | "some weather"  | "🌧️"        | "BREEZE CLOUD FROST GALE HAIL MIST RAIN SHOWER SLEET SNOW STORM THUNDER"
-  city            | "a city"        | "🏛️"        | "ATHENS BERLIN CAIRO DELHI DUBLIN HANOI LAGOS LISBON MADRID PARIS PRAGUE SEOUL"
+  city            | "a city"        | "🗼"        | "ATHENS BERLIN CAIRO DELHI DUBLIN HANOI LAGOS LISBON MADRID PARIS PRAGUE SEOUL"
   spice           | "a spice"       | "🌶️"        | "ANISE CARAWAY CLOVE CUMIN GINGER NUTMEG PAPRIKA PEPPER SAFFRON SESAME SUMAC VANILLA"
   metal           | "a metal"       | "⚙️"        | "BRASS BRONZE COBALT COPPER GOLD IRON LEAD NICKEL PEWTER SILVER STEEL ZINC"
   monster         | "a monster"     | "👾"        | "DRAGON GHOST GHOUL GOBLIN GOLEM GORGON HYDRA KRAKEN SIREN TROLL VAMPIRE ZOMBIE"

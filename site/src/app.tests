@@ -1,0 +1,37 @@
+import test_tabs { css, open_tab, wait }
+import ./player { cast, opening_night }
+
+with test_tabs
+
+test "on a phone nothing spills sideways, and the stage stays in sight" {
+  tab = open_tab("/")
+  tab.set_frame_rate(4)
+  tab.resize(360, 700)
+  expect not tab.overflows_horizontally(css("html"))
+  tab.click("Raise the curtain")
+  cast(tab, ["PEAR"])
+  expect not tab.overflows_horizontally(css("html"))
+  expect tab.bounding_box(css("h1")).y < 0.0 <= tab.bounding_box(css("canvas")).y
+}
+
+test "the longest words fit their cards at any width" {
+  tab = open_tab("/?show=spice-dog-insect-2")
+  for width in [320, 375, 740, 820, 960] {
+    tab.resize(width, 900)
+    expect not tab.overflows_horizontally(css("html, .answers, .tiles"))
+  }
+}
+
+test "with reduced motion, the lamps stay still at the end of a show" {
+  tab = opening_night()
+  tab.set_reduced_motion(true)
+  for label in ["Hint", "Hint", "Hint", "Reveal"] { tab.click(label) }
+
+  wait(1s)
+  expect tab.value("Lamps") == "100" and tab.is_visible("Next show")
+}
+
+test "random play never breaks the page" {
+  set_time_limit(120s)
+  opening_night().run_random_steps(40)
+}
