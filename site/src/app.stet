@@ -18,7 +18,11 @@ task follow_the_address {
 
 view Page() {
   <div class="dark" on.keydown={if @requested is not none { commands.hear(event) }}>
-    if @requested is none { <Lobby/> } else { <Performance key={code_of(game.bill)}/> }
+    if @requested is none {
+      <Lobby/>
+    } else if @requested == game.bill {
+      <Performance key={code_of(game.bill)}/>
+    }
     <toasts.ToastList/>
   </div>
 }

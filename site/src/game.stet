@@ -14,9 +14,10 @@ import ./theater { prefers_stillness }
 
 pub var tonight = nightly(locale.local_date(Clock.now()) else time.date(Clock.now()))
 
+// Staging a show merges all of its trios, so it waits until one is opened.
 pub var bill = season[0].bill
-pub var show = Show(season[0].bill)
-pub var draft = Draft(@show.stands)
+pub live show = Show(@bill)
+pub var draft = Draft(0)
 pub var history = undo.History<Draft>.new()
 
 // How far apart the lamps are.
@@ -37,7 +38,6 @@ pub live title: Text = match place_in_season(@bill) {
 
 pub fn open(requested: Bill) {
   @bill = requested
-  @show = Show(requested)
   @draft = if progress.draft(requested) is some(saved) and saved.suits(@show) {
     saved
   } else {

@@ -19,6 +19,8 @@ pub fn Draft.new(stands: Size) -> Draft { Draft { row: Row(stands) } }
 
 // The game's own answer, for a player who gives up.
 pub fn Draft.revealed(show: Show) -> Draft {
+  claim show.accepts(result.row.glasses)
+
   picks = trio_of(lamp => some(shadow(show.house_row, lamp)))
   Draft { row: Row.holding(show.stands, show.house_row), picks, has_peeked: true }
 }

@@ -39,6 +39,7 @@ pub fn Row.new(stands: Size) -> Row { Row { stands, glasses: [] } }
 
 pub fn Row.holding(stands: Size, glasses: [Glass]) -> Row {
   require glasses.size <= stands
+  claim every lamp: Lamp { cast_by(result.glasses, lamp) == cast_by(glasses, lamp) }
 
   Row { stands, glasses: List.filled_by(glasses.size, id => Glass { ..glasses[id], id }) }
 }
