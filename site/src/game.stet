@@ -12,7 +12,19 @@ import ./rules/shows { Bill, Show }
 import ./rules/spelling { Letter, Word }
 import ./theater { prefers_stillness }
 
-pub var tonight = nightly(locale.local_date(Clock.now()) else time.date(Clock.now()))
+pub var tonight = bill_for_today()
+
+fn bill_for_today() -> Bill {
+  nightly(locale.local_date(Clock.now()) else time.date(Clock.now()))
+}
+
+// A tab may be left open overnight.
+task watch_the_date {
+  loop {
+    await sleep(10m)
+    @tonight = bill_for_today()
+  }
+}
 
 // Staging a show merges all of its trios, so it waits until one is opened.
 pub var bill = season[0].bill

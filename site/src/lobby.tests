@@ -1,4 +1,4 @@
-import test_tabs { css, open_tab }
+import test_tabs { css, open_tab, wait }
 
 with test_tabs
 
@@ -32,6 +32,15 @@ test "tonight's show is the same for everyone, and a surprise differs each time"
   tab.back()
   tab.click("Surprise me")
   expect tab.address() != first and tab.texts(css("h1")) == ["By Request"]
+}
+
+test "a tab that's left open overnight offers the new night's show" {
+  tab = open_tab("/")
+  yesterday = tab.attribute("Tonight’s show", "href")
+  tab.hide()
+  wait(24h)
+  tab.show()
+  expect tab.attribute("Tonight’s show", "href") != yesterday
 }
 
 test "a damaged link leads to the lobby" {
