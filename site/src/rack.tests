@@ -43,6 +43,8 @@ test "the shadows follow a glass while it's dragged, and after it's dropped" {
   cast(tab, ["CRANE", "RAKE"])
   carry_first_glass_to_third_stand(tab)
   expect shadows(tab) == ["RACNE", "RAKE", "nothing"]
+  wait(1s)
+  expect wall_pattern(tab, 9)[0] == "###.##..."
   tab.pointer_up()
   wait(2s)
   expect tab.texts(css(".verdict")) == ["red lamp", "RAKE", "blue lamp"]

@@ -25,3 +25,15 @@ test "with the lamps together, a glass and its shadow have the color that it let
 
   expect lights_at(tab, stage.x_of(4.5), stage.band_y(:green, 0.0)) == "rgb"
 }
+
+test "the stage has as many stands as the show allows" {
+  tab = open_tab("/?show=boat-fish-weather-0")
+  tab.set_frame_rate(4)
+  wait(1s)
+  stage = layout_of(tab, 8)
+
+  // Brass is bright in red and green.
+  is_brass =
+    List.filled_by(10, at => lights_at(tab, stage.x_of(F64(at - 1)), stage.stand_top()) == "rg")
+  expect is_brass.map(it => if it { "#" } else { "." }).join("") == ".########."
+}
