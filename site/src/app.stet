@@ -1,6 +1,7 @@
 // The address says which show is on. With none, or one that can't be read, this shows the lobby.
 import router
 import widgets/toasts
+import widgets/tooltips
 import ./commands
 import ./game
 import ./lobby { Lobby }
@@ -24,5 +25,6 @@ view Page() {
       <Performance key={code_of(game.bill)}/>
     }
     <toasts.ToastList/>
+    <tooltips.Tooltips/>
   </div>
 }

@@ -28,7 +28,7 @@ pub view Prompter() {
 }
 
 view Exits() {
-  <button aria-label="Share" title="Copy this row as a riddle" on.click={await share()}>
+  <button aria-label="Share" data-tip="Copy this row as a riddle" on.click={await share()}>
     <Icon name={icons.share_2}/>
     <span class="wide-only">"Share"</span>
   </button>

@@ -4,64 +4,38 @@ import ./commands
 import ./game
 
 pub view Toolbar() {
-  live sound_label = if chimes.is_on { "Mute" } else { "Unmute" }
-
   <div class="toolbar">
-    <label title="Bring the lamps together, or part them">
+    <label>
       "Lamps"
       <input
         type="range"
         min="0"
         max="100"
+        data-tip="Bring the lamps together, or part them"
         value={game.spread_percent}
         on.input={game.spread_lamps(value)}
       />
     </label>
-    <button
-      class="ghost icon"
-      aria-label="Undo"
-      title="Undo"
-      disabled={not game.history.can_undo()}
-      on.click={game.step_back()}
-    >
+    <Tool label="Undo" disabled={not game.history.can_undo()} on.click={game.step_back()}>
       <Icon name={icons.undo_2}/>
-    </button>
-    <button
-      class="ghost icon"
-      aria-label="Redo"
-      title="Redo"
-      disabled={not game.history.can_redo()}
-      on.click={game.step_forward()}
-    >
+    </Tool>
+    <Tool label="Redo" disabled={not game.history.can_redo()} on.click={game.step_forward()}>
       <Icon name={icons.redo_2}/>
-    </button>
-    <button
-      class="ghost icon"
-      aria-label="Clear the stage"
-      title="Clear the stage"
-      on.click={game.clear()}
-    >
-      <Icon name={icons.eraser}/>
-    </button>
+    </Tool>
+    <Tool label="Clear the stage" on.click={game.clear()}><Icon name={icons.eraser}/></Tool>
     <button class="hint" on.click={game.take_hint()}>
       <Icon name={icons.lightbulb}/>
       if game.draft.next_hint(game.show) is none { "Reveal" } else { "Hint" }
     </button>
-    <button
-      class="ghost icon"
-      aria-label={@sound_label}
-      title={@sound_label}
-      on.click={chimes.toggle()}
-    >
+    <Tool label={if chimes.is_on { "Mute" } else { "Unmute" }} on.click={chimes.toggle()}>
       <Icon name={if chimes.is_on { icons.volume_2 } else { icons.volume_x }}/>
-    </button>
-    <button
-      class="ghost icon"
-      aria-label="How to play"
-      title="How to play"
-      on.click={commands.obey(:help)}
-    >
+    </Tool>
+    <Tool label="How to play" on.click={commands.obey(:help)}>
       <Icon name={icons.circle_question_mark}/>
-    </button>
+    </Tool>
   </div>
+}
+
+view Tool(label: Str, children: view(), ...button) {
+  <button class="ghost icon" aria-label={label} data-tip={label} ...>children()</button>
 }
