@@ -39,7 +39,7 @@ pub data Scene {
 
 pub const applause_length = 4.5
 const glass_speed = 13.0
-const lamp_speed = 4.0
+const lamp_speed = 2.6
 
 pub fn Scene.follow(edit self, cue: Cue, seconds: F64) {
   @follow_glasses(cue, glass_speed * seconds)
