@@ -1,6 +1,6 @@
 // The row of glass letters, and the shadows that it casts.
 import json { Json }
-import ./light { Lamp, Tint }
+import ./light { Lamp, Tint, trio_of }
 import ./spelling { Letter, Word }
 
 // The id lets the page follow a glass as it moves.
@@ -32,13 +32,19 @@ pub type Row { pub readonly stands: Size, pub readonly glasses: List<Glass> }
   claim every later in 0..@glasses.size {
     every earlier in 0..later { @glasses[earlier].id != @glasses[later].id }
   }
+  claim every method { @stands == old @stands }
 
 pub Row is Json
 
-pub fn Row.new(stands: Size) -> Row { Row { stands, glasses: [] } }
+pub fn Row.new(stands: Size) -> Row {
+  claim result.stands == stands and result.glasses.is_empty()
+
+  Row { stands, glasses: [] }
+}
 
 pub fn Row.holding(stands: Size, glasses: [Glass]) -> Row {
   require glasses.size <= stands
+  claim result.stands == stands and result.glasses.size == glasses.size
   claim every lamp: Lamp { cast_by(result.glasses, lamp) == cast_by(glasses, lamp) }
 
   Row { stands, glasses: List.filled_by(glasses.size, id => Glass { ..glasses[id], id }) }
@@ -53,6 +59,16 @@ pub fn Row.insert(edit self, at: Size, letter: Letter, tint: Tint) {
   claim fails == (old @glasses.size == @stands)
   claim if fails { identical(self, old self) }
   claim if succeeds { @glasses[at].letter == letter and @glasses[at].tint == tint }
+  claim if succeeds { without(@glasses, at) == old @glasses }
+
+  // Each shadow that the glass is in gains its letter, and is otherwise as it was.
+  claim every lamp: Lamp {
+    if succeeds and tint.blocks(lamp) {
+      cast_by(@glasses, lamp)
+        == cast_by(old @glasses[..at], lamp) + [letter] + cast_by(old @glasses[at..], lamp)
+    }
+  }
+
   claim every lamp: Lamp {
     tint.blocks(lamp) or cast_by(@glasses, lamp) == cast_by(old @glasses, lamp)
   }
@@ -74,6 +90,9 @@ pub fn Row.move(edit self, from: Size, to: Size) {
   claim @glasses[to] == old @glasses[from]
   claim is_permutation(@glasses, old @glasses)
 
+  // The other glasses keep their order.
+  claim without(@glasses, to) == without(old @glasses, from)
+
   glass = @glasses.remove(from)
   @glasses.insert(to, glass)
 }
@@ -87,6 +106,16 @@ pub fn Row.toggle(edit self, at: Size, lamp: Lamp) {
     @glasses[at].tint.blocks(lamp) != old @glasses[at].tint.blocks(lamp)
   }
 
+  // Only this glass's tint changes, so the shadow gains or loses just its letter.
+  claim @glasses
+    == (old @glasses).with_item_at(at, Glass { ..old @glasses[at], tint: @glasses[at].tint })
+  claim if succeeds {
+    cast_by(@glasses, lamp)
+      == cast_by(old @glasses[..at], lamp)
+        + (if old @glasses[at].tint.blocks(lamp) { [] } else { [old @glasses[at].letter] })
+        + cast_by(old @glasses[at + 1..], lamp)
+  }
+
   // Work on one word never spoils the other two.
   claim every other: Lamp {
     other == lamp or cast_by(@glasses, other) == cast_by(old @glasses, other)
@@ -98,6 +127,7 @@ pub fn Row.toggle(edit self, at: Size, lamp: Lamp) {
 // Empties one lamp's shadow, and takes away any glass that only that lamp used.
 pub fn Row.wash(edit self, lamp: Lamp) {
   claim cast_by(@glasses, lamp).size == 0
+  claim @glasses == washed(old @glasses, lamp)
   claim every other: Lamp {
     other == lamp or cast_by(@glasses, other) == cast_by(old @glasses, other)
   }
@@ -113,3 +143,13 @@ pub fn Row.wash(edit self, lamp: Lamp) {
 
   @glasses = kept
 }
+
+// The glass that the other lamps use, in its order, and no longer blocking this one.
+pub spec fn washed(glasses: [Glass], lamp: Lamp) -> [Glass] {
+  glasses.flat_map(glass => {
+    others = trio_of(other => other != lamp and glass.tint.blocks(other))
+    if Tint.blocking(others) is some(tint) { [Glass { ..glass, tint }] } else { [] }
+  })
+}
+
+pub spec fn without(glasses: [Glass], at: Int) -> [Glass] { glasses[..at] + glasses[at + 1..] }
