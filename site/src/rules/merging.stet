@@ -1,8 +1,9 @@
-// Merges three words into one row. A table of costs only suggests which letter to place next, so a
-// mistake in it could make the row longer, but could never misspell a shadow.
+// Merges three words into one row. A table of costs says which letter to place next.
 import ./light { Lamp, Tint, Trio, trio_of }
 import ./rows { Glass, cast_by }
 import ./spelling { Letter, Word }
+
+part proofs/merging
 
 // How many letters of each word are in the row so far.
 type Placed = Trio<Size>
@@ -10,6 +11,13 @@ type Placed = Trio<Size>
 // Returns a shortest row that casts the three words.
 pub fn merge(words: Trio<Word>) -> List<Glass> {
   claim every lamp: Lamp { cast_by(result, lamp) == words.at(lamp) }
+  claim every other: List<Glass> {
+    if casts(other, words) { result.size <= other.size }
+  } by {
+    no_row_is_shorter(words, other)
+  }
+
+  claim result.size == fewest_stands(words)
 
   costs = costs_of(words)
   var glasses = List<Glass>(), placed = Placed { red: 0, green: 0, blue: 0 }
@@ -18,6 +26,8 @@ pub fn merge(words: Trio<Word>) -> List<Glass> {
       placed.at(lamp) <= words.at(lamp).size
         and cast_by(glasses, lamp) == words.at(lamp)[..placed.at(lamp)]
     }
+
+    invariant glasses.size + stands_left(words, placed) == fewest_stands(words)
 
     takers = trio_of(lamp => next_letter(words, placed, lamp) == step.letter)
     tint = Tint.blocking(takers) else panic("a step's letter is next in some word")
@@ -29,7 +39,20 @@ pub fn merge(words: Trio<Word>) -> List<Glass> {
 }
 
 // The size of the row that `merge` would return.
-pub fn stands_needed(words: Trio<Word>) -> Int { costs_of(words)[0] }
+pub fn stands_needed(words: Trio<Word>) -> Int {
+  claim result == fewest_stands(words)
+
+  costs_of(words)[0]
+}
+
+pub spec fn casts(glasses: [Glass], words: Trio<Word>) -> Bool {
+  every lamp: Lamp { cast_by(glasses, lamp) == words.at(lamp) }
+}
+
+// The claims of `merge` show that this is the size of a shortest row that casts the words.
+pub spec fn fewest_stands(words: Trio<Word>) -> Int {
+  stands_left(words, Placed { red: 0, green: 0, blue: 0 })
+}
 
 fn next_letter(words: Trio<Word>, placed: Placed, lamp: Lamp) -> Letter? {
   words.at(lamp).get(placed.at(lamp))
@@ -44,6 +67,13 @@ fn after(words: Trio<Word>, placed: Placed, letter: Letter) -> Placed {
 data Step { letter: Letter, cost: Int }
 
 fn cheapest_step(words: Trio<Word>, costs: [Int], placed: Placed) -> Step? {
+  proved require is_within(words, placed)
+  proved require is_right_from(words, costs, placed.red, placed.green, placed.blue + 1)
+  claim (result?.cost else 0) == stands_left(words, placed)
+  claim if result is some(step) {
+    step.cost == 1 + stands_left(words, after(words, placed, step.letter))
+  }
+
   steps = trio_of(lamp => next_letter(words, placed, lamp).map(letter => {
     Step { letter, cost: 1 + costs[cell(words, after(words, placed, letter))] }
   }))
@@ -58,11 +88,27 @@ fn cheaper(first: Step?, second: Step?) -> Step? {
 
 // For each way of being partway through the words, the fewest stands that finish them.
 fn costs_of(words: Trio<Word>) -> List<Int> {
+  claim is_right_from(words, result, 0, 0, 0)
+
   var costs = List.filled((words.red.size + 1) * (words.green.size + 1) * (words.blue.size + 1), 0)
-  for red in reverse 0..=words.red.size {
-    for green in reverse 0..=words.green.size {
-      for blue in reverse 0..=words.blue.size {
+  for red in reverse 0..words.red.size + 1 {
+    invariant is_right_from(words, costs, red, 0, 0)
+
+    for green in reverse 0..words.green.size + 1 {
+      invariant is_right_from(words, costs, red, green, 0)
+
+      for blue in reverse 0..words.blue.size + 1 {
+        invariant is_right_from(words, costs, red, green, blue)
+
         placed = Placed { red, green, blue }
+        prove every other: Placed {
+          if is_within(words, other) and other != placed {
+            index_of(words, other) != index_of(words, placed)
+          }
+        } by {
+          cells_differ(words, other, placed)
+        }
+
         costs[cell(words, placed)] = cheapest_step(words, costs, placed)?.cost else 0
       }
     }

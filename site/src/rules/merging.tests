@@ -9,6 +9,7 @@ fn merged(red: Str, green: Str, blue: Str) -> Text {
 expect merged("CRANE", "RAKE", "GRAPE") == "CGRANKPE"
 expect merged("OWL", "AXE", "FIG") == "OWLAXEFIG"
 expect merged("APPLE", "APPLE", "APPLE") == "APPLE"
+expect merged("CRICKET", "TERMITE", "TERRIER").size == 13
 expect merged("AB", "BA", "") == "ABA"
 expect merged("", "", "") == ""
 
