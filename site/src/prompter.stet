@@ -16,11 +16,11 @@ pub view Prompter() {
       match game.refusal {
         some(:no_free_stand) if not game.is_solved => {
           <strong>"{explain(:no_free_stand)} "</strong>
-          {advice(game.bill, game.show, game.draft)}
+          {advice(game.show, game.draft)}
         }
         some(refusal) => <strong>{explain(refusal)}</strong>
         none if game.is_solved => "{review(game.show, game.draft)}"
-        none => "{advice(game.bill, game.show, game.draft)}"
+        none => "{advice(game.show, game.draft)}"
       }
     </p>
     if game.is_solved { <Exits/> }

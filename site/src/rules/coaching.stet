@@ -3,7 +3,7 @@ import ./drafts { Draft }
 import ./light { Lamp, Trio }
 import ./merging { stands_needed }
 import ./rows { Refusal }
-import ./shows { Bill, Show }
+import ./shows { Show }
 import ./spelling { Word, spell }
 
 pub table explain(refusal: Refusal) -> Str {
@@ -12,7 +12,7 @@ pub table explain(refusal: Refusal) -> Str {
 }
 
 // A spoiled shadow comes first, then a word that's under way, and then a lamp with no word.
-pub fn advice(bill: Bill, show: Show, draft: Draft) -> Text {
+pub fn advice(show: Show, draft: Draft) -> Text {
   unfinished = Lamp.all.filter(lamp => not show.is_listed(lamp, draft.row.shadow(lamp)))
   under_way = unfinished.filter_map(lamp => draft.picks.at(lamp).map(word => (lamp, word)))
   for (lamp, word) in under_way {
@@ -24,7 +24,7 @@ pub fn advice(bill: Bill, show: Show, draft: Draft) -> Text {
 
   if under_way.first() is some((lamp, word)) { return advice_on_word(show, draft, lamp, word) }
   lamp = unfinished.first() else return ""
-  request = bill.subjects.at(lamp).request
+  request = show.bill.subjects.at(lamp).request
   if draft.row.glasses.is_empty() {
     return "Pick {request} for the {lamp.name} lamp, or start with any list."
   }

@@ -9,7 +9,7 @@ fn advice_for(picks: [Str], notation: Str) -> Text {
     picks: trio_of(lamp => picks.get(Int(lamp)).map(word_of)),
   }
 
-  advice(season[0].bill, Show(season[0].bill), draft)
+  advice(Show(season[0].bill), draft)
 }
 
 expect advice_for([], "").starts_with("Pick a bird for the red lamp")

@@ -1,6 +1,6 @@
 // A show is one puzzle: three lists of answers, and a number of stands.
 import ./light { Lamp, Trio, trio_of }
-import ./merging { merge, stands_needed }
+import ./merging { fewest_stands, merge, no_row_is_shorter, stands_needed }
 import ./rows { Glass, cast_by, shadow }
 import ./spelling { Word }
 import ./subjects { Subject }
@@ -17,14 +17,21 @@ pub fn are_different(trio: Trio<Subject>) -> Bool {
 }
 
 pub type Show {
+  pub readonly bill: Bill,
   pub readonly lists: Trio<List<Word>>,
   pub readonly stands: Size,
   // This is the row that the game merged itself, from the trio that needs the fewest stands.
   pub readonly house_row: List<Glass>,
   pub readonly fitting_trios: Int,
 }
+  claim every lamp: Lamp { @lists.at(lamp) == @bill.subjects.at(lamp).answers() }
+  claim @stands == @house_row.size + @bill.spare
   // No show is impossible.
   claim is_answer(@lists, @stands, @house_row)
+  // No answer is shorter than the game's own, whichever listed words it casts.
+  claim every glasses: List<Glass> {
+    if is_answer(@lists, @stands, glasses) { @house_row.size <= glasses.size }
+  }
 
 spec fn is_answer(lists: Trio<List<Word>>, stands: Int, glasses: [Glass]) -> Bool {
   glasses.size <= stands and every lamp: Lamp {
@@ -33,7 +40,9 @@ spec fn is_answer(lists: Trio<List<Word>>, stands: Int, glasses: [Glass]) -> Boo
 }
 
 pub fn Show.new(bill: Bill) -> Show {
-  claim result.stands == result.house_row.size + bill.spare
+  claim result.bill == bill
+  claim result.fitting_trios
+    == all_trios(result.lists).count(trio => fewest_stands(trio) <= result.stands)
 
   lists = trio_of(lamp => bill.subjects.at(lamp).answers())
   trios = all_trios(lists)
@@ -41,17 +50,73 @@ pub fn Show.new(bill: Bill) -> Show {
   fewest = needs.min() else panic("no list is empty")
   house_row = merge(trios[needs.find(fewest) else panic("the least is in the list")])
   stands = house_row.size + bill.spare
-  Show { lists, stands, house_row, fitting_trios: needs.count(need => need <= stands) }
+  prove every glasses: List<Glass> {
+    if is_answer(lists, stands, glasses) { fewest <= glasses.size }
+  } by {
+    no_answer_is_shorter(lists, stands, glasses, fewest)
+  }
+
+  Show { bill, lists, stands, house_row, fitting_trios: needs.count(need => need <= stands) }
+}
+
+proof fn no_answer_is_shorter(lists: Trio<List<Word>>, stands: Int, glasses: [Glass], fewest: Int) {
+  require is_answer(lists, stands, glasses)
+  require every trio: Trio<Word> {
+    if is_from(lists, trio) { fewest <= fewest_stands(trio) }
+  }
+
+  claim fewest <= glasses.size
+
+  words =
+    trio_of(lamp => lists.at(lamp).first_where(word => cast_by(glasses, lamp) == word) else Word())
+  no_row_is_shorter(words, glasses)
+}
+
+spec fn is_from(lists: Trio<List<Word>>, trio: Trio<Word>) -> Bool {
+  every lamp: Lamp { lists.at(lamp).has(trio.at(lamp)) }
 }
 
 fn all_trios(lists: Trio<List<Word>>) -> List<Trio<Word>> {
-  claim every trio in result {
-    every lamp: Lamp { lists.at(lamp).has(trio.at(lamp)) }
+  claim every trio in result { is_from(lists, trio) }
+  claim every trio: Trio<Word> {
+    if is_from(lists, trio) { result.has(trio) }
   }
 
-  lists.red.flat_map(red => {
-    lists.green.flat_map(green => lists.blue.map(blue => Trio { red, green, blue }))
-  })
+  claim result.size == lists.red.size * lists.green.size * lists.blue.size
+
+  var trios = List<Trio<Word>>()
+  for at, red in lists.red {
+    invariant trios.size == at * (lists.green.size * lists.blue.size)
+    invariant every trio: Trio<Word> {
+      if is_from(lists, trio) and lists.red[..at].has(trio.red) { trios.has(trio) }
+    }
+
+    trios.append(trios_with(lists, red))
+  }
+
+  trios
+}
+
+fn trios_with(lists: Trio<List<Word>>, red: Word) -> List<Trio<Word>> {
+  claim every trio: Trio<Word> {
+    if is_from(lists, trio) and trio.red == red { result.has(trio) }
+  }
+
+  claim result.size == lists.green.size * lists.blue.size
+
+  var trios = List<Trio<Word>>()
+  for at, green in lists.green {
+    invariant trios.size == at * lists.blue.size
+    invariant every trio: Trio<Word> {
+      if is_from(lists, trio) and trio.red == red and lists.green[..at].has(trio.green) {
+        trios.has(trio)
+      }
+    }
+
+    trios.append(lists.blue.map(blue => Trio { red, green, blue }))
+  }
+
+  trios
 }
 
 pub fn Show.is_listed(self, lamp: Lamp, word: Word) -> Bool { @lists.at(lamp).has(word) }
@@ -67,6 +132,12 @@ pub fn Show.accepts(self, glasses: [Glass]) -> Bool {
 pub fn Show.stars(self, glasses: [Glass]) -> Stars {
   claim (result > 0) == @accepts(glasses)
   claim (result == 3) == (@accepts(glasses) and glasses.size <= @house_row.size)
+  claim if result > 0 { result == 3 - (glasses.size - @house_row.size) }
+
+  // The page says of three stars that no row is shorter.
+  claim every other: List<Glass> {
+    if result == 3 and is_answer(@lists, @stands, other) { glasses.size <= other.size }
+  }
 
   if not @accepts(glasses) { return 0 }
   extra = glasses.size - @house_row.size

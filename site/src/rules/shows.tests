@@ -11,6 +11,18 @@ test "a bird, a tool and a fruit get nine stands" {
   expect spell(show.house_row.map(glass => glass.letter)) == "CRDANKTE"
 }
 
+// The claims say nothing of a show whose staging panics.
+test "any subject can be staged, for any lamp" {
+  first = each(0..Subject.all.size)
+  subjects = trio_of(lamp => Subject.all[(first + Int(lamp) * 7) % Subject.all.size])
+  show = Show(Bill { subjects, spare: 0 })
+  expect show.stars(show.house_row) == 3
+  for lamp in Lamp.all {
+    cast = spell(shadow(show.house_row, lamp))
+    expect " {subjects.at(lamp).listing} ".contains(" {cast} ")
+  }
+}
+
 test "every trio that fits is accepted, and no other" {
   show = Show(bill)
   expect all_trios(show.lists).count(trio => show.accepts(merge(trio))) == 135

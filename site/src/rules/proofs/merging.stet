@@ -61,7 +61,7 @@ spec fn is_right_from(words: Trio<Word>, costs: [Int], red: Int, green: Int, blu
   }
 }
 
-proof fn no_row_is_shorter(words: Trio<Word>, glasses: [Glass]) {
+pub proof fn no_row_is_shorter(words: Trio<Word>, glasses: [Glass]) {
   require casts(glasses, words)
   claim fewest_stands(words) <= glasses.size
 
