@@ -2,9 +2,11 @@
 import json { Json }
 import ./light { Lamp, Tint, Trio, trio_of }
 import ./matching { Match, line_up, strays }
-import ./rows { Row, cast_by, shadow }
+import ./rows { Glass, Row, cast_by, shadow, washed, without }
 import ./shows { Show, Stars }
 import ./spelling { Letter, Word }
+
+const smoked = Tint { red: true, green: true, blue: true }
 
 // The picks only guide the player. It's the row alone that's judged.
 pub data Draft {
@@ -20,6 +22,8 @@ pub fn Draft.new(stands: Size) -> Draft { Draft { row: Row(stands) } }
 // The game's own answer, for a player who gives up.
 pub fn Draft.revealed(show: Show) -> Draft {
   claim show.accepts(result.row.glasses)
+  claim result.stars(show) == 0
+  claim result.suits(show)
 
   picks = trio_of(lamp => some(shadow(show.house_row, lamp)))
   Draft { row: Row.holding(show.stands, show.house_row), picks, has_peeked: true }
@@ -44,18 +48,34 @@ pub fn Draft.strays(self, show: Show, lamp: Lamp) -> List<Size> {
 
 // Starts a lamp on a new word. In an empty row there's nothing to merge, so it's laid out whole.
 pub fn Draft.pick(edit self, lamp: Lamp, word: Word) {
+  spec starts_over = old @picks.at(lamp) != word and cast_by(old @row.glasses, lamp) != word
+  spec kept = washed(old @row.glasses, lamp)
   claim keeps_other_shadows(old @row, @row, lamp)
+  claim @picks.at(lamp) == word and keeps_the_rest(old self, self, lamp)
+  claim fails == (starts_over and kept.size == 0 and word.size > @row.stands)
+  claim if not starts_over { @row == old @row }
+  claim if starts_over and kept.size > 0 { @row.glasses == kept }
+  claim if succeeds and starts_over and kept.size == 0 {
+    cast_by(@row.glasses, lamp) == word and @row.glasses.size == word.size
+  }
 
   if @picks.at(lamp) == word { return }
   @picks.at(lamp) = word
   if @row.shadow(lamp) != word { @row.wash(lamp) }
   if @row.glasses.is_empty() {
-    for letter in word { @row.insert(@row.glasses.size, letter, Tint.only(lamp)) }
+    for at, letter in word {
+      invariant @row.glasses.size == at and cast_by(@row.glasses, lamp) == word[..at]
+
+      @row.insert(at, letter, Tint.only(lamp))
+    }
   }
 }
 
 pub fn Draft.put_back(edit self, lamp: Lamp) {
   claim keeps_other_shadows(old @row, @row, lamp)
+  claim @picks.at(lamp) is none and keeps_the_rest(old self, self, lamp)
+  claim cast_by(@row.glasses, lamp).size == 0
+  claim @row.glasses == washed(old @row.glasses, lamp)
 
   @picks.at(lamp) = none
   @row.wash(lamp)
@@ -65,6 +85,9 @@ pub fn Draft.put_back(edit self, lamp: Lamp) {
 // place, and otherwise gets its own, just after the letters that come before it.
 pub fn Draft.place(edit self, lamp: Lamp, position: Size) {
   claim keeps_other_shadows(old @row, @row, lamp)
+  claim fails == old @is_out_of_stands(lamp, position)
+  claim if fails or not old @lacks(lamp, position) { self == old self }
+  claim if succeeds and old @lacks(lamp, position) { is_placed(old self, self, lamp, position) }
 
   word = @picks.at(lamp) else return
   matches = @matches(lamp)
@@ -81,11 +104,27 @@ pub fn Draft.place(edit self, lamp: Lamp, position: Size) {
 // A typed letter goes to the first picked word that lacks it. If none does, it joins the end of the
 // row as smoked glass, which blocks every lamp until the player tints it.
 pub fn Draft.type_letter(edit self, letter: Letter) {
+  claim every lamp: Lamp {
+    every position: Size {
+      if old @is_first_to_lack(lamp, position, letter) {
+        fails == old @is_out_of_stands(lamp, position)
+          and (fails or is_placed(old self, self, lamp, position))
+      }
+    }
+  }
+
+  claim if every lamp: Lamp { not old @wants(lamp, letter) } {
+    fails == (old @row.glasses.size == @row.stands)
+      and (fails or is_inserted(old @row, @row, old @row.glasses.size, letter, smoked))
+  }
+
+  claim if fails { self == old self } else { changes_only_glass(old self, self) }
+
   for lamp in Lamp.all {
     if @first_lacking(lamp, letter) is some(position) { return @place(lamp, position) }
   }
 
-  @row.insert(@row.glasses.size, letter, Tint { red: true, green: true, blue: true })
+  @row.insert(@row.glasses.size, letter, smoked)
 }
 
 fn Draft.first_lacking(self, lamp: Lamp, letter: Letter) -> Size? {
@@ -105,8 +144,77 @@ pub fn Draft.next_hint(self, show: Show) -> (Lamp, Word)? {
 
 // The trio that the game has revealed earns nothing.
 pub fn Draft.stars(self, show: Show) -> Stars {
+  spec is_revealed = @has_peeked
+    and every lamp: Lamp { cast_by(@row.glasses, lamp) == cast_by(show.house_row, lamp) }
+  claim result == if is_revealed { 0 } else { show.stars(@row.glasses) }
+
   is_house_trio = Lamp.all.all(lamp => @row.shadow(lamp) == shadow(show.house_row, lamp))
   if @has_peeked and is_house_trio { 0 } else { show.stars(@row.glasses) }
+}
+
+// The lamp's word has a letter at this position, and its tile hasn't been pressed.
+spec fn Draft.lacks(self, lamp: Lamp, position: Int) -> Bool {
+  @matches(lamp).get(position) is some(:shareable(_) | :missing)
+}
+
+spec fn Draft.lacks_letter(self, lamp: Lamp, position: Int, letter: Letter) -> Bool {
+  @lacks(lamp, position) and @picks.at(lamp) is some(word) and word.get(position) == letter
+}
+
+spec fn Draft.wants(self, lamp: Lamp, letter: Letter) -> Bool {
+  any position: Size { @lacks_letter(lamp, position, letter) }
+}
+
+spec fn Draft.is_first_to_lack(self, lamp: Lamp, position: Size, letter: Letter) -> Bool {
+  @lacks_letter(lamp, position, letter)
+    and (every earlier in 0..position { not @lacks_letter(lamp, earlier, letter) })
+    and every other: Lamp { Int(other) >= Int(lamp) or not @wants(other, letter) }
+}
+
+spec fn Draft.is_out_of_stands(self, lamp: Lamp, position: Size) -> Bool {
+  @matches(lamp).get(position) is some(:missing) and @row.glasses.size == @row.stands
+}
+
+// A gold tile has tinted the glass that it matched. A dashed one has put a new glass between those
+// of the letters before it and those of the letters after it.
+spec fn is_placed(before: Draft, after: Draft, lamp: Lamp, position: Size) -> Bool {
+  word = before.picks.at(lamp) else return false
+  matches = before.matches(lamp)
+  if not changes_only_glass(before, after) { return false }
+  if matches[position] is :shareable(stand) { return is_shared(before.row, after.row, stand, lamp) }
+  any stand in 0..after.row.glasses.size {
+    is_inserted(before.row, after.row, stand, word[position], Tint.only(lamp))
+      and every at, found in matches {
+        if found.stand() is some(other) { (at < position) == (other < stand) }
+      }
+  }
+}
+
+spec fn is_shared(before: Row, after: Row, stand: Size, lamp: Lamp) -> Bool {
+  (glass, tint) = (before.glasses[stand], after.glasses[stand].tint)
+  after.glasses == before.glasses.with_item_at(stand, Glass { ..glass, tint })
+    and every other: Lamp {
+      tint.blocks(other) == (other == lamp or glass.tint.blocks(other))
+    }
+}
+
+spec fn is_inserted(before: Row, after: Row, stand: Int, letter: Letter, tint: Tint) -> Bool {
+  after.glasses.get(stand) is some(glass)
+    and glass.letter == letter
+    and glass.tint == tint
+    and without(after.glasses, stand) == before.glasses
+}
+
+spec fn changes_only_glass(before: Draft, after: Draft) -> Bool {
+  after == Draft { ..before, row: after.row } and after.row.stands == before.row.stands
+}
+
+spec fn keeps_the_rest(before: Draft, after: Draft, lamp: Lamp) -> Bool {
+  after.row.stands == before.row.stands
+    and after.has_peeked == before.has_peeked
+    and every other: Lamp {
+      other == lamp or after.picks.at(other) == before.picks.at(other)
+    }
 }
 
 spec fn keeps_other_shadows(before: Row, after: Row, lamp: Lamp) -> Bool {
