@@ -1,10 +1,12 @@
 // The player's work on a show: a row, and the word that they're aiming at with each lamp.
 import json { Json }
 import ./light { Lamp, Tint, Trio, trio_of }
-import ./matching { Match, line_up, strays }
+import ./matching { Match, cast_count, is_alignment, is_best_alignment, line_up, strays }
 import ./rows { Glass, Row, cast_by, shadow, washed, without }
 import ./shows { Show, Stars }
 import ./spelling { Letter, Word }
+
+part proofs/drafts
 
 const smoked = Tint { red: true, green: true, blue: true }
 
@@ -36,6 +38,21 @@ pub fn Draft.suits(self, show: Show) -> Bool {
 }
 
 pub fn Draft.matches(self, lamp: Lamp) -> List<Match> {
+  claim if @picks.at(lamp) is some(word) {
+    is_best_alignment(word, @row.glasses, lamp, result)
+  } else {
+    result.is_empty()
+  }
+
+  // Once every tile is pressed, a shadow that's unspoiled is the word.
+  claim if @picks.at(lamp) is some(word)
+      and (every found in result { found is :cast(_) })
+      and cast_by(@row.glasses, lamp).size <= cast_count(result) {
+    cast_by(@row.glasses, lamp) == word
+  } by {
+    cast_letters_spell(@picks.at(lamp) else Word(), @row.glasses, lamp, result, 0, 0)
+  }
+
   word = @picks.at(lamp) else return []
   line_up(word, @row.glasses, lamp)
 }
@@ -54,7 +71,10 @@ pub fn Draft.pick(edit self, lamp: Lamp, word: Word) {
   claim @picks.at(lamp) == word and keeps_the_rest(old self, self, lamp)
   claim fails == (starts_over and kept.size == 0 and word.size > @row.stands)
   claim if not starts_over { @row == old @row }
-  claim if starts_over and kept.size > 0 { @row.glasses == kept }
+  claim if starts_over and kept.size > 0 {
+    @row.glasses == kept and cast_by(@row.glasses, lamp).size == 0
+  }
+
   claim if succeeds and starts_over and kept.size == 0 {
     cast_by(@row.glasses, lamp) == word and @row.glasses.size == word.size
   }
@@ -88,6 +108,15 @@ pub fn Draft.place(edit self, lamp: Lamp, position: Size) {
   claim fails == old @is_out_of_stands(lamp, position)
   claim if fails or not old @lacks(lamp, position) { self == old self }
   claim if succeeds and old @lacks(lamp, position) { is_placed(old self, self, lamp, position) }
+
+  // Whatever order the tiles are pressed in, each adds a letter, and none spoils the shadow.
+  claim if succeeds and old @lacks(lamp, position) {
+    cast_by(@row.glasses, lamp).size == cast_by(old @row.glasses, lamp).size + 1
+  }
+
+  claim if succeeds and old @is_unspoiled(lamp) { @is_unspoiled(lamp) } by {
+    if old @lacks(lamp, position) { placing_casts_more(old self, self, lamp, position) }
+  }
 
   word = @picks.at(lamp) else return
   matches = @matches(lamp)
@@ -171,6 +200,11 @@ spec fn Draft.is_first_to_lack(self, lamp: Lamp, position: Size, letter: Letter)
     and every other: Lamp { Int(other) >= Int(lamp) or not @wants(other, letter) }
 }
 
+// Every letter in the shadow has a pressed tile of its own.
+spec fn Draft.is_unspoiled(self, lamp: Lamp) -> Bool {
+  cast_by(@row.glasses, lamp).size <= cast_count(@matches(lamp))
+}
+
 spec fn Draft.is_out_of_stands(self, lamp: Lamp, position: Size) -> Bool {
   @matches(lamp).get(position) is some(:missing) and @row.glasses.size == @row.stands
 }
@@ -184,9 +218,13 @@ spec fn is_placed(before: Draft, after: Draft, lamp: Lamp, position: Size) -> Bo
   if matches[position] is :shareable(stand) { return is_shared(before.row, after.row, stand, lamp) }
   any stand in 0..after.row.glasses.size {
     is_inserted(before.row, after.row, stand, word[position], Tint.only(lamp))
-      and every at, found in matches {
-        if found.stand() is some(other) { (at < position) == (other < stand) }
-      }
+      and is_between(matches, position, stand)
+  }
+}
+
+spec fn is_between(matches: [Match], position: Size, stand: Int) -> Bool {
+  every at, found in matches {
+    if found.stand() is some(other) { (at < position) == (other < stand) }
   }
 }
 

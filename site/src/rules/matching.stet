@@ -18,10 +18,7 @@ pub fn Match.stand(self) -> Size? {
 // Returns a match for each letter, and their stands run from left to right. It keeps as much of the
 // lamp's shadow as it can, and then shares as much other glass as it can.
 pub fn line_up(word: [Letter], glasses: [Glass], lamp: Lamp) -> List<Match> {
-  claim is_alignment(word, glasses, lamp, result)
-  claim every other: List<Match> {
-    if is_alignment(word, glasses, lamp, other) { not is_better(other, result) }
-  }
+  claim is_best_alignment(word, glasses, lamp, result)
 
   scores = scores_of(word, glasses, lamp)
   var matches = List<Match>(), stand = 0
@@ -72,7 +69,18 @@ pub spec fn is_alignment(word: [Letter], glasses: [Glass], lamp: Lamp, matches: 
   }
 }
 
-pub spec fn is_better(first: [Match], second: [Match]) -> Bool {
+pub spec fn is_best_alignment(
+  word: [Letter],
+  glasses: [Glass],
+  lamp: Lamp,
+  matches: [Match],
+) -> Bool {
+  is_alignment(word, glasses, lamp, matches) and every other: List<Match> {
+    if is_alignment(word, glasses, lamp, other) { not is_better(other, matches) }
+  }
+}
+
+spec fn is_better(first: [Match], second: [Match]) -> Bool {
   if cast_count(first) != cast_count(second) { return cast_count(first) > cast_count(second) }
   shareable_count(first) > shareable_count(second)
 }
