@@ -9,6 +9,7 @@ import ./performance { Performance }
 import ./rules/program { code_of, parse_code }
 
 live requested = parse_code(router.query("show") else "")
+live is_playing = @requested is some(bill) and game.is_open(bill)
 
 task follow_the_address {
   restart on @requested
@@ -18,10 +19,10 @@ task follow_the_address {
 }
 
 view Page() {
-  <div class="dark" on.keydown={if @requested is not none { commands.hear(event) }}>
+  <div class="dark" on.keydown={if @is_playing { commands.hear(event) }}>
     if @requested is none {
       <Lobby/>
-    } else if @requested == game.bill {
+    } else if @is_playing {
       <Performance key={code_of(game.bill)}/>
     }
     <toasts.ToastList/>

@@ -54,7 +54,7 @@ view Answer(lamp: Lamp, word: Word, others: List<Glass>) {
     class="plain answer"
     aria-label={spell(word)}
     aria-pressed={game.draft.picks.at(lamp) == word}
-    on.click={game.pick(lamp, word)}
+    on.click={game.make(:pick(lamp, word))}
   >
     for position, found in line_up(word, others, lamp) key position {
       <span class.shared={found is not :missing}>{Char(word[position])}</span>
@@ -69,7 +69,7 @@ view Tiles(lamp: Lamp, word: Word) {
       class.cast={found is :cast(_)}
       class.missing={found is :missing}
       aria-label="{Char(word[position])}, letter {position + 1} of {spell(word)}, {effect_of(found)}"
-      on.click={game.place(lamp, position)}
+      on.click={game.make(:place(lamp, position))}
     >
       {Char(word[position])}
     </button>
@@ -77,7 +77,7 @@ view Tiles(lamp: Lamp, word: Word) {
   <button
     class="ghost icon put-back"
     aria-label="Put back {spell(word)}"
-    on.click={game.put_back(lamp)}
+    on.click={game.make(:put_back(lamp))}
   >
     <Icon name={icons.x}/>
   </button>

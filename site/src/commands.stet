@@ -30,7 +30,7 @@ pub fn hear(event: KeyEvent) {
   if @listener.press(event, all) is some(order) { return obey(order) }
   if typed_letter(event) is some(letter) {
     event.prevent_default()
-    game.type_letter(letter)
+    game.make(:type_letter(letter))
   }
 }
 

@@ -1,15 +1,13 @@
 // The state of the show that's being played, and the moves that change it.
 import locale
 import time
-import extra/undo
 import ./chimes
 import ./progress
-import ./rules/drafts { Draft }
 import ./rules/light { Lamp, trio_of }
+import ./rules/plays { Move, Play }
 import ./rules/program { nightly, place_in_season, season }
 import ./rules/rows { Refusal }
 import ./rules/shows { Bill, Show }
-import ./rules/spelling { Letter, Word }
 import ./theater { prefers_stillness }
 
 pub var tonight = bill_for_today()
@@ -27,10 +25,13 @@ task watch_the_date {
 }
 
 // Staging a show merges all of its trios, so it waits until one is opened.
-pub var bill = season[0].bill
-pub live show = Show(@bill)
-pub var draft = Draft(0)
-pub var history = undo.History<Draft>.new()
+var opened: Play? = none
+live play = @opened else panic("only a show that's open is drawn or played")
+pub live show = @play.show
+pub live bill = @show.bill
+pub live draft = @play.draft
+pub live can_undo = @play.history.can_undo()
+pub live can_redo = @play.history.can_redo()
 
 // How far apart the lamps are.
 pub var spread_percent = 100
@@ -48,15 +49,11 @@ pub live title: Text = match place_in_season(@bill) {
   none => if @bill == @tonight { "Tonight’s Show" } else { "By Request" }
 }
 
-pub fn open(requested: Bill) {
-  @bill = requested
-  @draft = if progress.draft(requested) is some(saved) and saved.suits(@show) {
-    saved
-  } else {
-    Draft(@show.stands)
-  }
+pub fn is_open(wanted: Bill) -> Bool { @opened is some(it) and it.show.bill == wanted }
 
-  @history.clear()
+pub fn open(requested: Bill) {
+  staged = if is_open(requested) { @show } else { Show(requested) }
+  @opened = Play(staged, progress.draft(requested))
   @refusal = none
   spread_lamps(100)
 }
@@ -76,63 +73,36 @@ pub action curtain_call() {
   @spread_percent = 100
 }
 
-pub fn pick(lamp: Lamp, word: Word) { attempt(it => it.pick(lamp, word)) }
-pub fn put_back(lamp: Lamp) { attempt(it => it.put_back(lamp)) }
-pub fn place(lamp: Lamp, position: Size) { attempt(it => it.place(lamp, position)) }
-pub fn toggle(stand: Size, lamp: Lamp) { attempt(it => it.row.toggle(stand, lamp)) }
-pub fn move(from: Size, to: Size) { attempt(it => it.row.move(from, to)) }
-pub fn remove(stand: Size) { attempt(it => it.row.remove(stand)) }
-pub fn type_letter(letter: Letter) { attempt(it => it.type_letter(letter)) }
-pub fn clear() { advance_to(Draft(@show.stands)) }
-
 pub fn remove_last() {
-  if not @draft.row.glasses.is_empty() { remove(@draft.row.glasses.size - 1) }
+  if not @draft.row.glasses.is_empty() { make(:remove(@draft.row.glasses.size - 1)) }
 }
 
 pub fn take_hint() {
   match @draft.next_hint(@show) {
-    some((lamp, word)) => pick(lamp, word)
-    none => advance_to(Draft.revealed(@show))
+    some((lamp, word)) => make(:pick(lamp, word))
+    none => make(:give_up)
   }
 }
 
-pub fn step_back() {
-  var earlier = copy @draft
-  if @history.undo(edit earlier) { set_draft(earlier) }
-}
-
-pub fn step_forward() {
-  var later = copy @draft
-  if @history.redo(edit later) { set_draft(later) }
-}
-
-// A move is made on a copy, so one that's refused partway changes nothing.
-fn attempt(make_move: fn(edit Draft) fails Refusal) {
-  var changed = copy @draft
-  make_move(edit changed) catch reason {
+pub fn make(move: Move) {
+  change(it => it.make(move)) catch reason {
     @refusal = reason
     chimes.knock()
-    return
   }
-
-  advance_to(changed)
 }
 
-// A move that changes nothing isn't a step to undo.
-fn advance_to(next: Draft) {
-  if next == @draft { return }
-  @history.record(@draft)
-  set_draft(next)
-}
+pub fn step_back() { change(it => it.step_back()) }
+pub fn step_forward() { change(it => it.step_forward()) }
 
-fn set_draft(next: Draft) {
-  has_new_row = next.row != @draft.row
-  changed_lamps = Lamp.all.filter(lamp => next.row.shadow(lamp) != @draft.row.shadow(lamp))
-  @draft = next
+fn change<E>(step: fn(edit Play) fails E) fails E {
+  before = copy @draft
+  if edit @opened is some(it) { step(edit it) }
+  if @draft == before { return }
   @refusal = none
   progress.save(@bill, @draft, @draft.stars(@show))
   if curtain_call.running { spread_lamps(100) }
-  if has_new_row and @is_solved { celebrate() } else { chimes.ring(changed_lamps) }
+  changed_lamps = Lamp.all.filter(lamp => @draft.row.shadow(lamp) != before.row.shadow(lamp))
+  if @draft.row != before.row and @is_solved { celebrate() } else { chimes.ring(changed_lamps) }
 }
 
 fn celebrate() {

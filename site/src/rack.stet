@@ -16,7 +16,7 @@ pub view PlayableStage() {
     glass => glass.id,
     glass => spell([glass.letter]),
     flow: :across,
-    on.move: game.move(value.from.index, value.to.index),
+    on.move: game.make(:carry(value.from.index, value.to.index)),
   )
 
   <Stage cue={cue_during(@board.planned)} stands={game.show.stands}>
@@ -53,10 +53,10 @@ view Controls(glass: Glass) {
         class.stray={game.strays.at(lamp).has(Size(stand))}
         aria-label="{name} blocks {lamp.name}"
         aria-pressed={glass.tint.blocks(lamp)}
-        on.click={game.toggle(stand, lamp)}
+        on.click={game.make(:toggle(stand, lamp))}
       ></button>
     }
-    <button class="plain remove" aria-label="Remove {name}" on.click={game.remove(stand)}>
+    <button class="plain remove" aria-label="Remove {name}" on.click={game.make(:remove(stand))}>
       <Icon name={icons.x}/>
     </button>
   </div>

@@ -16,13 +16,13 @@ pub view Toolbar() {
         on.input={game.spread_lamps(value)}
       />
     </label>
-    <Tool label="Undo" disabled={not game.history.can_undo()} on.click={game.step_back()}>
+    <Tool label="Undo" disabled={not game.can_undo} on.click={game.step_back()}>
       <Icon name={icons.undo_2}/>
     </Tool>
-    <Tool label="Redo" disabled={not game.history.can_redo()} on.click={game.step_forward()}>
+    <Tool label="Redo" disabled={not game.can_redo} on.click={game.step_forward()}>
       <Icon name={icons.redo_2}/>
     </Tool>
-    <Tool label="Clear the stage" on.click={game.clear()}><Icon name={icons.eraser}/></Tool>
+    <Tool label="Clear the stage" on.click={game.make(:clear)}><Icon name={icons.eraser}/></Tool>
     <button class="hint" on.click={game.take_hint()}>
       <Icon name={icons.lightbulb}/>
       if game.draft.next_hint(game.show) is none { "Reveal" } else { "Hint" }

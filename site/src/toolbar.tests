@@ -26,6 +26,24 @@ test "Undo doesn't reach back into another show" {
   expect tab.is_disabled("Undo") and shadows(tab)[0] == "nothing"
 }
 
+test "going back and forth between two shows gives each its own row and stands" {
+  tab = opening_night()
+  for label in ["Hint", "Hint", "Hint", "Reveal", "All shows"] { tab.click(label) }
+
+  tab.click(css("li a", showing: "The Tempest"))
+  for letter in "abcdefghi".chars { tab.press("{letter}") }
+
+  expect shadows(tab)[0] == "ABCDEFGH"
+  for _ in 0..2 { tab.back() }
+
+  for letter in ["x", "y"] { tab.press(letter) }
+
+  expect shadows(tab) == ["CRANEX", "RAKEX", "DATEX"]
+  for _ in 0..2 { tab.forward() }
+
+  expect shadows(tab)[0] == "ABCDEFGH"
+}
+
 test "three hints pick the theater's words, and then its row can be revealed" {
   tab = opening_night()
   cast(tab, ["WREN", "WRENCH"])

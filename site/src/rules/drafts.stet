@@ -33,6 +33,12 @@ pub fn Draft.revealed(show: Show) -> Draft {
 
 // A saved draft may come from a version of the page that had other lists.
 pub fn Draft.suits(self, show: Show) -> Bool {
+  spec has_listed_picks = every lamp: Lamp {
+    if @picks.at(lamp) is some(word) { show.lists.at(lamp).has(word) }
+  }
+
+  claim result == (@row.stands == show.stands and has_listed_picks)
+
   @row.stands == show.stands
     and Lamp.all.all(lamp => @picks.at(lamp).map(word => show.is_listed(lamp, word)) else true)
 }

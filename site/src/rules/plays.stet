@@ -1,0 +1,84 @@
+// A show that's being played. The page keeps one Play, and can change it only by these methods.
+import extra/undo
+import ./drafts { Draft }
+import ./light { Lamp }
+import ./rows { Refusal }
+import ./shows { Show }
+import ./spelling { Letter, Word }
+
+pub type Move =
+  | pick(Lamp, Word)
+  | put_back(Lamp)
+  | place(Lamp, position: Size)
+  | type_letter(Letter)
+  | toggle(stand: Size, Lamp)
+  | carry(from: Size, to: Size)
+  | remove(stand: Size)
+  | clear
+  | give_up
+
+pub type Play {
+  pub readonly show: Show,
+  pub readonly draft: Draft,
+  pub readonly history: undo.History<Draft>,
+}
+  claim @draft.row.stands == @show.stands
+  claim every method { identical(@show, old @show) }
+
+pub fn Play.new(show: Show, saved: Draft?) -> Play {
+  claim result.show == show
+  claim result.draft
+    == if saved is some(earlier) and earlier.suits(show) { earlier } else { Draft(show.stands) }
+  claim not result.history.can_undo() and not result.history.can_redo()
+
+  draft = if saved is some(earlier) and earlier.suits(show) { earlier } else { Draft(show.stands) }
+  Play { show, draft, history: undo.History<Draft>.new() }
+}
+
+pub fn Play.make(edit self, move: Move) fails Refusal {
+  claim if fails { identical(self, old self) }
+  claim if (old self).draft_after(move) returns next { succeeds and @draft == next } else { fails }
+
+  // A move that changes nothing isn't a step to undo.
+  claim if @draft == old @draft { identical(self, old self) }
+
+  next = @draft_after(move)
+  if next == @draft { return }
+  @history.record(@draft)
+  @draft = next
+}
+
+// A move is made on a copy, so one that's refused partway changes nothing.
+fn Play.draft_after(self, move: Move) -> Draft fails Refusal {
+  var draft = copy @draft
+  match move {
+    :pick(lamp, word) => draft.pick(lamp, word)
+    :put_back(lamp) => draft.put_back(lamp)
+    :place(lamp, position) => draft.place(lamp, position)
+    :type_letter(letter) => draft.type_letter(letter)
+    :toggle(stand, lamp) => draft.row.toggle(stand, lamp)
+    :carry(from, to) => draft.row.move(from, to)
+    :remove(stand) => draft.row.remove(stand)
+    :clear => draft = Draft(@show.stands)
+    :give_up => draft = Draft.revealed(@show)
+  }
+
+  draft
+}
+
+pub fn Play.step_back(edit self) {
+  var earlier = copy @draft
+  if @history.undo(edit earlier) { @restore(earlier) }
+}
+
+pub fn Play.step_forward(edit self) {
+  var later = copy @draft
+  if @history.redo(edit later) { @restore(later) }
+}
+
+// No claim can name the drafts inside a History, so each is checked as it comes out.
+fn Play.restore(edit self, draft: Draft) {
+  require draft.row.stands == @show.stands
+
+  @draft = draft
+}

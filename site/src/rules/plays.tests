@@ -1,0 +1,59 @@
+import ./notation { notation_of, row_of }
+import ./program { season }
+import ./spelling { word_of }
+
+fn opening_night(saved: Draft?) -> Play { Play(Show(season[0].bill), saved) }
+
+test "a saved draft is taken up only if it has the show's stands and words" {
+  var saved = Draft { row: row_of(9, "Ar Bg") }
+  expect opening_night(saved).draft == saved
+  expect opening_night(Draft { row: row_of(10, "Ar Bg") }).draft == Draft(9)
+  saved.picks.red = word_of("RAKE")
+  expect opening_night(saved).draft == Draft(9)
+}
+
+test "a refused move is no step to undo, and leaves a step to redo" {
+  var play = opening_night(none)
+  play.make(:pick(:red, word_of("WREN")))
+  play.make(:carry(0, 2))
+  play.step_back()
+  expect play.make(:toggle(0, :red)) fails Refusal.would_be_clear
+  play.step_forward()
+  expect notation_of(play.draft.row) == "Rr Er Wr Nr"
+  for _ in 0..2 { play.step_back() }
+
+  expect play.draft == Draft(9) and not play.history.can_undo()
+}
+
+type Step = type_letters(Word) | clear | give_up | back | forward
+
+test "undo and redo walk along a plain list of the drafts so far" (steps: List<Step>) {
+  var play = opening_night(none)
+  var drafts: List<Draft> = [Draft(9)], at = 0
+  for step in steps {
+    var moves = List<Move>()
+    match step {
+      :type_letters(word) => moves = word.map(letter => Move.type_letter(letter))
+      :clear => moves = [:clear]
+      :give_up => moves = [:give_up]
+      :back => {
+        play.step_back()
+        at = max(at - 1, 0)
+      }
+      :forward => {
+        play.step_forward()
+        at = min(at + 1, drafts.size - 1)
+      }
+    }
+
+    for move in moves {
+      play.make(move) catch _ { continue }
+      if play.draft == drafts[at] { continue }
+      at += 1
+      drafts.truncate(at)
+      drafts.push(play.draft)
+    }
+
+    expect play.draft == drafts[at]
+  }
+}
