@@ -2,11 +2,16 @@
 import router
 import widgets/toasts
 import widgets/tooltips
+import ./chimes
 import ./commands
 import ./game
 import ./lobby { Lobby }
 import ./performance { Performance }
+import ./progress
 import ./rules/program { code_of, parse_code }
+
+// No handler goes around the rule that saved stars never go down.
+claim never uses Storage.set except [progress.save, chimes.toggle]
 
 live requested = parse_code(router.query("show") else "")
 live is_playing = @requested is some(bill) and game.is_open(bill)

@@ -99,7 +99,7 @@ fn change<E>(step: fn(edit Play) fails E) fails E {
   if edit @opened is some(it) { step(edit it) }
   if @draft == before { return }
   @refusal = none
-  progress.save(@bill, @draft, @draft.stars(@show))
+  progress.save(@play)
   if curtain_call.running { spread_lamps(100) }
   changed_lamps = Lamp.all.filter(lamp => @draft.row.shadow(lamp) != before.row.shadow(lamp))
   if @draft.row != before.row and @is_solved { celebrate() } else { chimes.ring(changed_lamps) }

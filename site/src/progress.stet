@@ -1,30 +1,19 @@
 // What this browser remembers: each show's draft, and the most stars that it has earned.
-import json { Json }
 import storage
 import ./rules/drafts { Draft }
-import ./rules/program { code_of, season }
+import ./rules/plays { Play }
+import ./rules/program { season }
+import ./rules/records { Progress }
 import ./rules/shows { Bill, Stars }
 
-data Entry { draft: Draft, stars: Stars }
-Entry is Json
-
-// The keys are the shows' codes.
-data Progress { shows: Map<Text, Entry> = Map() }
-Progress is Json
-
-live saved = storage.slot("progress", Progress {})
+live saved = storage.slot("progress", Progress())
 
 pub live season_stars = season.sum(entry => stars(entry.bill))
 pub live first_unsolved = season.first_where(entry => stars(entry.bill) == 0)?.bill
 
-pub fn stars(bill: Bill) -> Stars { @saved.value.shows.get(code_of(bill))?.stars else 0 }
+pub fn stars(bill: Bill) -> Stars { @saved.value.stars(bill) }
 
-pub fn draft(bill: Bill) -> Draft? { @saved.value.shows.get(code_of(bill))?.draft }
+pub fn draft(bill: Bill) -> Draft? { @saved.value.draft(bill) }
 
-pub fn save(bill: Bill, latest: Draft, earned: Stars) {
-  code = code_of(bill)
-  @saved.change(it => {
-    best = it.shows.get(code)?.stars else 0
-    it.shows[code] = Entry { draft: latest, stars: max(best, earned) }
-  })
-}
+// `change` starts from what was last saved, so another tab's stars are kept too.
+pub fn save(play: Play) { @saved.change(it => it.record(play)) }

@@ -26,6 +26,33 @@ test "the best stars are kept, whatever another tab does to the same show" {
   expect tab.texts(css("h1")) == ["The Gold Rush"]
 }
 
+// This is written out, as browsers have it from earlier versions of the page.
+const three_stars_and_one = """
+  \{"shows":\{
+    "bird-tool-fruit-1":\{"draft":\{"row":\{"stands":9,"glasses":[]}},"stars":3},
+    "gem-metal-weather-2":\{"draft":\{"row":\{"stands":9,"glasses":[]}},"stars":1}}}
+  """
+
+test "a longer row doesn't lower stars that this tab hasn't yet heard of" {
+  tab = opening_night()
+  tab.store(:local, "progress", three_stars_and_one, is_heard: false)
+  cast(tab, ["WREN", "WRENCH", "LEMON"])
+  expect tab.name_of(css(".rating")) == "2 of 3 stars"
+  tab.visit("/")
+  expect tab.texts(css("h2")) == ["The season 4 of 36 stars"]
+}
+
+test "a refused move leaves what's saved as it was, even if another tab saved it" {
+  (tab, other) = (opening_night(), opening_night())
+  tab.click("WREN")
+  other.click("CROW")
+  before = tab.stored(:local, "progress")
+  tab.click("W on stand 1 blocks red")
+  expect tab.stored(:local, "progress") == before
+  tab.click("W on stand 1 blocks blue")
+  expect tab.stored(:local, "progress") != before
+}
+
 test "a revealed row earns nothing, even after a reload and a change back and forth" {
   tab = opening_night()
   for label in ["Hint", "Hint", "Hint", "Reveal"] { tab.click(label) }

@@ -12,6 +12,22 @@ expect next_in_season(season[11].bill) is none
 
 test "a code names its bill" (bill: Bill) { expect parse_code(code_of(bill)) == bill }
 
+// Progress is saved by code, so two shows that had the same one would share their stars.
+test "no two bills have the same code" {
+  var codes = Set<Text>()
+  for red in Subject.all {
+    for green in Subject.all {
+      for blue in Subject.all {
+        subjects = Trio { red, green, blue }
+        if not are_different(subjects) { continue }
+        for spare in 0..=2 { codes.add(code_of(Bill { subjects, spare })) }
+      }
+    }
+  }
+
+  expect codes.size == 20 * 19 * 18 * 3
+}
+
 test "a damaged code names nothing" {
   code = each("", "bird-tool-fruit", "bird-bird-fruit-1", "bird-tool-pie-1", "bird-tool-fruit-3")
   expect parse_code(code) is none
