@@ -1,5 +1,6 @@
 // Helpers that read the canvas by its pixels, as someone in the audience would.
 import test_tabs { BrowserTab, TestColor, css }
+import ./lettering { columns, recognize, rows }
 import ./picture/layout { Layout }
 import ./rules/light { Lamp }
 
@@ -8,22 +9,41 @@ pub fn layout_of(tab: BrowserTab, stands: Int) -> Layout {
   Layout { width: box.width, height: box.height, stands }
 }
 
-// For each band of light from the top, a "#" above each stand that has a shadow, and a "."
-// otherwise.
-pub fn wall_pattern(tab: BrowserTab, stands: Int) -> List<Text> {
-  stage = layout_of(tab, stands)
-  Lamp.all.map(lamp => {
-    List
-      .filled_by(stands, stand => if has_shadow(tab, stage, lamp, stand) { "#" } else { "." })
-      .join("")
-  })
+// What each band of light reads, from the top.
+pub fn read_wall(tab: BrowserTab, stands: Int) -> List<Text> {
+  Lamp.all.map(lamp => read_band(tab, stands, lamp))
 }
 
-// Every letter crosses the middle of its band somewhere.
-fn has_shadow(tab: BrowserTab, stage: Layout, lamp: Lamp, stand: Int) -> Bool {
-  [-23.0, 0.0, 23.0, -12.0].any(offset => {
-    x = stage.x_of(F64(stand)) + offset * stage.letter_scale()
-    strength(tab.color_at(css("canvas"), x, stage.band_y(lamp, 1.0)), lamp) < 70
+// The letter that's above each stand, or a "." if there's no shadow. With a shift of 0.5, it looks
+// halfway to the next stand.
+pub fn read_band(tab: BrowserTab, stands: Int, lamp: Lamp, shift: F64 = 0.0) -> Text {
+  stage = layout_of(tab, stands)
+  (y, scale) = (stage.band_y(lamp, 1.0), stage.letter_scale() * 0.94)
+  letters = List.filled_by(stands, stand => {
+    colors = colors_around(tab, stage.x_of(F64(stand) + shift), y, scale)
+    recognize(colors.map(color => strength(color, lamp) < 70))
+  })
+
+  letters.join("")
+}
+
+// The glass letter on each stand, or a "." if it's free. Smoked glass is too dark for this.
+pub fn read_glass(tab: BrowserTab, stands: Int) -> Text {
+  stage = layout_of(tab, stands)
+  y = stage.stand_top() - stage.glass_height() / 2.0
+  letters = List.filled_by(stands, stand => {
+    colors = colors_around(tab, stage.x_of(F64(stand)), y, stage.letter_scale())
+    recognize(colors.map(color => Lamp.all.any(lamp => strength(color, lamp) > 120)))
+  })
+
+  letters.join("")
+}
+
+// A grid of points that covers one letter.
+fn colors_around(tab: BrowserTab, x: F64, y: F64, scale: F64) -> List<TestColor> {
+  List.filled_by(rows * columns, at => {
+    (across, down) = (F64(at % columns - columns / 2) * 13.0, F64(at / columns - rows / 2) * 14.0)
+    tab.color_at(css("canvas"), x + across * scale, y + down * scale)
   })
 }
 

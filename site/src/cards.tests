@@ -1,10 +1,11 @@
 import test_tabs { css, wait }
-import ./audience { wall_pattern }
+import ./audience { read_glass, read_wall }
 import ./player { cast, opening_night, prompt, shadows, tile }
 
 with test_tabs
 
 test "a second word is shown what it can share, and its tiles merge it in" {
+  set_time_limit(120s)
   tab = opening_night()
   tab.click("CRANE")
   expect shadows(tab) == ["CRANE", "nothing", "nothing"]
@@ -20,7 +21,8 @@ test "a second word is shown what it can share, and its tiles merge it in" {
 
   wait(2s)
   expect shadows(tab) == ["CRANE", "RAKE", "nothing"]
-  expect wall_pattern(tab, 9) == ["###.##...", ".###.#...", "........."]
+  expect read_glass(tab, 9) == "CRAKNE..."
+  expect read_wall(tab, 9) == ["CRA.NE...", ".RAK.E...", "........."]
 }
 
 test "a tenth glass is refused, and the prompter says why" {

@@ -1,5 +1,5 @@
 import test_tabs { css, wait }
-import ./audience { wall_pattern }
+import ./audience { read_band, read_wall }
 import ./player { cast, opening_night, prompt, shadows }
 
 with test_tabs
@@ -30,6 +30,7 @@ test "a longer row earns less, and is told what's possible" {
 }
 
 test "at the curtain call the lamps close and part, and the words draw together" {
+  set_time_limit(120s)
   tab = opening_night()
   for label in ["Hint", "Hint", "Hint", "Reveal"] { tab.click(label) }
 
@@ -37,7 +38,25 @@ test "at the curtain call the lamps close and part, and the words draw together"
   wait(1s)
   expect tab.value("Lamps") == "0"
   wait(8s)
-  expect wall_pattern(tab, 9)[0] == "..#####.."
+  expect read_band(tab, 9, :red) == "..CRANE.."
+
+  // Four letters that are centered over nine stands fall between them.
+  expect read_band(tab, 9, :green, shift: 0.5) == "..RAKE..."
+  expect read_band(tab, 9, :blue, shift: 0.5) == "..DATE..."
+}
+
+test "a row that was built out of order takes its bow in order, and opens up after a move" {
+  set_time_limit(120s)
+  tab = opening_night()
+  cast(tab, ["GRAPE", "RAKE", "CRANE"])
+  wait(9s)
+  expect read_band(tab, 9, :red) == "..CRANE.."
+  expect read_band(tab, 9, :green, shift: 0.5) == "..RAKE..."
+  expect read_band(tab, 9, :blue) == "..GRAPE.."
+
+  tab.click("Remove R on stand 3")
+  wait(4s)
+  expect read_wall(tab, 9) == ["C.AN..E..", "..A.K.E..", ".GA..PE.."]
 }
 
 test "a move in the middle of the curtain call ends it, with the lamps apart" {

@@ -1,5 +1,5 @@
 import test_tabs { BrowserTab, css, wait }
-import ./audience { layout_of, wall_pattern }
+import ./audience { layout_of, read_band, read_wall }
 import ./player { cast, opening_night, prompt, shadows }
 
 with test_tabs
@@ -39,16 +39,21 @@ fn carry_first_glass_to_third_stand(tab: BrowserTab) {
 }
 
 test "the shadows follow a glass while it's dragged, and after it's dropped" {
+  set_time_limit(120s)
   tab = opening_night()
   cast(tab, ["CRANE", "RAKE"])
+  wait(3s)  // The lamps take this long to part.
   carry_first_glass_to_third_stand(tab)
   expect shadows(tab) == ["RACNE", "RAKE", "nothing"]
   wait(1s)
-  expect wall_pattern(tab, 9)[0] == "###.##..."
+
+  // The C is held a tenth of the way to the next stand.
+  expect read_band(tab, 9, :red) == "RA?.NE..."
+  expect read_band(tab, 9, :red, shift: 0.1)[2] == 'C'
   tab.pointer_up()
   wait(2s)
   expect tab.texts(css(".verdict")) == ["red lamp", "RAKE", "blue lamp"]
-  expect wall_pattern(tab, 9) == ["###.##...", "##.#.#...", "........."]
+  expect read_wall(tab, 9) == ["RAC.NE...", "RA.K.E...", "........."]
 }
 
 test "Escape puts a dragged glass back" {

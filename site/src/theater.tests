@@ -1,16 +1,30 @@
 import test_tabs { css, open_tab, wait }
-import ./audience { layout_of, lights_at, wall_pattern }
+import ./audience { layout_of, lights_at, read_band, read_wall }
 
 with test_tabs
 
 // The lobby's row is T S H A R E D E S.
 test "once the lamps part, each band has the letters that block its lamp" {
+  set_time_limit(120s)
   tab = open_tab("/")
   tab.set_frame_rate(4)
   wait(5s)
-  expect wall_pattern(tab, 9) == ["#.#.##.#.", ".######..", ".###..###"]
+  expect read_wall(tab, 9) == ["T.H.RE.E.", ".SHARED..", ".SHA..DES"]
   expect tab.name_of(css("canvas"))
     == "The red lamp casts THREE. The green lamp casts SHARED. The blue lamp casts SHADES."
+}
+
+test "every letter can be read on the wall" {
+  set_time_limit(120s)
+  letters = each("ABCDEFGHIJKLM", "NOPQRSTUVWXYZ")
+
+  // No show has more stands than this one's thirteen.
+  tab = open_tab("/?show=dance-vegetable-insect-2")
+  tab.set_frame_rate(4)
+  for letter in letters.lower_ascii().chars { tab.press("{letter}") }
+
+  wait(4s)
+  expect read_band(tab, 13, :green) == letters
 }
 
 test "with the lamps together, a glass and its shadow have the color that it lets through" {
