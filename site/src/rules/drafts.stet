@@ -2,7 +2,7 @@
 import json { Json }
 import ./light { Lamp, Tint, Trio, trio_of }
 import ./matching { Match, cast_count, is_alignment, is_best_alignment, line_up, strays }
-import ./rows { Glass, Row, cast_by, shadow, washed, without }
+import ./rows { Glass, Row, cast_by, shadow, washed }
 import ./shows { Show, Stars }
 import ./spelling { Letter, Word }
 
@@ -246,7 +246,7 @@ spec fn is_inserted(before: Row, after: Row, stand: Int, letter: Letter, tint: T
   after.glasses.get(stand) is some(glass)
     and glass.letter == letter
     and glass.tint == tint
-    and without(after.glasses, stand) == before.glasses
+    and after.glasses.without(stand) == before.glasses
 }
 
 spec fn changes_only_glass(before: Draft, after: Draft) -> Bool {

@@ -23,7 +23,6 @@ pub fn line_up(word: [Letter], glasses: [Glass], lamp: Lamp) -> List<Match> {
   scores = scores_of(word, glasses, lamp)
   var matches = List<Match>(), stand = 0
   while matches.size < word.size {
-    invariant stand <= glasses.size and matches.size <= word.size
     invariant is_alignment(word[..matches.size], glasses[..stand], lamp, matches)
     invariant score(word, matches) + best(word, glasses, lamp, matches.size, stand)
       == best(word, glasses, lamp, 0, 0)
@@ -117,8 +116,6 @@ fn scores_of(word: [Letter], glasses: [Glass], lamp: Lamp) -> List<List<Int>> {
 
   var scores = List.filled(word.size + 1, List.filled(glasses.size + 1, 0))
   for at in reverse 0..word.size {
-    invariant is_filled_from(word, glasses, lamp, scores, at, 0)
-
     for stand, glass in reverse glasses {
       invariant is_filled_from(word, glasses, lamp, scores, at, stand)
 

@@ -92,12 +92,9 @@ fn costs_of(words: Trio<Word>) -> List<Int> {
 
   var costs = List.filled((words.red.size + 1) * (words.green.size + 1) * (words.blue.size + 1), 0)
   for red in reverse 0..words.red.size + 1 {
-    invariant is_right_from(words, costs, red, 0, 0)
-
     for green in reverse 0..words.green.size + 1 {
-      invariant is_right_from(words, costs, red, green, 0)
-
       for blue in reverse 0..words.blue.size + 1 {
+        // Every cell that this one's cost depends on has been filled.
         invariant is_right_from(words, costs, red, green, blue)
 
         placed = Placed { red, green, blue }
@@ -105,8 +102,6 @@ fn costs_of(words: Trio<Word>) -> List<Int> {
           if is_within(words, other) and other != placed {
             index_of(words, other) != index_of(words, placed)
           }
-        } by {
-          cells_differ(words, other, placed)
         }
 
         costs[cell(words, placed)] = cheapest_step(words, costs, placed)?.cost else 0

@@ -59,7 +59,7 @@ pub fn Row.insert(edit self, at: Size, letter: Letter, tint: Tint) {
   claim fails == (old @glasses.size == @stands)
   claim if fails { identical(self, old self) }
   claim if succeeds { @glasses[at].letter == letter and @glasses[at].tint == tint }
-  claim if succeeds { without(@glasses, at) == old @glasses }
+  claim if succeeds { @glasses.without(at) == old @glasses }
 
   // Each shadow that the glass is in gains its letter, and is otherwise as it was.
   claim every lamp: Lamp {
@@ -91,7 +91,7 @@ pub fn Row.move(edit self, from: Size, to: Size) {
   claim is_permutation(@glasses, old @glasses)
 
   // The other glasses keep their order.
-  claim without(@glasses, to) == without(old @glasses, from)
+  claim @glasses.without(to) == (old @glasses).without(from)
 
   glass = @glasses.remove(from)
   @glasses.insert(to, glass)
@@ -151,5 +151,3 @@ pub spec fn washed(glasses: [Glass], lamp: Lamp) -> [Glass] {
     if Tint.blocking(others) is some(tint) { [Glass { ..glass, tint }] } else { [] }
   })
 }
-
-pub spec fn without(glasses: [Glass], at: Int) -> [Glass] { glasses[..at] + glasses[at + 1..] }

@@ -85,14 +85,7 @@ fn all_trios(lists: Trio<List<Word>>) -> List<Trio<Word>> {
   claim result.size == lists.red.size * lists.green.size * lists.blue.size
 
   var trios = List<Trio<Word>>()
-  for at, red in lists.red {
-    invariant trios.size == at * (lists.green.size * lists.blue.size)
-    invariant every trio: Trio<Word> {
-      if is_from(lists, trio) and lists.red[..at].has(trio.red) { trios.has(trio) }
-    }
-
-    trios.append(trios_with(lists, red))
-  }
+  for red in lists.red { trios.append(trios_with(lists, red)) }
 
   trios
 }
@@ -105,14 +98,7 @@ fn trios_with(lists: Trio<List<Word>>, red: Word) -> List<Trio<Word>> {
   claim result.size == lists.green.size * lists.blue.size
 
   var trios = List<Trio<Word>>()
-  for at, green in lists.green {
-    invariant trios.size == at * lists.blue.size
-    invariant every trio: Trio<Word> {
-      if is_from(lists, trio) and trio.red == red and lists.green[..at].has(trio.green) {
-        trios.has(trio)
-      }
-    }
-
+  for green in lists.green {
     trios.append(lists.blue.map(blue => Trio { red, green, blue }))
   }
 

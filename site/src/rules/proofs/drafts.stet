@@ -12,8 +12,6 @@ proof fn placing_casts_more(before: Draft, after: Draft, lamp: Lamp, position: S
   if matches[position] is :shareable(stand) {
     carried = matches.with_item_at(position, :cast(stand))
     prove is_alignment(word, after.row.glasses, lamp, carried)
-    prove cast_count(carried) == cast_count(matches) + 1
-    prove cast_count(after.matches(lamp)) >= cast_count(carried)
   } else {
     prove every stand in 0..after.row.glasses.size {
       if is_inserted(before.row, after.row, stand, word[position], Tint.only(lamp))
@@ -56,8 +54,6 @@ proof fn inserting_casts_more(
   prove cast_count(moved) == cast_count(matches)
   carried = moved.with_item_at(position, :cast(stand))
   prove is_alignment(word, after.glasses, lamp, carried)
-  prove cast_count(carried) == cast_count(moved) + 1
-  prove cast_count(fresh) >= cast_count(carried)
 }
 
 spec fn moved_along(found: Match, inserted: Int) -> Match {

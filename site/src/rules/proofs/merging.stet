@@ -44,11 +44,6 @@ spec fn index_of(words: Trio<Word>, placed: Placed) -> Int {
   (placed.red * (words.green.size + 1) + placed.green) * (words.blue.size + 1) + placed.blue
 }
 
-proof fn cells_differ(words: Trio<Word>, first: Placed, second: Placed) {
-  require is_within(words, first) and is_within(words, second) and first != second
-  claim index_of(words, first) != index_of(words, second)
-}
-
 // The table is filled from its end.
 spec fn is_right_from(words: Trio<Word>, costs: [Int], red: Int, green: Int, blue: Int) -> Bool {
   every placed: Placed {
