@@ -54,6 +54,9 @@ proof fn inserting_casts_more(
   prove cast_count(moved) == cast_count(matches)
   carried = moved.with_item_at(position, :cast(stand))
   prove is_alignment(word, after.glasses, lamp, carried)
+
+  // The new glass is the one more that's cast.
+  prove cast_count(carried) == cast_count(moved) + 1
 }
 
 spec fn moved_along(found: Match, inserted: Int) -> Match {
