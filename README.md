@@ -26,22 +26,52 @@ The shortest possible row earns three stars, and each further stand costs one. A
 
 ## The rules, and how they're kept
 
-These are proved, for every row and every show.
+### Proved
+
+**The row**
 
 - A shadow has exactly the letters that block its lamp, in the row's order.
+- A row never has more glass than stands. Adding a glass is refused only when every stand is taken.
+- Adding, moving or removing a glass leaves the others as they were, and in their order.
+- A bead adds its one letter to its lamp's shadow or takes it out, and is refused only if the glass would then block no lamp.
+
+**The shows**
+
+- Each lamp's list is that of its subject on the bill.
 - Every show has enough stands for a trio that the game has merged itself, and the row that it reveals is accepted.
 - A row is accepted if, and only if, it fits the stands and each shadow is on its lamp's list. It needn't be the game's own trio.
-- A row never has more glass than stands. Adding a glass is refused only when every stand is taken.
-- A bead changes whether a glass blocks its lamp, and is refused only if the glass would then block none.
+- No row casts three words with less glass than their merge, however long they are. No accepted row is shorter than the show's own, so "no row is shorter" is true of any row with three stars.
+- Each further stand costs one star, and the trio that was revealed earns none.
+- The count of trios that fit tries every trio, by its shortest row.
+
+**The cards**
+
+- A pressed or gold tile stands for a glass with its letter, and those glasses are in the word's order. No other way to line them up has more tiles pressed, or as many pressed and more gold.
+- Picking a new word empties its lamp's shadow, unless that already spells it. If no glass is left, the word is laid out whole, or refused if it's longer than the stands. Putting a word back empties its shadow.
+- A gold tile tints its glass. A dashed one puts a new glass between its neighbors', and is refused only when every stand is taken. From an empty shadow, pressing all of a word's tiles, in any order, spells it if there are stands enough.
+- A typed letter presses the first tile that lacks it, or else joins the end of the row.
 - Pressing a bead or a tile, picking a word or putting one back never changes the other two shadows.
 
-The proofs are about the functions in site/src/rules, and say nothing of a call that panics. The rest is only tested.
+**The page's state**
 
-- The game's own row is the shortest possible, which the stars and the count of trios that fit rely on. Merging is compared with brute force on short words, and the season's figures with ones that were worked out separately.
+- The row in play has the open show's stands, even if it was loaded from what's saved. For Undo and Redo this is checked on every call instead, since no claim can name the steps inside extra/undo.
+- A refused move leaves the row, the picks and the steps to undo as they were. Any other takes effect.
+- Saving keeps the draft, and the better of its stars and those that were saved. No show's stars go down, and nothing changes under another show's code. The compiler checks that only `progress.save` and the mute button write to storage.
+
+### Where the proofs stop
+
+- They're about the functions in site/src/rules, and say nothing of a call that panics or never ends. Tests stage every subject for every lamp.
+- They take as given which lamps a tint blocks (`Tint.blocks`), and how a subject's listing is split into words (`Subject.answers`). Both are tested.
+- They don't say what a view draws, or that a control makes the right move. That includes `Play.draft_after`, which chooses the function for each move.
+- They end at the value that's saved. That `progress.save` records on top of the newest one is only tested. Stars can still be lost if the browser's storage is erased, full or damaged, or if two tabs save within a few milliseconds.
+
+### Only tested
+
+- The canvas shows what the rules say. Page tests read the letters on the wall from its pixels, against a chart of dots: all 26 letters, and whole words in the lobby, in play, during a drag and at the curtain call. They also read one row of glass, the stands and the colors. All that is at one size of window, and after things have stopped moving.
 - The three words always differ, since no word is on two lists. Every list is checked.
-- Pressing a word's tiles, in any order, spells that word if there are stands enough.
-- The canvas shows what the rules say. Page tests read its pixels for the stands, for where the shadows fall and for their colors. The letters' shapes were checked by eye.
-- The controls, advice, hints, undo, saving and links work, and the page fits a phone. Nothing checks how the chimes sound.
+- No two shows share a code, and so none shares another's stars. Every show is checked.
+- Undo and Redo bring back the right drafts, as compared with a plain list.
+- The controls, advice, hints, saving and links work, and the page fits a phone. Nothing checks how the chimes sound.
 
 ## Choices that the brief left open
 
@@ -54,9 +84,10 @@ The proofs are about the functions in site/src/rules, and say nothing of a call 
 
 | In site/src | What it has |
 |-|-|
-| rules/ | The row, the merge, the lists, the shows and the advice, with no vars or views |
+| rules/ | The row, the merge, the lists, the shows, the moves, the saved stars and the advice, with no vars or views |
+| rules/proofs/ | The lemmas behind the claims about merging, lining up and pressing tiles |
 | picture/ | The canvas. wall.stet adds up the light of three lamps, so the shadows' colors come out by themselves |
-| game.stet, progress.stet | The state of a show, and what's saved |
+| game.stet, progress.stet | The vars that hold the open show and what's saved |
 | app.stet and the rest | The views, each with its styles beside it |
 
 The page uses Stet's look, icons, dialog, toasts, tooltips, shortcuts, extra/undo and extra/sortable, whose handles lie over the painted glass. It leaves out widgets/tabs, which might have held the cards on a phone, since the puzzle is to compare the lists side by side.
