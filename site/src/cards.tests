@@ -36,3 +36,15 @@ test "a tenth glass is refused, and the prompter says why" {
   expect shadows(tab) == ["CRANE", "RAKE", "nothing"]
   expect prompt(tab).starts_with("Now pick a fruit.")
 }
+
+test "of two tiles with the same letter, it's the one that's pressed that lights" {
+  tab = opening_night()
+  for word in ["CRANE", "APPLE"] { tab.click(word) }
+
+  tab.click(tile("APPLE", 3))
+  expect tab.name_of(css(".lamp-blue .cast")) == "P, letter 3 of APPLE, is in its shadow"
+  tab.reload()
+  for number in [5, 4, 2, 1] { tab.click(tile("APPLE", number)) }
+
+  expect shadows(tab) == ["CRANE", "nothing", "APPLE"]
+}
