@@ -67,3 +67,27 @@ test "hints give the game's words one at a time, and its row earns no stars" {
   draft.row = row_of(9, "Cr Gb Rrgb Argb Nr Kg Pb Ergb")
   expect draft.stars(show) == 3 and draft.strays(show, :blue).is_empty()
 }
+
+fn lit_tiles(draft: Draft, lamp: Lamp) -> List<Bool> {
+  draft.matches(lamp).map(found => found is :cast(_))
+}
+
+// With only three letters, most tiles have a twin. The row may already spoil the shadow.
+test "a press lights its own tile, and no other changes" (
+  tints: List<Tint>,
+  lamp: Lamp,
+  seed: Int,
+) {
+  var rng = random.new(seed), draft = Draft(tints.size + 7)
+  letters = word_of("ABC")
+  for tint in tints { draft.row.insert(0, letters[rng.below(3)], tint) }
+
+  draft.picks.at(lamp) = List.filled_by(7, _ => letters[rng.below(3)])
+  var expected = lit_tiles(draft, lamp)
+  for _ in 0..14 {
+    position = rng.below(7)
+    draft.place(lamp, position)
+    expected[position] = true
+    expect lit_tiles(draft, lamp) == expected
+  }
+}
