@@ -48,7 +48,7 @@ The shortest possible row earns three stars, and each further stand costs one. A
 
 - A pressed or gold tile stands for a glass with its letter, and those glasses are in the word's order. No other way to line them up has more tiles pressed, or as many pressed and more gold.
 - Picking a new word empties its lamp's shadow, unless that already spells it. If no glass is left, the word is laid out whole, or refused if it's longer than the stands. Putting a word back empties its shadow.
-- A gold tile tints its glass. A dashed one puts a new glass between its neighbors', and is refused only when every stand is taken. From an empty shadow, pressing all of a word's tiles, in any order, spells it if there are stands enough.
+- A gold tile tints its glass. A dashed one puts a new glass between its neighbors', and is refused only when every stand is taken. From an empty shadow, each such press lights one more tile, and the word is spelled once all are lit. Which tile lights is only tested.
 - A typed letter presses the first tile that lacks it, or else joins the end of the row.
 - Pressing a bead or a tile, picking a word or putting one back never changes the other two shadows.
 
@@ -68,6 +68,7 @@ The shortest possible row earns three stars, and each further stand costs one. A
 ### Only tested
 
 - The canvas shows what the rules say. Page tests read the letters on the wall from its pixels, against a chart of dots: all 26 letters, and whole words in the lobby, in play, during a drag and at the curtain call. They also read one row of glass, the stands and the colors. All that is at one size of window, and after things have stopped moving.
+- A press lights its own tile and no other in its word, even if a letter comes twice. So pressing each tile once, in any order, spells the word if there are stands enough.
 - The three words always differ, since no word is on two lists. Every list is checked.
 - No two shows share a code, and so none shares another's stars. Every show is checked.
 - Undo and Redo bring back the right drafts, as compared with a plain list.

@@ -63,7 +63,7 @@ view Answer(lamp: Lamp, word: Word, others: List<Glass>) {
 }
 
 view Tiles(lamp: Lamp, word: Word) {
-  for position, found in line_up(word, game.draft.row.glasses, lamp) key position {
+  for position, found in game.draft.matches(lamp) key position {
     <button
       class="plain tile"
       class.cast={found is :cast(_)}

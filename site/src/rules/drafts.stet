@@ -14,6 +14,9 @@ const smoked = Tint { red: true, green: true, blue: true }
 pub data Draft {
   row: Row,
   picks: Trio<Word?> = Trio { red: none, green: none, blue: none },
+  // The positions of the tiles that each word's latest press left lit. The row alone can't say
+  // which P of APPLE a glass was placed for.
+  pressed: Trio<List<Size>> = Trio { red: [], green: [], blue: [] },
   has_peeked: Bool = false,
 }
 
@@ -60,13 +63,17 @@ pub fn Draft.matches(self, lamp: Lamp) -> List<Match> {
   }
 
   word = @picks.at(lamp) else return []
-  line_up(word, @row.glasses, lamp)
+  line_up(word, @row.glasses, lamp, pressed: @pressed.at(lamp))
 }
 
 // A shadow that's on its list has no strays, even if another word was picked.
 pub fn Draft.strays(self, show: Show, lamp: Lamp) -> List<Size> {
   word = @picks.at(lamp) else return []
-  if show.is_listed(lamp, @row.shadow(lamp)) { [] } else { strays(word, @row.glasses, lamp) }
+  if show.is_listed(lamp, @row.shadow(lamp)) {
+    []
+  } else {
+    strays(word, @row.glasses, lamp, pressed: @pressed.at(lamp))
+  }
 }
 
 // Starts a lamp on a new word. In an empty row there's nothing to merge, so it's laid out whole.
@@ -87,6 +94,7 @@ pub fn Draft.pick(edit self, lamp: Lamp, word: Word) {
 
   if @picks.at(lamp) == word { return }
   @picks.at(lamp) = word
+  @pressed.at(lamp) = []
   if @row.shadow(lamp) != word { @row.wash(lamp) }
   if @row.glasses.is_empty() {
     for at, letter in word {
@@ -104,6 +112,7 @@ pub fn Draft.put_back(edit self, lamp: Lamp) {
   claim @row.glasses == washed(old @row.glasses, lamp)
 
   @picks.at(lamp) = none
+  @pressed.at(lamp) = []
   @row.wash(lamp)
 }
 
@@ -127,13 +136,24 @@ pub fn Draft.place(edit self, lamp: Lamp, position: Size) {
   word = @picks.at(lamp) else return
   matches = @matches(lamp)
   match matches[position] {
-    :cast(_) => {}
+    :cast(_) => return
     :shareable(stand) => @row.toggle(stand, lamp)
     :missing => {
       previous = matches[..position].filter_map(earlier => earlier.stand()).last()
       @row.insert(previous.map(stand => stand + 1) else 0, word[position], Tint.only(lamp))
     }
   }
+
+  @pressed.at(lamp) = lit_after_press(matches, position)
+}
+
+fn lit_after_press(matches: [Match], position: Size) -> List<Size> {
+  var lit = List<Size>()
+  for at, found in matches {
+    if at == position or found is :cast(_) { lit.push(at) }
+  }
+
+  lit
 }
 
 // A typed letter goes to the first picked word that lacks it. If none does, it joins the end of the
@@ -153,7 +173,7 @@ pub fn Draft.type_letter(edit self, letter: Letter) {
       and (fails or is_inserted(old @row, @row, old @row.glasses.size, letter, smoked))
   }
 
-  claim if fails { self == old self } else { changes_only_glass(old self, self) }
+  claim if fails { self == old self } else { changes_only_glass_and_tiles(old self, self) }
 
   for lamp in Lamp.all {
     if @first_lacking(lamp, letter) is some(position) { return @place(lamp, position) }
@@ -220,7 +240,7 @@ spec fn Draft.is_out_of_stands(self, lamp: Lamp, position: Size) -> Bool {
 spec fn is_placed(before: Draft, after: Draft, lamp: Lamp, position: Size) -> Bool {
   word = before.picks.at(lamp) else return false
   matches = before.matches(lamp)
-  if not changes_only_glass(before, after) { return false }
+  if not changes_only_glass_and_tiles(before, after) { return false }
   if matches[position] is :shareable(stand) { return is_shared(before.row, after.row, stand, lamp) }
   any stand in 0..after.row.glasses.size {
     is_inserted(before.row, after.row, stand, word[position], Tint.only(lamp))
@@ -249,8 +269,9 @@ spec fn is_inserted(before: Row, after: Row, stand: Int, letter: Letter, tint: T
     and after.glasses.without(stand) == before.glasses
 }
 
-spec fn changes_only_glass(before: Draft, after: Draft) -> Bool {
-  after == Draft { ..before, row: after.row } and after.row.stands == before.row.stands
+spec fn changes_only_glass_and_tiles(before: Draft, after: Draft) -> Bool {
+  after == Draft { ..before, row: after.row, pressed: after.pressed }
+    and after.row.stands == before.row.stands
 }
 
 spec fn keeps_the_rest(before: Draft, after: Draft, lamp: Lamp) -> Bool {

@@ -16,16 +16,19 @@ pub fn Match.stand(self) -> Size? {
 }
 
 // Returns a match for each letter, and their stands run from left to right. It keeps as much of the
-// lamp's shadow as it can, and then shares as much other glass as it can.
-pub fn line_up(word: [Letter], glasses: [Glass], lamp: Lamp) -> List<Match> {
+// lamp's shadow as it can, and then shares as much other glass as it can. If that leaves a
+// choice, as between the two Ps of APPLE, it casts the letters whose positions are in `pressed`.
+pub fn line_up(word: [Letter], glasses: [Glass], lamp: Lamp, pressed: [Size] = []) -> List<Match> {
   claim is_best_alignment(word, glasses, lamp, result)
 
-  scores = scores_of(word, glasses, lamp)
+  scores = scores_of(word, glasses, lamp, pressed)
   var matches = List<Match>(), stand = 0
   while matches.size < word.size {
     invariant is_alignment(word[..matches.size], glasses[..stand], lamp, matches)
-    invariant score(word, matches) + best(word, glasses, lamp, matches.size, stand)
-      == best(word, glasses, lamp, 0, 0)
+    invariant score(word, matches)
+        + matches.size
+        + best(word, glasses, lamp, pressed, matches.size, stand)
+      >= best(word, glasses, lamp, pressed, 0, 0)
 
     at = matches.size
     if stand == glasses.size {
@@ -33,7 +36,7 @@ pub fn line_up(word: [Letter], glasses: [Glass], lamp: Lamp) -> List<Match> {
       continue
     }
 
-    gain = worth(word, at, glasses[stand], lamp)
+    gain = worth(word, at, glasses[stand], lamp, pressed)
     if gain > 0 and scores[at][stand] == gain + scores[at + 1][stand + 1] {
       matches.push(if glasses[stand].tint.blocks(lamp) { :cast(stand) } else { :shareable(stand) })
       stand += 1
@@ -47,7 +50,7 @@ pub fn line_up(word: [Letter], glasses: [Glass], lamp: Lamp) -> List<Match> {
   prove every other: List<Match> {
     if is_alignment(word, glasses, lamp, other) { not is_better(other, matches) }
   } by {
-    none_beats_best(word, glasses, lamp, other, 0, 0)
+    none_beats_best(word, glasses, lamp, pressed, other, 0, 0)
     better_scores_more(word, other, matches)
   }
 
@@ -88,15 +91,15 @@ pub spec fn cast_count(matches: [Match]) -> Int { matches.count(found => found i
 spec fn shareable_count(matches: [Match]) -> Int { matches.count(found => found is :shareable(_)) }
 
 // The stands whose glass is in the lamp's shadow, but has no place in the word.
-pub fn strays(word: [Letter], glasses: [Glass], lamp: Lamp) -> List<Size> {
+pub fn strays(word: [Letter], glasses: [Glass], lamp: Lamp, pressed: [Size] = []) -> List<Size> {
   claim every stand: Size {
     result.has(stand)
       == (stand < glasses.size
         and glasses[stand].tint.blocks(lamp)
-        and not line_up(word, glasses, lamp).has(:cast(stand)))
+        and not line_up(word, glasses, lamp, pressed: pressed).has(:cast(stand)))
   }
 
-  matches = line_up(word, glasses, lamp)
+  matches = line_up(word, glasses, lamp, pressed: pressed)
   var stands = List<Size>()
   for stand, glass in glasses {
     if glass.tint.blocks(lamp) and not matches.has(:cast(stand)) { stands.push(stand) }
@@ -105,21 +108,24 @@ pub fn strays(word: [Letter], glasses: [Glass], lamp: Lamp) -> List<Size> {
   stands
 }
 
-// One letter that's cast is worth more than any number that could be shared.
-fn worth(word: [Letter], at: Size, glass: Glass, lamp: Lamp) -> Int {
-  if glass.letter != word[at] { 0 } else if glass.tint.blocks(lamp) { word.size + 1 } else { 1 }
+// One letter that's cast is worth more than any number that could be shared, and one that could be
+// shared is worth more than the point that each pressed letter adds.
+fn worth(word: [Letter], at: Size, glass: Glass, lamp: Lamp, pressed: [Size]) -> Int {
+  if glass.letter != word[at] { return 0 }
+  if not glass.tint.blocks(lamp) { return word.size + 1 }
+  (word.size + 1) * (word.size + 1) + if pressed.has(at) { 1 } else { 0 }
 }
 
 // The best score for the letters from each position on, given the glass from each stand on.
-fn scores_of(word: [Letter], glasses: [Glass], lamp: Lamp) -> List<List<Int>> {
-  claim is_filled_from(word, glasses, lamp, result, 0, 0)
+fn scores_of(word: [Letter], glasses: [Glass], lamp: Lamp, pressed: [Size]) -> List<List<Int>> {
+  claim is_filled_from(word, glasses, lamp, pressed, result, 0, 0)
 
   var scores = List.filled(word.size + 1, List.filled(glasses.size + 1, 0))
   for at in reverse 0..word.size {
     for stand, glass in reverse glasses {
-      invariant is_filled_from(word, glasses, lamp, scores, at, stand)
+      invariant is_filled_from(word, glasses, lamp, pressed, scores, at, stand)
 
-      paired = worth(word, at, glass, lamp) + scores[at + 1][stand + 1]
+      paired = worth(word, at, glass, lamp, pressed) + scores[at + 1][stand + 1]
       scores[at][stand] = max(paired, max(scores[at + 1][stand], scores[at][stand + 1]))
     }
   }

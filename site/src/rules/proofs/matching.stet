@@ -1,12 +1,20 @@
-// Why no alignment is better than the one that `line_up` finds. Its score is `best`, which no
-// alignment beats, and a better one would score more.
+// Why no alignment is better than the one that `line_up` finds. No score beats `best`, and its own
+// falls short by at most a point for each letter. A better one would gain more than that.
 part of matching
 
 spec fn score(word: [Letter], matches: [Match]) -> Int {
-  cast_count(matches) * (word.size + 1) + shareable_count(matches)
+  cast_count(matches) * ((word.size + 1) * (word.size + 1))
+    + shareable_count(matches) * (word.size + 1)
 }
 
-spec fn best(word: [Letter], glasses: [Glass], lamp: Lamp, at: Int, stand: Int) -> Int {
+spec fn best(
+  word: [Letter],
+  glasses: [Glass],
+  lamp: Lamp,
+  pressed: [Size],
+  at: Int,
+  stand: Int,
+) -> Int {
   require 0 <= at <= word.size and 0 <= stand <= glasses.size
   decreases word.size + glasses.size - at - stand
   claim result >= 0
@@ -16,15 +24,18 @@ spec fn best(word: [Letter], glasses: [Glass], lamp: Lamp, at: Int, stand: Int) 
   gain = if glass.letter != word[at] {
     0
   } else if glass.tint.blocks(lamp) {
-    word.size + 1
+    (word.size + 1) * (word.size + 1) + if pressed.has(at) { 1 } else { 0 }
   } else {
-    1
+    word.size + 1
   }
 
-  paired = gain + best(word, glasses, lamp, at + 1, stand + 1)
+  paired = gain + best(word, glasses, lamp, pressed, at + 1, stand + 1)
   max(
     paired,
-    max(best(word, glasses, lamp, at + 1, stand), best(word, glasses, lamp, at, stand + 1)),
+    max(
+      best(word, glasses, lamp, pressed, at + 1, stand),
+      best(word, glasses, lamp, pressed, at, stand + 1),
+    ),
   )
 }
 
@@ -33,6 +44,7 @@ spec fn is_filled_from(
   word: [Letter],
   glasses: [Glass],
   lamp: Lamp,
+  pressed: [Size],
   scores: [List<Int>],
   at: Int,
   stand: Int,
@@ -40,7 +52,7 @@ spec fn is_filled_from(
   scores.size == word.size + 1 and every row in 0..scores.size {
     scores[row].size == glasses.size + 1 and every column in 0..glasses.size + 1 {
       if row > at or (row == at and column >= stand) or column == glasses.size {
-        scores[row][column] == best(word, glasses, lamp, row, column)
+        scores[row][column] == best(word, glasses, lamp, pressed, row, column)
       }
     }
   }
@@ -50,6 +62,7 @@ proof fn none_beats_best(
   word: [Letter],
   glasses: [Glass],
   lamp: Lamp,
+  pressed: [Size],
   matches: [Match],
   at: Int,
   stand: Int,
@@ -61,19 +74,19 @@ proof fn none_beats_best(
   }
 
   decreases word.size + glasses.size - at - stand
-  claim score(word, matches[at..]) <= best(word, glasses, lamp, at, stand)
+  claim score(word, matches[at..]) <= best(word, glasses, lamp, pressed, at, stand)
 
   if at < word.size {
     match matches[at].stand() {
-      none => none_beats_best(word, glasses, lamp, matches, at + 1, stand)
+      none => none_beats_best(word, glasses, lamp, pressed, matches, at + 1, stand)
       some(used) if used == stand =>
-        none_beats_best(word, glasses, lamp, matches, at + 1, stand + 1)
-      some(_) => none_beats_best(word, glasses, lamp, matches, at, stand + 1)
+        none_beats_best(word, glasses, lamp, pressed, matches, at + 1, stand + 1)
+      some(_) => none_beats_best(word, glasses, lamp, pressed, matches, at, stand + 1)
     }
   }
 }
 
 proof fn better_scores_more(word: [Letter], first: [Match], second: [Match]) {
   require second.size == word.size
-  claim if is_better(first, second) { score(word, first) > score(word, second) }
+  claim if is_better(first, second) { score(word, first) > score(word, second) + word.size }
 }
