@@ -81,3 +81,12 @@ test "the game goes on when nothing can be saved" {
   cast(tab, ["CRANE", "RAKE"])
   expect shadows(tab) == ["CRANE", "RAKE", "nothing"]
 }
+
+test "a move in a tab that was left open doesn't erase the row that another has built" {
+  (tab, forgotten) = (opening_night(), opening_night())
+  cast(tab, ["CRANE", "RAKE"])
+  tab.close()
+  forgotten.click("GRAPE")
+  forgotten.reload()
+  expect shadows(forgotten) == ["CRANE", "RAKE", "nothing"]
+}
