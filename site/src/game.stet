@@ -33,6 +33,13 @@ pub live draft = @play.draft
 pub live can_undo = @play.history.can_undo()
 pub live can_redo = @play.history.can_redo()
 
+// The draft in play is the one that's saved, so no move saves over a row that wasn't on the stage.
+tested claim if @opened is some(it)
+    and progress.draft(it.show.bill) is some(saved)
+    and saved.suits(it.show) {
+  it.draft == saved
+}
+
 // How far apart the lamps are.
 pub var spread_percent = 100
 
