@@ -71,6 +71,7 @@ The shortest possible row earns three stars, and each further stand costs one. A
 - A press lights its own tile and no other in its word, even if a letter comes twice. So pressing each tile once, in any order, spells the word if there are stands enough.
 - The three words always differ, since no word is on two lists. Every list is checked.
 - No two shows share a code, and so none shares another's stars. Every show is checked.
+- The row in play is the one that's saved, whichever tab saved it. That's checked after every event of every page test.
 - Undo and Redo bring back the right drafts, as compared with a plain list.
 - The controls, advice, hints, saving and links work, and the page fits a phone. Nothing checks how the chimes sound.
 
@@ -79,7 +80,7 @@ The shortest possible row earns three stars, and each further stand costs one. A
 - Each subject belongs to one lamp, so the bird has to be in the shadow that asks for it.
 - A list has twelve words, and is shown whole. The game tries all 1,728 trios, and gives a show the fewest stands that any needs, plus up to two.
 - At the curtain call, each shadow closes the gaps between its letters. That's stagecraft, and not optics.
-- If two tabs play the same show, the latest row and the best stars are kept.
+- Two tabs on the same show play one row, and each can undo the other's moves. A tab that has missed a save catches up at its next press, and that press does nothing else.
 
 ## The code
 

@@ -33,12 +33,10 @@ pub live draft = @play.draft
 pub live can_undo = @play.history.can_undo()
 pub live can_redo = @play.history.can_redo()
 
+live saved_draft = if @opened is none { none } else { progress.draft(@bill) }
+
 // The draft in play is the one that's saved, so no move saves over a row that wasn't on the stage.
-tested claim if @opened is some(it)
-    and progress.draft(it.show.bill) is some(saved)
-    and saved.suits(it.show) {
-  it.draft == saved
-}
+tested claim if @saved_draft is some(saved) and saved.suits(@show) { @draft == saved }
 
 // How far apart the lamps are.
 pub var spread_percent = 100
@@ -63,6 +61,19 @@ pub fn open(requested: Bill) {
   @opened = Play(staged, progress.draft(requested))
   @refusal = none
   spread_lamps(100)
+}
+
+task follow_other_tabs {
+  restart on @saved_draft
+
+  catch_up()
+}
+
+fn catch_up() {
+  saved = @saved_draft else return
+  if saved == @draft { return }
+  if edit @opened is some(it) { it.catch_up(saved) }
+  @refusal = none
 }
 
 pub fn spread_lamps(percent: Int) {
@@ -103,6 +114,12 @@ pub fn step_forward() { change(it => it.step_forward()) }
 
 fn change<E>(step: fn(edit Play) fails E) fails E {
   before = copy @draft
+
+  // A tab that was frozen may have missed a save. Its step was then meant for a row that has gone.
+  progress.read_again()
+  catch_up()
+  if @draft != before { return }
+
   if edit @opened is some(it) { step(edit it) }
   if @draft == before { return }
   @refusal = none

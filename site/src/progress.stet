@@ -15,5 +15,7 @@ pub fn stars(bill: Bill) -> Stars { @saved.value.stars(bill) }
 
 pub fn draft(bill: Bill) -> Draft? { @saved.value.draft(bill) }
 
+pub fn read_again() { @saved.read_again() }
+
 // `change` starts from what was last saved, so another tab's stars are kept too.
 pub fn save(play: Play) { @saved.change(it => it.record(play)) }

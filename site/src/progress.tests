@@ -1,4 +1,4 @@
-import test_tabs { css }
+import test_tabs { css, open_tab }
 import ./player { cast, opening_night, shadows }
 
 with test_tabs
@@ -16,7 +16,8 @@ test "the best stars are kept, whatever another tab does to the same show" {
   set_time_limit(120s)
   (tab, other) = (opening_night(), opening_night())
   cast(tab, ["WREN", "WRENCH"])
-  other.click("CROW")
+  for label in ["CROW", "Undo"] { other.click(label) }
+
   cast(tab, ["LEMON"])
   other.click("Clear the stage")
   tab.click("All shows")
@@ -45,7 +46,7 @@ test "a longer row doesn't lower stars that this tab hasn't yet heard of" {
 test "a refused move leaves what's saved as it was, even if another tab saved it" {
   (tab, other) = (opening_night(), opening_night())
   tab.click("WREN")
-  other.click("CROW")
+  other.click("RAKE")
   before = tab.stored(:local, "progress")
   tab.click("W on stand 1 blocks red")
   expect tab.stored(:local, "progress") == before
@@ -83,10 +84,45 @@ test "the game goes on when nothing can be saved" {
 }
 
 test "a move in a tab that was left open doesn't erase the row that another has built" {
+  set_time_limit(120s)
   (tab, forgotten) = (opening_night(), opening_night())
   cast(tab, ["CRANE", "RAKE"])
   tab.close()
   forgotten.click("GRAPE")
   forgotten.reload()
   expect shadows(forgotten) == ["CRANE", "RAKE", "nothing"]
+}
+
+test "a tab that missed a save catches up in place of its next step, and can undo that" {
+  control = each("Remove N on stand 4", "CROW", "Undo")
+  tab = opening_night()
+  tab.click("WREN")
+  tab.store(:local, "progress", three_stars_and_one, is_heard: false)
+  tab.click(control)
+  expect tab.stored(:local, "progress") == three_stars_and_one
+  expect shadows(tab)[0] == "nothing"
+  tab.click("Undo")
+  expect shadows(tab)[0] == "WREN"
+}
+
+test "a tab that's in the lobby or at another show is left as it is" {
+  (tab, lobby, other) = (opening_night(), open_tab("/"), open_tab("/?show=gem-metal-weather-2"))
+  other.press("a")
+  tab.press("b")
+  expect shadows(tab)[0] == "B" and shadows(other)[0] == "A"
+  lobby.click("Raise the curtain")
+  expect shadows(lobby)[0] == "B"
+}
+
+test "a row that couldn't be saved isn't replaced by the last one that was" {
+  tab = opening_night()
+  tab.press("a")
+  tab.set_storage_full(true)
+  for key in ["b", "c"] { tab.press(key) }
+
+  expect tab.has_text(css("body"), "couldn't be saved")
+  tab.set_storage_full(false)
+  tab.press("d")
+  tab.reload()
+  expect shadows(tab)[0] == "ABCD"
 }

@@ -42,10 +42,7 @@ pub fn Play.make(edit self, move: Move) fails Refusal {
   // A move that changes nothing isn't a step to undo.
   claim if @draft == old @draft { identical(self, old self) }
 
-  next = @draft_after(move)
-  if next == @draft { return }
-  @history.record(@draft)
-  @draft = next
+  @step_to(@draft_after(move))
 }
 
 // A move is made on a copy, so one that's refused partway changes nothing.
@@ -64,6 +61,22 @@ fn Play.draft_after(self, move: Move) -> Draft fails Refusal {
   }
 
   draft
+}
+
+// Takes up a draft that another tab has saved. That's a step to undo, so this one's isn't lost.
+pub fn Play.catch_up(edit self, saved: Draft) {
+  claim if saved.suits(@show) { @draft == saved }
+  claim if saved == old @draft or not saved.suits(@show) { identical(self, old self) }
+
+  if saved.suits(@show) { @step_to(saved) }
+}
+
+fn Play.step_to(edit self, next: Draft) {
+  proved require next.row.stands == @show.stands
+
+  if next == @draft { return }
+  @history.record(@draft)
+  @draft = next
 }
 
 pub fn Play.step_back(edit self) {

@@ -12,6 +12,15 @@ test "a saved draft is taken up only if it has the show's stands and words" {
   expect opening_night(saved).draft == Draft(9)
 }
 
+test "another tab's draft is one step to undo, unless it doesn't suit the show" {
+  var play = opening_night(Draft { row: row_of(9, "Ar") })
+  for stands in [9, 9, 10] { play.catch_up(Draft { row: row_of(stands, "Bg") }) }
+
+  expect play.draft.row == row_of(9, "Bg")
+  play.step_back()
+  expect notation_of(play.draft.row) == "Ar"
+}
+
 test "a refused move is no step to undo, and leaves a step to redo" {
   var play = opening_night(none)
   play.make(:pick(:red, word_of("WREN")))
