@@ -126,3 +126,15 @@ test "a row that couldn't be saved isn't replaced by the last one that was" {
   tab.reload()
   expect shadows(tab)[0] == "ABCD"
 }
+
+test "one damaged row doesn't cost the season its stars" {
+  tab = open_tab("/")
+  damaged = three_stars_and_one.replace(`[]}},"stars":1`, `[7]}},"stars":1`)
+  expect damaged != three_stars_and_one
+  tab.store(:local, "progress", damaged)
+  tab.reload()
+  tab.click("Tonight’s show")
+  tab.press("a")
+  tab.visit("/")
+  expect tab.texts(css("h2")) == ["The season 4 of 36 stars"]
+}
