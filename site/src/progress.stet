@@ -3,10 +3,10 @@ import storage
 import ./rules/drafts { Draft }
 import ./rules/plays { Play }
 import ./rules/program { season }
-import ./rules/records { Progress }
+import ./rules/records { Progress, read_progress }
 import ./rules/shows { Bill, Stars }
 
-live saved = storage.slot("progress", Progress())
+live saved = storage.slot("progress", Progress(), from_text: read_progress)
 
 pub live season_stars = season.sum(entry => stars(entry.bill))
 pub live first_unsolved = season.first_where(entry => stars(entry.bill) == 0)?.bill
