@@ -63,7 +63,7 @@ The shortest possible row earns three stars, and each further stand costs one. A
 - They're about the functions in site/src/rules, and say nothing of a call that panics or never ends. Tests stage every subject for every lamp.
 - They take as given which lamps a tint blocks (`Tint.blocks`), and how a subject's listing is split into words (`Subject.answers`). Both are tested.
 - They don't say what a view draws, or that a control makes the right move. That includes `Play.draft_after`, which chooses the function for each move.
-- They end at the value that's saved. That `progress.save` records on top of the newest one is only tested. Stars can still be lost if the browser's storage is erased, full or damaged, or if two tabs save within a few milliseconds.
+- They end at the value that's saved. That `progress.save` records on top of the newest one is only tested. Stars can still be lost if the browser's storage is erased or full, if what's saved is no longer JSON with a table of shows, if the browser is killed within a minute of a save, or if two tabs save within a few milliseconds.
 
 ### Only tested
 
@@ -72,6 +72,7 @@ The shortest possible row earns three stars, and each further stand costs one. A
 - The three words always differ, since no word is on two lists. Every list is checked.
 - No two shows share a code, and so none shares another's stars. Every show is checked.
 - The row in play is the one that's saved, whichever tab saved it. That's checked after every event of every page test.
+- Damage to a saved row or its stars costs only that row or those stars.
 - Undo and Redo bring back the right drafts, as compared with a plain list.
 - The controls, advice, hints, saving and links work, and the page fits a phone. Nothing checks how the chimes sound.
 

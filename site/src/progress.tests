@@ -135,6 +135,7 @@ test "one damaged row doesn't cost the season its stars" {
   tab.reload()
   tab.click("Tonight’s show")
   tab.press("a")
+  expect tab.stored(:local, "progress.replaced") == damaged
   tab.visit("/")
   expect tab.texts(css("h2")) == ["The season 4 of 36 stars"]
 }

@@ -19,7 +19,23 @@ pub Progress is Json
 
 pub fn Progress.new() -> Progress { Progress {} }
 
-pub fn read_progress(text: Str) -> Progress? { json.try_decode<Progress>(text) }
+pub fn read_progress(text: Str) -> Progress? {
+  json.decode_saved<Progress>(text) catch _ { return salvage(text) }
+}
+
+// Reads each draft and each count of stars by itself, so that damage to one costs no other.
+fn salvage(text: Str) -> Progress? {
+  document = json.parse(text) catch _ { return none }
+  var progress = Progress()
+  for show in try document.at("shows").as_object() {
+    // A draft with no stands suits no show, so it's set aside like any other that doesn't.
+    draft = show.value.at("draft").decode<Draft>() catch _ { Draft(0) }
+    stars = show.value.at("stars").decode<Stars>() catch _ { 0 }
+    progress.shows[show.name] = Entry { draft, stars }
+  }
+
+  progress
+}
 
 pub fn Progress.stars(self, bill: Bill) -> Stars { @shows.get(code_of(bill))?.stars else 0 }
 
