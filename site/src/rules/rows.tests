@@ -31,3 +31,10 @@ test "a glass moves either way, and the others keep their order" {
   row.move(3, 0)
   expect notation_of(row) == "Dr Bg Cb Ar"
 }
+
+test "a saved row takes more glass, even if it has the largest id" {
+  glass = `{"id":9223372036854775807,"letter":65,"tint":{"red":true,"green":false,"blue":false}}`
+  var row = json.decode<Row>("\{\"stands\":9,\"glasses\":[{glass}]}")
+  row.insert(1, 'B', Tint.only(:blue))
+  expect notation_of(row) == "Ar Bb"
+}
