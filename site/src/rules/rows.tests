@@ -38,3 +38,11 @@ test "a saved row takes more glass, even if it has the largest id" {
   row.insert(1, 'B', Tint.only(:blue))
   expect notation_of(row) == "Ar Bb"
 }
+
+test "any row that can be read takes glass until its stands are full" (glasses: List<Glass>) {
+  text = "\{\"stands\":{glasses.size + 3},\"glasses\":{json.encode(glasses)}}"
+  var row = json.try_decode<Row>(text) else return
+  for _ in 0..3 { row.insert(0, 'A', Tint.only(:red)) }
+
+  expect row.free_stands() == 0 and row.glasses[3..] == glasses
+}
