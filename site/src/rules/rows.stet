@@ -74,7 +74,9 @@ pub fn Row.insert(edit self, at: Size, letter: Letter, tint: Tint) {
   }
 
   if @free_stands() == 0 { fail Refusal.no_free_stand }
-  id = (@glasses.map(glass => glass.id).max() else 0) + 1
+  var id = 0
+  while @glasses.any(glass => glass.id == id) { id += 1 }
+
   @glasses.insert(at, Glass { id, letter, tint })
 }
 
