@@ -67,3 +67,10 @@ test "a move in the middle of the curtain call ends it, with the lamps apart" {
   tab.click("Remove C on stand 1")
   expect tab.value("Lamps") == "100" and tab.count(css(".rating")) == 0
 }
+
+test "the verdict isn't hidden behind the stage in a small window" {
+  tab = opening_night()
+  tab.resize(960, 700)
+  cast(tab, ["CRANE", "RAKE", "GRAPE"])
+  expect not tab.bounding_box(css(".prompter p")).overlaps(tab.bounding_box(css("canvas")))
+}
