@@ -1,4 +1,4 @@
-import test_tabs { css, wait }
+import test_tabs { BrowserTab, css, wait }
 import ./audience { read_band, read_wall }
 import ./player { cast, opening_night, prompt, shadows }
 
@@ -73,4 +73,35 @@ test "the verdict isn't hidden behind the stage in a small window" {
   tab.resize(960, 700)
   cast(tab, ["CRANE", "RAKE", "GRAPE"])
   expect not tab.bounding_box(css(".prompter p")).overlaps(tab.bounding_box(css("canvas")))
+}
+
+// A layout has least room at the width where it begins.
+const tightest_widths = [320, 360, 384, 480, 576, 640, 736, 960, 1024, 1120, 1280]
+
+fn prompter_heights(tab: BrowserTab) -> List<F64> {
+  tightest_widths.map(width => {
+    tab.resize(width, 700)
+    max(tab.bounding_box(css(".prompter")).height, tab.bounding_box(css(".prompter p")).height)
+  })
+}
+
+test "at any width, the longest advice and each verdict fit the room that the prompter keeps" {
+  set_time_limit(120s)
+  tab = opening_night()
+  room = prompter_heights(tab)
+  for words in [["CRANE", "RAKE", "GRAPE"], ["WREN", "WRENCH", "LEMON"]] {
+    cast(tab, words)
+    expect tab.is_visible("Next show") and prompter_heights(tab) == room
+    tab.click("Clear the stage")
+  }
+
+  for label in ["Hint", "Hint", "Hint", "Reveal"] { tab.click(label) }
+
+  expect prompter_heights(tab) == room
+  tab.visit("/?show=dance-vegetable-insect-2")
+  tab.click("PARSNIP")
+  for _ in 0..7 { tab.press("w") }
+
+  expect prompt(tab).starts_with("Every stand is taken. The green lamp casts PARSNIPWWWWWW, not")
+  expect prompter_heights(tab) == room
 }
