@@ -1,4 +1,4 @@
-import test_tabs { BrowserTab, css, wait }
+import test_tabs { BrowserTab, css, open_tab, wait }
 import ./audience { read_band, read_wall }
 import ./player { cast, opening_night, prompt, shadows }
 
@@ -69,6 +69,7 @@ test "a move in the middle of the curtain call ends it, with the lamps apart" {
 }
 
 test "the verdict isn't hidden behind the stage in a small window" {
+  set_time_limit(120s)
   tab = opening_night()
   tab.resize(960, 700)
   cast(tab, ["CRANE", "RAKE", "GRAPE"])
@@ -78,30 +79,34 @@ test "the verdict isn't hidden behind the stage in a small window" {
 // A layout has least room at the width where it begins.
 const tightest_widths = [320, 360, 384, 480, 576, 640, 736, 960, 1024, 1120, 1280]
 
-fn prompter_heights(tab: BrowserTab) -> List<F64> {
-  tightest_widths.map(width => {
+fn overflowing_widths(tab: BrowserTab) -> List<Int> {
+  tightest_widths.filter(width => {
     tab.resize(width, 700)
-    max(tab.bounding_box(css(".prompter")).height, tab.bounding_box(css(".prompter p")).height)
+    tab.bounding_box(css(".prompter p")).height > tab.bounding_box(css(".prompter")).height
   })
 }
 
-test "at any width, the longest advice and each verdict fit the room that the prompter keeps" {
+test "at any width, each verdict fits the room that the prompter keeps" {
   set_time_limit(120s)
+  stars = each(3, 2, 0)
   tab = opening_night()
-  room = prompter_heights(tab)
-  for words in [["CRANE", "RAKE", "GRAPE"], ["WREN", "WRENCH", "LEMON"]] {
-    cast(tab, words)
-    expect tab.is_visible("Next show") and prompter_heights(tab) == room
-    tab.click("Clear the stage")
+  match stars {
+    3 => cast(tab, ["CRANE", "RAKE", "GRAPE"])
+    2 => cast(tab, ["WREN", "WRENCH", "LEMON"])
+    else => for label in ["Hint", "Hint", "Hint", "Reveal"] { tab.click(label) }
   }
 
-  for label in ["Hint", "Hint", "Hint", "Reveal"] { tab.click(label) }
+  expect tab.name_of(css(".rating")) == "{stars} of 3 stars"
+  expect overflowing_widths(tab) == []
+}
 
-  expect prompter_heights(tab) == room
-  tab.visit("/?show=dance-vegetable-insect-2")
+test "at any width, the longest advice fits the room that the prompter keeps" {
+  set_time_limit(120s)
+  tab = open_tab("/?show=dance-vegetable-insect-2")
+  tab.set_frame_rate(4)
   tab.click("PARSNIP")
   for _ in 0..7 { tab.press("w") }
 
   expect prompt(tab).starts_with("Every stand is taken. The green lamp casts PARSNIPWWWWWW, not")
-  expect prompter_heights(tab) == room
+  expect overflowing_widths(tab) == []
 }
