@@ -71,3 +71,9 @@ test "muting is remembered" {
   tab.click("Unmute")
   expect tab.is_visible("Mute")
 }
+
+test "the slider has room to slide on a small phone" {
+  tab = opening_night()
+  tab.resize(320, 640)
+  expect tab.bounding_box("Lamps").width >= 48.0
+}
