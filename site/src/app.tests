@@ -35,3 +35,17 @@ test "random play never breaks the page" {
   set_time_limit(120s)
   opening_night().run_random_steps(40)
 }
+
+// The controls on the stands are left out, since each is as wide as its stand.
+test "no control is squeezed too small to press, at any width" {
+  set_time_limit(120s)
+  tab = open_tab(each("/", "/?show=spice-dog-insect-2"))
+  tab.set_frame_rate(4)
+  while tab.is_visible("Hint") { tab.click("Hint") }
+
+  for width in [320, 360, 480, 736, 960] {
+    tab.resize(width, 900)
+    boxes = tab.bounding_boxes(css("main :is(a, button, input):not(.rack *)"))
+    expect boxes.size >= 15 and boxes.filter(box => box.width < 24.0) == []
+  }
+}
