@@ -8,3 +8,7 @@ input { flex: 1; width: 3rem; min-width: 0; max-width: 12rem; }
   .hint { min-width: 4rem; }
   .hint :global(svg) { display: none; }
 }
+
+@media (width < 22.5rem) {
+  label span { display: none; }
+}

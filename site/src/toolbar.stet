@@ -6,9 +6,10 @@ import ./game
 pub view Toolbar() {
   <div class="toolbar">
     <label>
-      "Lamps"
+      <span>"Lamps"</span>
       <input
         type="range"
+        aria-label="Lamps"
         min="0"
         max="100"
         data-tip="Bring the lamps together, or part them"
