@@ -145,6 +145,7 @@ pub fn Draft.place(edit self, lamp: Lamp, position: Size) {
   }
 
   @pressed.at(lamp) = lit_after_press(matches, position)
+  prove is_placed(old self, self, lamp, position)
 }
 
 fn lit_after_press(matches: [Match], position: Size) -> List<Size> {
@@ -193,11 +194,19 @@ fn Draft.first_lacking(self, lamp: Lamp, letter: Letter) -> Size? {
 
 // A hint gives away one of the game's own words. Returns none once all three are picked.
 pub fn Draft.next_hint(self, show: Show) -> (Lamp, Word)? {
+  claim if result is some((lamp, word)) {
+    word == cast_by(show.house_row, lamp) and @picks.at(lamp) != word
+  } else {
+    every lamp: Lamp {
+      @picks.at(lamp) is some(word) and word == cast_by(show.house_row, lamp)
+    }
+  }
+
   lamp = try Lamp.all.first_where(lamp => @picks.at(lamp) != shadow(show.house_row, lamp))
   (lamp, shadow(show.house_row, lamp))
 }
 
-// The trio that the game has revealed earns nothing.
+// The game's own trio earns nothing in a draft that came from revealing it.
 pub fn Draft.stars(self, show: Show) -> Stars {
   spec is_revealed = @has_peeked
     and every lamp: Lamp { cast_by(@row.glasses, lamp) == cast_by(show.house_row, lamp) }

@@ -47,6 +47,17 @@ pub fn Play.make(edit self, move: Move) fails Refusal {
 
 // A move is made on a copy, so one that's refused partway changes nothing.
 fn Play.draft_after(self, move: Move) -> Draft fails Refusal {
+  // A player can always rearrange the glass, take it away or give up.
+  claim if move is :carry(_, _) | :remove(_) | :put_back(_) | :clear | :give_up { succeeds }
+  claim if move is :place(_, _) | :type_letter(_) and @draft.row.free_stands() > 0 { succeeds }
+
+  // The only move that forgets a peek is the one that takes away the row that was revealed.
+  claim if succeeds {
+    result.has_peeked == (move is :give_up or (@draft.has_peeked and move is not :clear))
+  }
+
+  claim if succeeds and move is :clear { result.row.glasses.is_empty() }
+
   var draft = copy @draft
   match move {
     :pick(lamp, word) => draft.pick(lamp, word)
