@@ -51,3 +51,16 @@ test "the stage has as many stands as the show allows" {
     List.filled_by(10, at => lights_at(tab, stage.x_of(F64(at - 1)), stage.stand_top()) == "rg")
   expect is_brass.map(it => if it { "#" } else { "." }).join("") == ".########."
 }
+
+test "the wall can be read on a phone, upright or on its side, and on a large screen" {
+  set_time_limit(120s)
+  (width, height, pixel_ratio) = each((320, 640, 3.0), (740, 420, 2.0), (1920, 1080, 1.0))
+  tab = open_tab("/?show=bird-tool-fruit-1")
+  tab.set_frame_rate(4)
+  tab.set_reduced_motion(true)
+  tab.click("WREN")
+  tab.press("z")
+  tab.resize(width, height, pixel_ratio: pixel_ratio)
+  wait(1s)
+  expect read_wall(tab, 9) == ["WRENZ....", "....Z....", "....Z...."]
+}
