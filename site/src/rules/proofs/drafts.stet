@@ -1,4 +1,4 @@
-// Why pressing a word's tiles spells it, in any order.
+// Why each press lights one more tile, and why a word is spelled once they're all lit.
 part of drafts
 
 // The tiles are lined up afresh after each press. The old matches still fit, with one more cast,
