@@ -140,7 +140,12 @@ pub fn Draft.place(edit self, lamp: Lamp, position: Size) {
     :shareable(stand) => @row.toggle(stand, lamp)
     :missing => {
       previous = matches[..position].filter_map(earlier => earlier.stand()).last()
-      @row.insert(previous.map(stand => stand + 1) else 0, word[position], Tint.only(lamp))
+      at: Size = previous.map(stand => stand + 1) else 0
+      @row.insert(at, word[position], Tint.only(lamp))
+
+      // This is the stand that `is_placed` asks for, which is slow for the prover to find.
+      prove is_between(matches, position, at)
+      prove is_inserted(old @row, @row, at, word[position], Tint.only(lamp))
     }
   }
 
