@@ -1,5 +1,5 @@
 import test_tabs { css, open_tab, wait }
-import ./player { cast, opening_night }
+import ./player { cast, give_up, opening_night }
 
 with test_tabs
 
@@ -25,8 +25,7 @@ test "the longest words fit their cards at any width" {
 test "with reduced motion, the lamps stay still at the end of a show" {
   tab = opening_night()
   tab.set_reduced_motion(true)
-  for label in ["Hint", "Hint", "Hint", "Reveal"] { tab.click(label) }
-
+  give_up(tab)
   wait(1s)
   expect tab.value("Lamps") == "100" and tab.is_visible("Next show")
 }

@@ -15,6 +15,11 @@ pub fn cast(tab: BrowserTab, words: [Str]) {
   }
 }
 
+// Takes all three hints, and then the theater's row.
+pub fn give_up(tab: BrowserTab) {
+  for label in ["Hint", "Hint", "Hint", "Reveal"] { tab.click(label) }
+}
+
 pub fn tile(word: Str, number: Int) -> Text {
   css(".tile[aria-label*='letter {number} of {word}']")
 }

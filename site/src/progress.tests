@@ -1,5 +1,5 @@
 import test_tabs { css, open_tab }
-import ./player { cast, opening_night, shadows }
+import ./player { cast, give_up, opening_night, shadows }
 
 with test_tabs
 
@@ -56,8 +56,7 @@ test "a refused move leaves what's saved as it was, even if another tab saved it
 
 test "a revealed row earns nothing, even after a reload and a change back and forth" {
   tab = opening_night()
-  for label in ["Hint", "Hint", "Hint", "Reveal"] { tab.click(label) }
-
+  give_up(tab)
   tab.reload()
   for _ in 0..2 { tab.click("C on stand 1 blocks blue") }
 

@@ -1,6 +1,6 @@
 import test_tabs { BrowserTab, css, open_tab, wait }
 import ./audience { read_band, read_wall }
-import ./player { cast, opening_night, prompt, shadows }
+import ./player { cast, give_up, opening_night, prompt, shadows }
 
 with test_tabs
 
@@ -32,8 +32,7 @@ test "a longer row earns less, and is told what's possible" {
 test "at the curtain call the lamps close and part, and the words draw together" {
   set_time_limit(120s)
   tab = opening_night()
-  for label in ["Hint", "Hint", "Hint", "Reveal"] { tab.click(label) }
-
+  give_up(tab)
   expect tab.name_of(css(".rating")) == "0 of 3 stars"
   wait(1s)
   expect tab.value("Lamps") == "0"
@@ -61,8 +60,7 @@ test "a row that was built out of order takes its bow in order, and opens up aft
 
 test "a move in the middle of the curtain call ends it, with the lamps apart" {
   tab = opening_night()
-  for label in ["Hint", "Hint", "Hint", "Reveal"] { tab.click(label) }
-
+  give_up(tab)
   wait(1s)
   tab.click("Remove C on stand 1")
   expect tab.value("Lamps") == "100" and tab.count(css(".rating")) == 0
@@ -93,7 +91,7 @@ test "at any width, each verdict fits the room that the prompter keeps" {
   match stars {
     3 => cast(tab, ["CRANE", "RAKE", "GRAPE"])
     2 => cast(tab, ["WREN", "WRENCH", "LEMON"])
-    else => for label in ["Hint", "Hint", "Hint", "Reveal"] { tab.click(label) }
+    else => give_up(tab)
   }
 
   expect tab.name_of(css(".rating")) == "{stars} of 3 stars"

@@ -1,6 +1,6 @@
 import test_tabs { css, wait }
 import ./audience { layout_of, lights_at }
-import ./player { cast, opening_night, shadows }
+import ./player { cast, give_up, opening_night, shadows }
 
 with test_tabs
 
@@ -28,8 +28,8 @@ test "Undo doesn't reach back into another show" {
 
 test "going back and forth between two shows gives each its own row and stands" {
   tab = opening_night()
-  for label in ["Hint", "Hint", "Hint", "Reveal", "All shows"] { tab.click(label) }
-
+  give_up(tab)
+  tab.click("All shows")
   tab.click(css("li a", showing: "The Tempest"))
   for letter in "abcdefghi".chars { tab.press("{letter}") }
 
