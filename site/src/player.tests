@@ -1,8 +1,11 @@
-// Helpers that play the first show through its controls.
+// Helpers that play a show through its controls.
 import test_tabs { BrowserTab, css, open_tab }
+import ./rules/light { Lamp }
 
-pub fn opening_night() -> BrowserTab {
-  tab = open_tab("/?show=bird-tool-fruit-1")
+pub fn opening_night() -> BrowserTab { open_show("bird-tool-fruit-1") }
+
+pub fn open_show(code: Str) -> BrowserTab {
+  tab = open_tab("/?show={code}")
   tab.set_frame_rate(4)
   tab
 }
@@ -12,6 +15,16 @@ pub fn cast(tab: BrowserTab, words: [Str]) {
   for word in words {
     tab.click(css(".answer[aria-label={word}]"))
     for number in 1..=word.size { tab.click(tile(word, number)) }
+  }
+}
+
+// Types a row such as "Hrg Er Ob" onto a clear stage, and tints it with the beads.
+pub fn build(tab: BrowserTab, notation: Str) {
+  for stand, part in notation.split(' ').list() {
+    tab.press(part[..1].lower_ascii())
+    for lamp in Lamp.all.filter(lamp => not part.has(lamp.name[0])) {
+      tab.click("{part[..1]} on stand {stand + 1} blocks {lamp.name}")
+    }
   }
 }
 
@@ -31,3 +44,11 @@ pub fn shadows(tab: BrowserTab) -> List<Text> {
 }
 
 pub fn prompt(tab: BrowserTab) -> Text { tab.texts(css(".prompter p")).join(" ") }
+
+pub fn rating(tab: BrowserTab) -> Text { tab.name_of(css(".rating")) }
+
+// Leaves the show, and reads the season's stars in the lobby.
+pub fn stars_in_lobby(tab: BrowserTab) -> Text {
+  tab.click("All shows")
+  tab.texts(css("h2 span")).join(" ")
+}
