@@ -24,6 +24,12 @@ pub type Play {
 }
   claim @draft.row.stands == @show.stands
   claim every method { identical(@show, old @show) }
+  // A reveal counts for good.
+  claim every method {
+    if old @is_revealed() { @is_revealed() }
+  }
+
+spec fn Play.is_revealed(self) -> Bool { @draft.has_peeked }
 
 pub fn Play.new(show: Show, saved: Draft?) -> Play {
   claim result.show == show

@@ -1,8 +1,10 @@
 // A player's record: each show's latest draft, and the most stars that it has earned.
 import json { Json }
 import ./drafts { Draft }
+import ./light { Lamp }
 import ./plays { Play }
 import ./program { code_of }
+import ./rows { cast_by }
 import ./shows { Bill, Stars }
 
 data Entry { draft: Draft, stars: Stars }
@@ -13,6 +15,12 @@ pub type Progress { shows: Map<Text, Entry> = Map() }
   // No show's stars ever go down.
   claim every method {
     every bill: Bill { @stars(bill) >= old @stars(bill) }
+  }
+  // No reveal is ever forgotten.
+  claim every method {
+    every bill: Bill {
+      if old @is_revealed(bill) { @is_revealed(bill) }
+    }
   }
 
 pub Progress is Json
@@ -41,6 +49,8 @@ pub fn Progress.stars(self, bill: Bill) -> Stars { @shows.get(code_of(bill))?.st
 
 pub fn Progress.draft(self, bill: Bill) -> Draft? { @shows.get(code_of(bill))?.draft }
 
+spec fn Progress.is_revealed(self, bill: Bill) -> Bool { @draft(bill)?.has_peeked else false }
+
 pub fn Progress.record(edit self, play: Play) {
   spec bill = play.show.bill
   claim @draft(bill) == play.draft
@@ -50,6 +60,14 @@ pub fn Progress.record(edit self, play: Play) {
       @stars(other) == old @stars(other) and @draft(other) == old @draft(other)
     }
   }
+
+  // The theater's trio gains nothing once it's been revealed, even if this play hasn't heard of
+  // that.
+  spec is_copied = every lamp: Lamp {
+    cast_by(play.draft.row.glasses, lamp) == cast_by(play.show.house_row, lamp)
+  }
+
+  claim if is_copied and old @is_revealed(bill) { @stars(bill) == old @stars(bill) }
 
   stars = max(@stars(play.show.bill), play.draft.stars(play.show))
   @shows[code_of(play.show.bill)] = Entry { draft: play.draft, stars }
