@@ -15,14 +15,6 @@ It's written in Stet, whose pages are experimental, and has been tried only in C
     stet test           # needs Node 22.15 or later, and Chromium
     stet prove
 
-## Questions for the owner
-
-1. **Should a reveal cost its stars for good?** Today you can reveal the row, undo that or clear the stage, and copy it for three stars. If the peek were kept, four shows of the season could never earn three after it, since each has only one shortest trio.
-2. **Should Reveal ask first?** It takes the place of Hint, so a double click on the third hint shows the answer. It also appears if you pick the theater's words unaided, which gives them away.
-3. **Should Undo, or the best row, be saved too?** Only the latest row is. Clearing the stage or taking a hint can break up a winning row, and after a reload or a visit to the lobby it can't be brought back. Its stars are kept.
-4. **Should the lobby list the nightly shows and surprises that you've played?** Their rows and best stars are saved, but only their address leads back to them, and those stars aren't shown.
-5. **Are the rare ways to lose stars worth a move to other storage?** They're listed under "Where the proofs stop". `storage.records` would outlast a crash, and keep the saves of different shows apart, but what players have saved would have to be moved.
-
 ## How to play
 
 - **Pick** a word on each lamp's card, and press its tiles. A gold tile shares a glass that's in the row, and a dashed one takes a stand. Typing a letter presses its tile, or else adds it to the end of the row.
@@ -30,7 +22,9 @@ It's written in Stet, whose pages are experimental, and has been tried only in C
 - **Drag** a glass along the row, or use Space and the arrows. Another order may let the third word share more.
 - **Slide the lamps** together to see one jumbled shadow, and apart to see the three words.
 
-The shortest possible row earns three stars, and each further stand costs one. A hint picks one of the theater's own words, and costs nothing. Once all three are picked you can reveal its row, and that trio then earns no stars until you undo that or clear the stage.
+The shortest possible row earns three stars, and each further stand costs one. A hint picks one of the theater's own words, and costs nothing. Once all three are picked you can reveal its row.
+
+A reveal counts for good in that show, in every tab. The theater's trio is still accepted there, but earns nothing, in any order of glass. Stars that you already had stay, and other trios earn as before, so some shows can then never earn three.
 
 ## The rules, and how they're kept
 
@@ -49,7 +43,7 @@ The shortest possible row earns three stars, and each further stand costs one. A
 - Every show has enough stands for a trio that the game has merged itself, and the row that it reveals is accepted.
 - A row is accepted if, and only if, it fits the stands and each shadow is on its lamp's list. It needn't be the game's own trio.
 - No row casts three words with less glass than their merge, however long they are. No accepted row is shorter than the show's own, so "no row is shorter" is true of any row with three stars.
-- Each further stand costs one star. After a reveal, the theater's trio earns none, whatever moves follow, until the stage is cleared or the reveal is undone.
+- Each further stand costs one star. After a reveal, the theater's trio earns none in any order of glass, and any other earns what it did.
 - A hint is one of the theater's own words that isn't picked yet.
 - The count of trios that fit tries every trio, by its shortest row.
 
@@ -65,14 +59,15 @@ The shortest possible row earns three stars, and each further stand costs one. A
 
 - The row in play has the open show's stands, even if it was loaded from what's saved. For Undo and Redo this is checked on every call instead, since no claim can name the steps inside extra/undo.
 - A refused move leaves the row, the picks and the steps to undo as they were. Any other takes effect. Moving or removing a glass, putting a word back, clearing and revealing are never refused, and nor is a tile or a typed letter while a stand is free.
-- Saving keeps the draft, and the better of its stars and those that were saved. No show's stars go down, and nothing changes under another show's code. The compiler checks that only `progress.save` and the mute button write to storage.
+- No move, Undo, Redo or save forgets a reveal. Once one is saved, saving the theater's trio leaves that show's stars as they were, even from a tab that hasn't heard of it.
+- Saving keeps the draft, any reveal, and the better of its stars and those that were saved. No show's stars go down, and nothing changes under another show's code. The compiler checks that only `progress.save` and the mute button write to storage.
 
 ### Where the proofs stop
 
 - They're about the functions in site/src/rules, and say nothing of a call that panics or never ends. Tests stage every subject for every lamp.
 - They take as given which lamps a tint blocks (`Tint.blocks`), and how a subject's listing is split into words (`Subject.answers`). Both are tested.
 - They don't say what a view draws, or that a control makes the right move. That `Play.draft_after` passes each move to the right function is only tested too.
-- They end at the value that's saved. Reading it back, and that `progress.save` records on top of the newest one, are only tested. Stars can still be lost if the browser's storage is erased or full, if what's saved is no longer JSON with a table of shows, if the browser is killed within a minute of a save, or if two tabs save within a few milliseconds.
+- They end at the value that's saved. Reading it back, and that `progress.save` records on top of the newest one, are only tested. Stars can still be lost if the browser's storage is erased or full, if what's saved is no longer JSON with a table of shows, if the browser is killed within a minute of a save, or if two tabs save within a few milliseconds. A reveal can be forgotten in the same ways, or by a save from a tab that still runs an earlier version of the page.
 
 ### Only tested
 
@@ -81,7 +76,8 @@ The shortest possible row earns three stars, and each further stand costs one. A
 - The three words always differ, since no word is on two lists. Every list is checked.
 - No two shows share a code, and so none shares another's stars. Every show is checked.
 - The row in play is the one that's saved, whichever tab saved it. That's checked after every event of every page test.
-- Damage to a saved row or its stars costs only that row or those stars.
+- A saved reveal reaches every tab, and outlasts a reload. A draft that an earlier version saved as revealed counts as one.
+- Damage to a saved row, its stars or its mark of a reveal costs only that part.
 - Undo and Redo bring back the right drafts, as compared with a plain list.
 - The controls, advice, hints, saving and links work, and the page and the prompter's lines fit windows from 320 pixels wide, in the fonts that the tests have. Nothing checks how the chimes sound.
 
@@ -90,6 +86,8 @@ The shortest possible row earns three stars, and each further stand costs one. A
 - Each subject belongs to one lamp, so the bird has to be in the shadow that asks for it.
 - A list has twelve words, and is shown whole. The game tries all 1,728 trios, and gives a show the fewest stands that any needs, plus up to two.
 - At the curtain call, each shadow closes the gaps between its letters. That's stagecraft, and not optics.
+- Only a show's latest row is saved, and Undo isn't. So a row that's been cleared can't be brought back after a reload or a visit to the lobby, though its stars are kept.
+- The lobby lists and counts only the season. Nightly shows and surprises are saved too, and their address leads back to them.
 - Two tabs on the same show play one row, and each can undo the other's moves. A tab that has missed a save catches up at its next press, and that press does nothing else.
 
 ## The code

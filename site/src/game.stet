@@ -30,13 +30,18 @@ live play = @opened else panic("only a show that's open is drawn or played")
 pub live show = @play.show
 pub live bill = @show.bill
 pub live draft = @play.draft
+pub live stars = @play.stars()
 pub live can_undo = @play.history.can_undo()
 pub live can_redo = @play.history.can_redo()
 
 live saved_draft = if @opened is none { none } else { progress.draft(@bill) }
+live is_reveal_saved = @opened is not none and progress.is_revealed(@bill)
 
 // The draft in play is the one that's saved, so no move saves over a row that wasn't on the stage.
 tested claim if @saved_draft is some(saved) and saved.suits(@show) { @draft == saved }
+
+// A reveal counts in every tab.
+tested claim if @is_reveal_saved { @play.is_revealed }
 
 // How far apart the lamps are.
 pub var spread_percent = 100
@@ -58,18 +63,19 @@ pub fn is_open(wanted: Bill) -> Bool { @opened is some(it) and it.show.bill == w
 
 pub fn open(requested: Bill) {
   staged = if is_open(requested) { @show } else { Show(requested) }
-  @opened = Play(staged, progress.draft(requested))
+  @opened = Play(staged, progress.draft(requested), progress.is_revealed(requested))
   @refusal = none
   spread_lamps(100)
 }
 
 task follow_other_tabs {
-  restart on @saved_draft
+  restart on @saved_draft, @is_reveal_saved
 
   catch_up()
 }
 
 fn catch_up() {
+  if @is_reveal_saved and edit @opened is some(it) { it.hear_of_reveal() }
   saved = @saved_draft else return
   if saved == @draft { return }
   if edit @opened is some(it) { it.catch_up(saved) }
@@ -98,7 +104,7 @@ pub fn remove_last() {
 pub fn take_hint() {
   match @draft.next_hint(@show) {
     some((lamp, word)) => make(:pick(lamp, word))
-    none => make(:give_up)
+    none => change(it => it.give_up())
   }
 }
 
@@ -120,8 +126,9 @@ fn change<E>(step: fn(edit Play) fails E) fails E {
   catch_up()
   if @draft != before { return }
 
+  was_revealed = @play.is_revealed
   if edit @opened is some(it) { step(edit it) }
-  if @draft == before { return }
+  if @draft == before and @play.is_revealed == was_revealed { return }
   @refusal = none
   progress.save(@play)
   if curtain_call.running { spread_lamps(100) }

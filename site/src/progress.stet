@@ -1,4 +1,4 @@
-// What this browser remembers: each show's draft, and the most stars that it has earned.
+// What this browser remembers: each show's draft, its best stars, and whether it has been revealed.
 import storage
 import ./rules/drafts { Draft }
 import ./rules/plays { Play }
@@ -14,6 +14,8 @@ pub live first_unsolved = season.first_where(entry => stars(entry.bill) == 0)?.b
 pub fn stars(bill: Bill) -> Stars { @saved.value.stars(bill) }
 
 pub fn draft(bill: Bill) -> Draft? { @saved.value.draft(bill) }
+
+pub fn is_revealed(bill: Bill) -> Bool { @saved.value.is_revealed(bill) }
 
 pub fn read_again() { @saved.read_again() }
 

@@ -11,7 +11,7 @@ import ./rules/spelling { spell }
 
 pub view Prompter() {
   <div class="prompter" class.solved={game.is_solved}>
-    if game.is_solved { <Rating stars={game.draft.stars(game.show)}/> }
+    if game.is_solved { <Rating stars={game.stars}/> }
     <p role="status">
       match game.refusal {
         some(:no_free_stand) if not game.is_solved => {
@@ -19,7 +19,7 @@ pub view Prompter() {
           {advice(game.show, game.draft)}
         }
         some(refusal) => <strong>{explain(refusal)}</strong>
-        none if game.is_solved => "{review(game.show, game.draft)}"
+        none if game.is_solved => "{review(game.show, game.draft, game.stars)}"
         none => "{advice(game.show, game.draft)}"
       }
     </p>

@@ -1,5 +1,9 @@
+import json
 import test_tabs
-import ./player { build, give_up, opening_night, rating, stars_in_lobby }
+import ./player { build, cast, give_up, open_show, opening_night, rating, stars_in_lobby }
+import ./rules/drafts { Draft }
+import ./rules/program { season }
+import ./rules/shows { Show }
 
 with test_tabs
 
@@ -30,4 +34,58 @@ test "a trio that one tab has revealed earns nothing in another" {
   tab.click("Clear the stage")
   build(other, copied_row)
   expect rating(other) == "0 of 3 stars" and stars_in_lobby(other) == "0 of 36 stars"
+}
+
+// Opening Night with the theater's row on its stage, as an earlier version of the page saved it.
+fn earlier_save(has_peeked: Bool, stars: Int) -> Text {
+  draft = Draft.revealed(Show(season[0].bill))
+  json.fill(
+    `{"shows":{"bird-tool-fruit-1":{"draft":{"row":?,"picks":?,"has_peeked":?},"stars":?}}}`,
+    draft.row,
+    draft.picks,
+    has_peeked,
+    stars,
+  )
+}
+
+test "a reveal that an earlier version saved outlasts a move in another show, and clearing" {
+  set_time_limit(120s)
+  tab = open_show("gem-metal-weather-2")
+  tab.store(:local, "progress", earlier_save(has_peeked: true, stars: 0))
+  tab.press("a")
+  for label in ["All shows", "Raise the curtain", "Clear the stage"] { tab.click(label) }
+
+  cast(tab, ["CRANE", "RAKE", "DATE"])
+  expect rating(tab) == "0 of 3 stars" and stars_in_lobby(tab) == "0 of 36 stars"
+}
+
+test "a reveal is saved even if the theater's row was already on the stage" {
+  tab = opening_night()
+  tab.store(:local, "progress", earlier_save(has_peeked: false, stars: 3))
+  expect rating(tab) == "3 of 3 stars"
+  tab.click("Reveal")
+  tab.reload()
+  expect rating(tab) == "0 of 3 stars" and stars_in_lobby(tab) == "3 of 36 stars"
+}
+
+test "a reveal counts in a tab that was frozen when it was saved" {
+  set_time_limit(120s)
+  tab = opening_night()
+  revealed = `{"shows":{"bird-tool-fruit-1":{"draft":7,"stars":0,"is_revealed":true}}}`
+  tab.store(:local, "progress", revealed, is_heard: false)
+  cast(tab, ["CRANE", "RAKE", "DATE"])
+  expect rating(tab) == "0 of 3 stars" and stars_in_lobby(tab) == "0 of 36 stars"
+}
+
+test "a reveal that couldn't be saved outlasts the lobby, and is saved once there's room" {
+  set_time_limit(120s)
+  tab = opening_night()
+  tab.set_storage_full(true)
+  give_up(tab)
+  for label in ["All shows", "Raise the curtain", "Clear the stage"] { tab.click(label) }
+
+  tab.set_storage_full(false)
+  tab.click("Undo")
+  tab.reload()
+  expect rating(tab) == "0 of 3 stars" and stars_in_lobby(tab) == "0 of 36 stars"
 }

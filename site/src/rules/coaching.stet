@@ -3,7 +3,7 @@ import ./drafts { Draft }
 import ./light { Lamp, Trio }
 import ./merging { stands_needed }
 import ./rows { Refusal }
-import ./shows { Show }
+import ./shows { Show, Stars }
 import ./spelling { Word, spell }
 
 pub table explain(refusal: Refusal) -> Str {
@@ -61,11 +61,11 @@ fn intended_word(show: Show, draft: Draft, lamp: Lamp) -> Word? {
 }
 
 // What the theater says of a row that it has accepted.
-pub fn review(show: Show, draft: Draft) -> Text {
+pub fn review(show: Show, draft: Draft, stars: Stars) -> Text {
   (used, fewest) = (draft.row.glasses.size, show.house_row.size)
   feat = "{Lamp.all.sum(lamp => draft.row.shadow(lamp).size)} letters from {used} stands"
   trios = show.lists.red.size * show.lists.green.size * show.lists.blue.size
-  match draft.stars(show) {
+  match stars {
     0 => "That’s the theater’s answer. For stars, clear the stage and build your own."
     3 => "Bravo! {feat}, and no row is shorter. Just {show.fitting_trios} of {trios.with_commas()} trios can fit."
     else => "Well cast! That’s {feat}. It can be done with {fewest}."

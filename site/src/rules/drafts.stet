@@ -17,21 +17,20 @@ pub data Draft {
   // The positions of the tiles that each word's latest press left lit. The row alone can't say
   // which P of APPLE a glass was placed for.
   pressed: Trio<List<Size>> = Trio { red: [], green: [], blue: [] },
-  has_peeked: Bool = false,
 }
 
-pub Draft is Json
+pub Draft is Json { removed = ["has_peeked"] }
 
 pub fn Draft.new(stands: Size) -> Draft { Draft { row: Row(stands) } }
 
 // The game's own answer, for a player who gives up.
 pub fn Draft.revealed(show: Show) -> Draft {
   claim show.accepts(result.row.glasses)
-  claim result.stars(show) == 0
+  claim result.stars(show, is_revealed: true) == 0
   claim result.suits(show)
 
   picks = trio_of(lamp => some(shadow(show.house_row, lamp)))
-  Draft { row: Row.holding(show.stands, show.house_row), picks, has_peeked: true }
+  Draft { row: Row.holding(show.stands, show.house_row), picks }
 }
 
 // A saved draft may come from a version of the page that had other lists.
@@ -211,14 +210,13 @@ pub fn Draft.next_hint(self, show: Show) -> (Lamp, Word)? {
   (lamp, shadow(show.house_row, lamp))
 }
 
-// The game's own trio earns nothing in a draft that came from revealing it.
-pub fn Draft.stars(self, show: Show) -> Stars {
-  spec is_revealed = @has_peeked
-    and every lamp: Lamp { cast_by(@row.glasses, lamp) == cast_by(show.house_row, lamp) }
-  claim result == if is_revealed { 0 } else { show.stars(@row.glasses) }
+// The game's own trio earns nothing once it has been revealed.
+pub fn Draft.stars(self, show: Show, is_revealed: Bool) -> Stars {
+  spec is_copied = is_revealed and show.is_house_trio(@row.glasses)
+  claim result == if is_copied { 0 } else { show.stars(@row.glasses) }
 
   is_house_trio = Lamp.all.all(lamp => @row.shadow(lamp) == shadow(show.house_row, lamp))
-  if @has_peeked and is_house_trio { 0 } else { show.stars(@row.glasses) }
+  if is_revealed and is_house_trio { 0 } else { show.stars(@row.glasses) }
 }
 
 // The lamp's word has a letter at this position, and its tile hasn't been pressed.
@@ -289,11 +287,9 @@ spec fn changes_only_glass_and_tiles(before: Draft, after: Draft) -> Bool {
 }
 
 spec fn keeps_the_rest(before: Draft, after: Draft, lamp: Lamp) -> Bool {
-  after.row.stands == before.row.stands
-    and after.has_peeked == before.has_peeked
-    and every other: Lamp {
-      other == lamp or after.picks.at(other) == before.picks.at(other)
-    }
+  after.row.stands == before.row.stands and every other: Lamp {
+    other == lamp or after.picks.at(other) == before.picks.at(other)
+  }
 }
 
 spec fn keeps_other_shadows(before: Row, after: Row, lamp: Lamp) -> Bool {

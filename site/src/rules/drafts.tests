@@ -62,10 +62,11 @@ test "hints give the game's words one at a time, and its row earns no stars" {
 
   var draft = Draft.revealed(show)
   expect shadows_of(draft.row) == ["CRANE", "RAKE", "DATE"]
-  expect draft.next_hint(show) is none and draft.stars(show) == 0
+  expect draft.next_hint(show) is none and draft.stars(show, is_revealed: true) == 0
+  expect draft.stars(show, is_revealed: false) == 3
 
   draft.row = row_of(9, "Cr Gb Rrgb Argb Nr Kg Pb Ergb")
-  expect draft.stars(show) == 3 and draft.strays(show, :blue).is_empty()
+  expect draft.stars(show, is_revealed: true) == 3 and draft.strays(show, :blue).is_empty()
 }
 
 fn lit_tiles(draft: Draft, lamp: Lamp) -> List<Bool> {

@@ -3,7 +3,7 @@ import extra/undo
 import ./drafts { Draft }
 import ./light { Lamp }
 import ./rows { Refusal }
-import ./shows { Show }
+import ./shows { Show, Stars }
 import ./spelling { Letter, Word }
 
 pub type Move =
@@ -15,31 +15,33 @@ pub type Move =
   | carry(from: Size, to: Size)
   | remove(stand: Size)
   | clear
-  | give_up
 
 pub type Play {
   pub readonly show: Show,
   pub readonly draft: Draft,
   pub readonly history: undo.History<Draft>,
+  // This is no part of the draft, so that Undo and clearing leave it alone.
+  pub readonly is_revealed: Bool,
 }
   claim @draft.row.stands == @show.stands
   claim every method { identical(@show, old @show) }
-  // A reveal counts for good.
+  // A reveal counts for good, and nothing else counts as one.
   claim every method {
-    if old @is_revealed() { @is_revealed() }
+    if old @is_revealed { @is_revealed }
   }
+  claim every method except [give_up, hear_of_reveal] { @is_revealed == old @is_revealed }
 
-spec fn Play.is_revealed(self) -> Bool { @draft.has_peeked }
-
-pub fn Play.new(show: Show, saved: Draft?) -> Play {
-  claim result.show == show
+pub fn Play.new(show: Show, saved: Draft?, is_revealed: Bool) -> Play {
+  claim result.show == show and result.is_revealed == is_revealed
   claim result.draft
     == if saved is some(earlier) and earlier.suits(show) { earlier } else { Draft(show.stands) }
   claim not result.history.can_undo() and not result.history.can_redo()
 
   draft = if saved is some(earlier) and earlier.suits(show) { earlier } else { Draft(show.stands) }
-  Play { show, draft, history: undo.History<Draft>.new() }
+  Play { show, draft, history: undo.History<Draft>.new(), is_revealed }
 }
+
+pub fn Play.stars(self) -> Stars { @draft.stars(@show, @is_revealed) }
 
 pub fn Play.make(edit self, move: Move) fails Refusal {
   claim if fails { identical(self, old self) }
@@ -53,15 +55,9 @@ pub fn Play.make(edit self, move: Move) fails Refusal {
 
 // A move is made on a copy, so one that's refused partway changes nothing.
 fn Play.draft_after(self, move: Move) -> Draft fails Refusal {
-  // A player can always rearrange the glass, take it away or give up.
-  claim if move is :carry(_, _) | :remove(_) | :put_back(_) | :clear | :give_up { succeeds }
+  // A player can always rearrange the glass or take it away.
+  claim if move is :carry(_, _) | :remove(_) | :put_back(_) | :clear { succeeds }
   claim if move is :place(_, _) | :type_letter(_) and @draft.row.free_stands() > 0 { succeeds }
-
-  // The only move that forgets a peek is the one that takes away the row that was revealed.
-  claim if succeeds {
-    result.has_peeked == (move is :give_up or (@draft.has_peeked and move is not :clear))
-  }
-
   claim if succeeds and move is :clear { result.row.glasses.is_empty() }
 
   var draft = copy @draft
@@ -74,11 +70,20 @@ fn Play.draft_after(self, move: Move) -> Draft fails Refusal {
     :carry(from, to) => draft.row.move(from, to)
     :remove(stand) => draft.row.remove(stand)
     :clear => draft = Draft(@show.stands)
-    :give_up => draft = Draft.revealed(@show)
   }
 
   draft
 }
+
+pub fn Play.give_up(edit self) {
+  claim @is_revealed and @show.accepts(@draft.row.glasses) and @stars() == 0
+
+  @is_revealed = true
+  @step_to(Draft.revealed(@show))
+}
+
+// Another tab has given up.
+pub fn Play.hear_of_reveal(edit self) { @is_revealed = true }
 
 // Takes up a draft that another tab has saved. That's a step to undo, so this one's isn't lost.
 pub fn Play.catch_up(edit self, saved: Draft) {

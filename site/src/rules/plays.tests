@@ -2,7 +2,7 @@ import ./notation { notation_of, row_of }
 import ./program { season }
 import ./spelling { word_of }
 
-fn opening_night(saved: Draft?) -> Play { Play(Show(season[0].bill), saved) }
+fn opening_night(saved: Draft?) -> Play { Play(Show(season[0].bill), saved, is_revealed: false) }
 
 test "a saved draft is taken up only if it has the show's stands and words" {
   var saved = Draft { row: row_of(9, "Ar Bg") }
@@ -40,11 +40,12 @@ test "undo and redo walk along a plain list of the drafts so far" (steps: List<S
   var play = opening_night(none)
   var drafts: List<Draft> = [Draft(9)], at = 0
   for step in steps {
-    var moves = List<Move>()
+    // None stands for giving up.
+    var moves = List<Move?>()
     match step {
-      :type_letters(word) => moves = word.map(letter => Move.type_letter(letter))
-      :clear => moves = [:clear]
-      :give_up => moves = [:give_up]
+      :type_letters(word) => moves = word.map(letter => some(Move.type_letter(letter)))
+      :clear => moves = [some(:clear)]
+      :give_up => moves = [none]
       :back => {
         play.step_back()
         at = max(at - 1, 0)
@@ -55,8 +56,13 @@ test "undo and redo walk along a plain list of the drafts so far" (steps: List<S
       }
     }
 
-    for move in moves {
-      play.make(move) catch _ { continue }
+    for choice in moves {
+      if choice is some(move) {
+        play.make(move) catch _ { continue }
+      } else {
+        play.give_up()
+      }
+
       if play.draft == drafts[at] { continue }
       at += 1
       drafts.truncate(at)

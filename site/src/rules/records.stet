@@ -1,13 +1,12 @@
-// A player's record: each show's latest draft, and the most stars that it has earned.
+// A player's record: each show's latest draft, the most stars that it has earned, and whether it
+// has been revealed.
 import json { Json }
 import ./drafts { Draft }
-import ./light { Lamp }
 import ./plays { Play }
 import ./program { code_of }
-import ./rows { cast_by }
 import ./shows { Bill, Stars }
 
-data Entry { draft: Draft, stars: Stars }
+data Entry { draft: Draft, stars: Stars, is_revealed: Bool = false }
 Entry is Json
 
 // The keys are the shows' codes.
@@ -27,11 +26,15 @@ pub Progress is Json
 
 pub fn Progress.new() -> Progress { Progress {} }
 
+// Earlier versions of the page marked a reveal by this field of the draft, which decoding skips.
+const earlier_mark = "has_peeked"
+
 pub fn read_progress(text: Str) -> Progress? {
+  if text.contains(earlier_mark) { return salvage(text) }
   json.decode_saved<Progress>(text) catch _ { return salvage(text) }
 }
 
-// Reads each draft and each count of stars by itself, so that damage to one costs no other.
+// Reads each part of each entry by itself, so that damage to one costs no other.
 fn salvage(text: Str) -> Progress? {
   document = json.parse(text) catch _ { return none }
   var progress = Progress()
@@ -39,7 +42,9 @@ fn salvage(text: Str) -> Progress? {
     // A draft with no stands suits no show, so it's set aside like any other that doesn't.
     draft = show.value.at("draft").decode<Draft>() catch _ { Draft(0) }
     stars = show.value.at("stars").decode<Stars>() catch _ { 0 }
-    progress.shows[show.name] = Entry { draft, stars }
+    is_revealed = show.value.at("is_revealed").as_bool() == true
+      or show.value.at("draft").at(earlier_mark).as_bool() == true
+    progress.shows[show.name] = Entry { draft, stars, is_revealed }
   }
 
   progress
@@ -49,26 +54,29 @@ pub fn Progress.stars(self, bill: Bill) -> Stars { @shows.get(code_of(bill))?.st
 
 pub fn Progress.draft(self, bill: Bill) -> Draft? { @shows.get(code_of(bill))?.draft }
 
-spec fn Progress.is_revealed(self, bill: Bill) -> Bool { @draft(bill)?.has_peeked else false }
+pub fn Progress.is_revealed(self, bill: Bill) -> Bool {
+  @shows.get(code_of(bill))?.is_revealed else false
+}
 
 pub fn Progress.record(edit self, play: Play) {
   spec bill = play.show.bill
   claim @draft(bill) == play.draft
-  claim @stars(bill) == max(old @stars(bill), play.draft.stars(play.show))
+  claim @is_revealed(bill) == (old @is_revealed(bill) or play.is_revealed)
+  claim @stars(bill) == max(old @stars(bill), play.draft.stars(play.show, @is_revealed(bill)))
   claim every other: Bill {
     if code_of(other) != code_of(bill) {
-      @stars(other) == old @stars(other) and @draft(other) == old @draft(other)
+      @stars(other) == old @stars(other)
+        and @draft(other) == old @draft(other)
+        and @is_revealed(other) == old @is_revealed(other)
     }
   }
 
-  // The theater's trio gains nothing once it's been revealed, even if this play hasn't heard of
-  // that.
-  spec is_copied = every lamp: Lamp {
-    cast_by(play.draft.row.glasses, lamp) == cast_by(play.show.house_row, lamp)
+  // The theater's trio gains nothing after a reveal, even one that this play hasn't heard of.
+  claim if @is_revealed(bill) and play.show.is_house_trio(play.draft.row.glasses) {
+    @stars(bill) == old @stars(bill)
   }
 
-  claim if is_copied and old @is_revealed(bill) { @stars(bill) == old @stars(bill) }
-
-  stars = max(@stars(play.show.bill), play.draft.stars(play.show))
-  @shows[code_of(play.show.bill)] = Entry { draft: play.draft, stars }
+  is_revealed = play.is_revealed or @is_revealed(play.show.bill)
+  stars = max(@stars(play.show.bill), play.draft.stars(play.show, is_revealed))
+  @shows[code_of(play.show.bill)] = Entry { draft: play.draft, stars, is_revealed }
 }

@@ -107,6 +107,11 @@ fn trios_with(lists: Trio<List<Word>>, red: Word) -> List<Trio<Word>> {
 
 pub fn Show.is_listed(self, lamp: Lamp, word: Word) -> Bool { @lists.at(lamp).has(word) }
 
+// The row casts the game's own three words, in whatever order its glass stands.
+pub spec fn Show.is_house_trio(self, glasses: [Glass]) -> Bool {
+  every lamp: Lamp { cast_by(glasses, lamp) == cast_by(@house_row, lamp) }
+}
+
 // Any listed answers that fit are accepted, whether or not they're the game's own.
 pub fn Show.accepts(self, glasses: [Glass]) -> Bool {
   claim result == is_answer(@lists, @stands, glasses)
