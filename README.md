@@ -44,6 +44,7 @@ A reveal counts for good in that show, in every tab. The theater's trio is still
 - A row is accepted if, and only if, it fits the stands and each shadow is on its lamp's list. It needn't be the game's own trio.
 - No row casts three words with less glass than their merge, however long they are. No accepted row is shorter than the show's own, so "no row is shorter" is true of any row with three stars.
 - Each further stand costs one star. After a reveal, the theater's trio earns none in any order of glass, and any other earns what it did.
+- The most stars that another trio can earn is exact: some row of one earns that many, and none earns more.
 - A hint is one of the theater's own words that isn't picked yet.
 - The count of trios that fit tries every trio, by its shortest row.
 

@@ -1,6 +1,6 @@
 import json
 import test_tabs
-import ./player { build, cast, give_up, open_show, opening_night, rating, stars_in_lobby }
+import ./player { build, cast, give_up, open_show, opening_night, prompt, rating, stars_in_lobby }
 import ./rules/drafts { Draft }
 import ./rules/program { season }
 import ./rules/shows { Show }
@@ -19,6 +19,7 @@ test "a revealed trio is accepted with no stars after Undo, clearing and a reloa
   tab.reload()
   build(tab, copied_row)
   expect rating(tab) == "0 of 3 stars" and tab.is_visible("Next show")
+  expect prompt(tab).ends_with("For stars, clear the stage and try another trio.")
   expect stars_in_lobby(tab) == "0 of 36 stars"
 
   for label in ["Raise the curtain", "Clear the stage"] { tab.click(label) }
@@ -88,4 +89,14 @@ test "a reveal that couldn't be saved outlasts the lobby, and is saved once ther
   tab.click("Undo")
   tab.reload()
   expect rating(tab) == "0 of 3 stars" and stars_in_lobby(tab) == "0 of 36 stars"
+}
+
+test "where no other trio fits, the verdict suggests none, and earlier stars are kept" {
+  set_time_limit(120s)
+  tab = open_show("flower-tree-bird-0")
+  cast(tab, ["ASTER", "TERN", "ASPEN"])
+  expect rating(tab) == "3 of 3 stars"
+  tab.click("Reveal")
+  expect prompt(tab) == "That’s the theater’s answer. It’s been revealed, so it earns no stars."
+  expect (tab.stored(:local, "progress") else "").contains(`"stars":3,"is_revealed":true`)
 }

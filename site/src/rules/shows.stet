@@ -22,6 +22,8 @@ pub type Show {
   pub readonly stands: Size,
   // This is the row that the game merged itself, from the trio that needs the fewest stands.
   pub readonly house_row: List<Glass>,
+  // This is a shortest row of any other trio, whether or not it fits.
+  runner_up: List<Glass>,
   pub readonly fitting_trios: Int,
 }
   claim every lamp: Lamp { @lists.at(lamp) == @bill.subjects.at(lamp).answers() }
@@ -32,6 +34,16 @@ pub type Show {
   claim every glasses: List<Glass> {
     if is_answer(@lists, @stands, glasses) { @house_row.size <= glasses.size }
   }
+  claim is_answer(@lists, @runner_up.size, @runner_up) and not cast_alike(@runner_up, @house_row)
+  claim every glasses: List<Glass> {
+    if is_answer(@lists, @stands, glasses) and not cast_alike(glasses, @house_row) {
+      @runner_up.size <= glasses.size
+    }
+  }
+
+spec fn cast_alike(first: [Glass], second: [Glass]) -> Bool {
+  every lamp: Lamp { cast_by(first, lamp) == cast_by(second, lamp) }
+}
 
 spec fn is_answer(lists: Trio<List<Word>>, stands: Int, glasses: [Glass]) -> Bool {
   glasses.size <= stands and every lamp: Lamp {
@@ -48,7 +60,9 @@ pub fn Show.new(bill: Bill) -> Show {
   trios = all_trios(lists)
   needs = trios.map(stands_needed)
   fewest = needs.min() else panic("no list is empty")
-  house_row = merge(trios[needs.find(fewest) else panic("the least is in the list")])
+  house_trio = trios[needs.find(fewest) else panic("the least is in the list")]
+  house_row = merge(house_trio)
+  runner_up = merge(next_best(trios, needs, house_trio))
   stands = house_row.size + bill.spare
   prove every glasses: List<Glass> {
     if is_answer(lists, stands, glasses) { fewest <= glasses.size }
@@ -56,7 +70,34 @@ pub fn Show.new(bill: Bill) -> Show {
     no_answer_is_shorter(lists, stands, glasses, fewest)
   }
 
-  Show { bill, lists, stands, house_row, fitting_trios: needs.count(need => need <= stands) }
+  prove every glasses: List<Glass> {
+    if is_answer(lists, stands, glasses) and not cast_alike(glasses, house_row) {
+      runner_up.size <= glasses.size
+    }
+  } by {
+    words = listed_words(lists, glasses)
+    no_row_is_shorter(words, glasses)
+    prove trios.has(words) and words != house_trio
+  }
+
+  Show {
+    bill,
+    lists,
+    stands,
+    house_row,
+    runner_up,
+    fitting_trios: needs.count(need => need <= stands),
+  }
+}
+
+fn next_best(trios: [Trio<Word>], needs: [Int], best: Trio<Word>) -> Trio<Word> {
+  proved require needs.size == trios.size
+  proved require every at, trio in trios { needs[at] == fewest_stands(trio) }
+  claim trios.has(result) and result != best
+  claim every trio in trios { trio == best or fewest_stands(result) <= fewest_stands(trio) }
+
+  others = List.filled_by(trios.size, at => at).filter(at => trios[at] != best)
+  trios[others.min_by(at => needs[at]) else panic("every list has several words")]
 }
 
 proof fn no_answer_is_shorter(lists: Trio<List<Word>>, stands: Int, glasses: [Glass], fewest: Int) {
@@ -67,9 +108,11 @@ proof fn no_answer_is_shorter(lists: Trio<List<Word>>, stands: Int, glasses: [Gl
 
   claim fewest <= glasses.size
 
-  words =
-    trio_of(lamp => lists.at(lamp).first_where(word => cast_by(glasses, lamp) == word) else Word())
-  no_row_is_shorter(words, glasses)
+  no_row_is_shorter(listed_words(lists, glasses), glasses)
+}
+
+spec fn listed_words(lists: Trio<List<Word>>, glasses: [Glass]) -> Trio<Word> {
+  trio_of(lamp => lists.at(lamp).first_where(word => cast_by(glasses, lamp) == word) else Word())
 }
 
 spec fn is_from(lists: Trio<List<Word>>, trio: Trio<Word>) -> Bool {
@@ -108,9 +151,7 @@ fn trios_with(lists: Trio<List<Word>>, red: Word) -> List<Trio<Word>> {
 pub fn Show.is_listed(self, lamp: Lamp, word: Word) -> Bool { @lists.at(lamp).has(word) }
 
 // The row casts the game's own three words, in whatever order its glass stands.
-pub spec fn Show.is_house_trio(self, glasses: [Glass]) -> Bool {
-  every lamp: Lamp { cast_by(glasses, lamp) == cast_by(@house_row, lamp) }
-}
+pub spec fn Show.is_house_trio(self, glasses: [Glass]) -> Bool { cast_alike(glasses, @house_row) }
 
 // Any listed answers that fit are accepted, whether or not they're the game's own.
 pub fn Show.accepts(self, glasses: [Glass]) -> Bool {
@@ -133,4 +174,12 @@ pub fn Show.stars(self, glasses: [Glass]) -> Stars {
   if not @accepts(glasses) { return 0 }
   extra = glasses.size - @house_row.size
   if extra <= 0 { 3 } else if extra == 1 { 2 } else { 1 }
+}
+
+// The most stars that any trio but the game's own can earn. That's 0 if no other fits.
+pub fn Show.best_other_stars(self) -> Stars {
+  claim every glasses: List<Glass> { @is_house_trio(glasses) or @stars(glasses) <= result }
+  claim any glasses: List<Glass> { not @is_house_trio(glasses) and @stars(glasses) == result }
+
+  @stars(@runner_up)
 }

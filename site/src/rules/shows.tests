@@ -45,3 +45,10 @@ test "a missing letter, an extra one or a wrong order is refused" {
   )
   expect not Show(bill).accepts(row_of(9, notation).glasses)
 }
+
+test "another trio may tie with the game's own, need another stand, or not fit at all" {
+  expect Show(bill).best_other_stars() == 3
+  subjects: Trio<Subject> = Trio { red: :flower, green: :tree, blue: :bird }
+  expect Show(Bill { subjects, spare: 2 }).best_other_stars() == 2
+  expect Show(Bill { subjects, spare: 0 }).best_other_stars() == 0
+}
