@@ -24,7 +24,7 @@ It's written in Stet, whose pages are experimental, and has been tried only in C
 
 The shortest possible row earns three stars, and each further stand costs one. A hint picks one of the theater's own words, and costs nothing. Once all three are picked you can reveal its row.
 
-A reveal counts for good in that show, in every tab. The theater's trio is still accepted there, but earns nothing, in any order of glass. Stars that you already had stay, and other trios earn as before, so some shows can then never earn three.
+A reveal counts for good in that show, in every tab. The theater's trio is still accepted there, but earns nothing, in any order of glass. Stars that you already had stay, and other trios earn as before, so some shows can then never earn three. A row that earns nothing gets its curtain call, but no confetti or fanfare, and its verdict suggests another trio only if one fits.
 
 ## The rules, and how they're kept
 

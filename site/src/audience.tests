@@ -1,5 +1,5 @@
 // Helpers that read the canvas by its pixels, as someone in the audience would.
-import test_tabs { BrowserTab, TestColor, css }
+import test_tabs { BrowserTab, TestColor, css, wait }
 import ./lettering { columns, recognize, rows }
 import ./picture/layout { Layout }
 import ./rules/light { Lamp }
@@ -44,6 +44,23 @@ fn colors_around(tab: BrowserTab, x: F64, y: F64, scale: F64) -> List<TestColor>
   List.filled_by(rows * columns, at => {
     (across, down) = (F64(at % columns - columns / 2) * 13.0, F64(at / columns - rows / 2) * 14.0)
     tab.color_at(css("canvas"), x + across * scale, y + down * scale)
+  })
+}
+
+// Watches a curtain call that has just begun. Once the lamps have parted, nothing but confetti
+// moves below the wall.
+pub fn sees_confetti(tab: BrowserTab, stands: Int) -> Bool {
+  stage = layout_of(tab, stands)
+  wait(5750ms)
+  during = colors_below_wall(tab, stage)
+  wait(4s)
+  during != colors_below_wall(tab, stage)
+}
+
+fn colors_below_wall(tab: BrowserTab, stage: Layout) -> List<TestColor> {
+  List.filled_by(400, at => {
+    y = stage.stand_top() + F64(at % 2) * 40.0
+    tab.color_at(css("canvas"), stage.width * F64(at) / 400.0, y)
   })
 }
 

@@ -7,7 +7,7 @@ import ./rules/light { Lamp, trio_of }
 import ./rules/plays { Move, Play }
 import ./rules/program { nightly, place_in_season, season }
 import ./rules/rows { Refusal }
-import ./rules/shows { Bill, Show }
+import ./rules/shows { Bill, Show, Stars }
 import ./theater { prefers_stillness }
 
 pub var tonight = bill_for_today()
@@ -133,10 +133,16 @@ fn change<E>(step: fn(edit Play) fails E) fails E {
   progress.save(@play)
   if curtain_call.running { spread_lamps(100) }
   changed_lamps = Lamp.all.filter(lamp => @draft.row.shadow(lamp) != before.row.shadow(lamp))
-  if @draft.row != before.row and @is_solved { celebrate() } else { chimes.ring(changed_lamps) }
+  if @draft.row != before.row and @is_solved {
+    end_show(@stars, changed_lamps)
+  } else {
+    chimes.ring(changed_lamps)
+  }
 }
 
-fn celebrate() {
-  chimes.fanfare()
+fn end_show(earned: Stars, changed_lamps: [Lamp]) {
+  claim if earned == 0 { chimes.fanfare never called } else { chimes.fanfare called }
+
+  if earned > 0 { chimes.fanfare() } else { chimes.ring(changed_lamps) }
   if not prefers_stillness() { curtain_call() }
 }

@@ -1,5 +1,5 @@
 import test_tabs { BrowserTab, css, open_tab, wait }
-import ./audience { read_band, read_wall }
+import ./audience { read_band, read_wall, sees_confetti }
 import ./player { cast, give_up, opening_night, prompt, shadows }
 
 with test_tabs
@@ -56,6 +56,14 @@ test "a row that was built out of order takes its bow in order, and opens up aft
   tab.click("Remove R on stand 3")
   wait(4s)
   expect read_wall(tab, 9) == ["C.AN..E..", "..A.K.E..", ".GA..PE.."]
+}
+
+test "confetti falls only on a row that earns stars" {
+  set_time_limit(120s)
+  is_revealed = each(true, false)
+  tab = opening_night()
+  if is_revealed { give_up(tab) } else { cast(tab, ["CRANE", "RAKE", "DATE"]) }
+  expect sees_confetti(tab, 9) == not is_revealed
 }
 
 test "a move in the middle of the curtain call ends it, with the lamps apart" {

@@ -39,6 +39,7 @@ fn cue_during(drag: sortable.Move<Int>?) -> Cue {
     emblems: trio_of(lamp => Text(game.bill.subjects.at(lamp).emblem)),
     is_listed: game.is_listed,
     is_taking_a_bow: game.is_solved and not game.curtain_call.running and drag is none,
+    has_earned_applause: game.stars > 0,
   }
 }
 

@@ -13,6 +13,7 @@ pub data Cue {
   emblems: Trio<Text> = Trio { red: "", green: "", blue: "" },
   is_listed: Trio<Bool> = Trio { red: false, green: false, blue: false },
   is_taking_a_bow: Bool = false,
+  has_earned_applause: Bool = false,
 }
 
 // A glass as it's drawn. Apart from its place, its numbers run from 0 to 1.
@@ -51,7 +52,7 @@ pub fn Scene.follow(edit self, cue: Cue, seconds: F64) {
   // The bow waits for the lamps to part.
   is_bowing = cue.is_taking_a_bow and cue.spread == 1.0 and @spread > 0.95
   @closeness = toward(@closeness, level(is_bowing), step)
-  if not cue.is_taking_a_bow {
+  if not (cue.is_taking_a_bow and cue.has_earned_applause) {
     @applause = 0.0
   } else if is_bowing or @applause > 0.0 {
     @applause = min(@applause + seconds, applause_length)
