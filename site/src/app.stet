@@ -1,5 +1,6 @@
 // The address says which show is on. With none, or one that can't be read, this shows the lobby.
 import router
+import widgets/dialog
 import widgets/toasts
 import widgets/tooltips
 import ./chimes
@@ -8,10 +9,14 @@ import ./game
 import ./lobby { Lobby }
 import ./performance { Performance }
 import ./progress
+import ./rules/drafts { Draft }
 import ./rules/program { code_of, parse_code }
 
 // No handler goes around the rule that saved stars never go down.
 claim never uses Storage.set except [progress.save, chimes.toggle]
+
+// No handler lays out the theater's row unless the player has said yes to a question.
+claim before Draft.revealed(_) { dialog.confirm returned true }
 
 live requested = parse_code(router.query("show") else "")
 live is_playing = @requested is some(bill) and game.is_open(bill)
