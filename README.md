@@ -22,7 +22,7 @@ It's written in Stet, whose pages are experimental, and has been tried only in C
 - **Drag** a glass along the row, or use Space and the arrows. Another order may let the third word share more.
 - **Slide the lamps** together to see one jumbled shadow, and apart to see the three words.
 
-The shortest possible row earns three stars, and each further stand costs one. A hint picks one of the theater's own words, and costs nothing. Once all three are picked you can reveal its row.
+The shortest possible row earns three stars, and each further stand costs one. A hint picks one of the theater's own words, and costs nothing. Once all three are picked, Hint asks whether to reveal its row, and says how many stars another trio could still earn.
 
 A reveal counts for good in that show, in every tab. The theater's trio is still accepted there, but earns nothing, in any order of glass. Stars that you already had stay, and other trios earn as before, so some shows can then never earn three. A row that earns nothing gets its curtain call, but no confetti or fanfare, and its verdict suggests another trio only if one fits.
 
@@ -60,6 +60,7 @@ A reveal counts for good in that show, in every tab. The theater's trio is still
 
 - The row in play has the open show's stands, even if it was loaded from what's saved. For Undo and Redo this is checked on every call instead, since no claim can name the steps inside extra/undo.
 - A refused move leaves the row, the picks and the steps to undo as they were. Any other takes effect. Moving or removing a glass, putting a word back, clearing and revealing are never refused, and nor is a tile or a typed letter while a stand is free.
+- No handler builds the revealed row unless the player has said yes to a question. The page asks only one, whose yes is "Reveal".
 - No move, Undo, Redo or save forgets a reveal. Once one is saved, saving the theater's trio leaves that show's stars as they were, even from a tab that hasn't heard of it.
 - Saving keeps the draft, any reveal, and the better of its stars and those that were saved. No show's stars go down, and nothing changes under another show's code. The compiler checks that only `progress.save` and the mute button write to storage.
 
@@ -77,6 +78,7 @@ A reveal counts for good in that show, in every tab. The theater's trio is still
 - The three words always differ, since no word is on two lists. Every list is checked.
 - No two shows share a code, and so none shares another's stars. Every show is checked.
 - The row in play is the one that's saved, whichever tab saved it. That's checked after every event of every page test.
+- A double click, a double tap or a held Enter on Hint only asks, even in a window so low that Reveal comes up under the pointer. It's Stet that drops the second press, if it comes within half a second. Declining changes nothing, and no key changes the row meanwhile.
 - A saved reveal reaches every tab, and outlasts a reload. A draft that an earlier version saved as revealed counts as one.
 - Damage to a saved row, its stars or its mark of a reveal costs only that part.
 - Undo and Redo bring back the right drafts, as compared with a plain list.
@@ -87,6 +89,7 @@ A reveal counts for good in that show, in every tab. The theater's trio is still
 - Each subject belongs to one lamp, so the bird has to be in the shadow that asks for it.
 - A list has twelve words, and is shown whole. The game tries all 1,728 trios, and gives a show the fewest stands that any needs, plus up to two.
 - At the curtain call, each shadow closes the gaps between its letters. That's stagecraft, and not optics.
+- Hint asks before every reveal, even in a show that's been revealed, since the theater's row replaces yours.
 - Only a show's latest row is saved, and Undo isn't. So a row that's been cleared can't be brought back after a reload or a visit to the lobby, though its stars are kept.
 - The lobby lists and counts only the season. Nightly shows and surprises are saved too, and their address leads back to them.
 - Two tabs on the same show play one row, and each can undo the other's moves. A tab that has missed a save catches up at its next press, and that press does nothing else.

@@ -35,6 +35,8 @@ view Page() {
     } else if @is_playing {
       <Performance key={code_of(game.bill)}/>
     }
+    // The second half of a double tap would take the focus from the question's safe answer.
+    <div on.mousedown={event.prevent_default()}><dialog.ConfirmDialog/></div>
     <toasts.ToastList/>
     <tooltips.Tooltips/>
   </div>

@@ -40,7 +40,9 @@ test "no control is squeezed too small to press, at any width" {
   set_time_limit(120s)
   tab = open_tab(each("/", "/?show=spice-dog-insect-2"))
   tab.set_frame_rate(4)
-  while tab.is_visible("Hint") { tab.click("Hint") }
+  if tab.is_visible("Hint") {
+    for _ in 0..3 { tab.click("Hint") }
+  }
 
   for width in [320, 360, 480, 736, 960] {
     tab.resize(width, 900)

@@ -1,8 +1,10 @@
 // The state of the show that's being played, and the moves that change it.
 import locale
 import time
+import widgets/dialog
 import ./chimes
 import ./progress
+import ./rules/coaching { cost_of_reveal }
 import ./rules/light { Lamp, trio_of }
 import ./rules/plays { Move, Play }
 import ./rules/program { nightly, place_in_season, season }
@@ -104,8 +106,21 @@ pub fn remove_last() {
 pub fn take_hint() {
   match @draft.next_hint(@show) {
     some((lamp, word)) => make(:pick(lamp, word))
-    none => change(it => it.give_up())
+    none => if not finds_a_missed_row() { offer_to_reveal() }
   }
+}
+
+action offer_to_reveal() {
+  skip if running
+
+  is_wanted = await dialog.confirm(
+    "Reveal the theater’s row?",
+    detail: cost_of_reveal(@show),
+    accept: "Reveal",
+    decline: "Keep trying",
+    is_destructive: true,
+  )
+  if is_wanted { change(it => it.give_up()) }
 }
 
 pub fn make(move: Move) {
@@ -118,14 +133,17 @@ pub fn make(move: Move) {
 pub fn step_back() { change(it => it.step_back()) }
 pub fn step_forward() { change(it => it.step_forward()) }
 
-fn change<E>(step: fn(edit Play) fails E) fails E {
+// A tab that was frozen may have missed a save. Its press was then meant for a row that has gone.
+fn finds_a_missed_row() -> Bool {
   before = copy @draft
-
-  // A tab that was frozen may have missed a save. Its step was then meant for a row that has gone.
   progress.read_again()
   catch_up()
-  if @draft != before { return }
+  @draft != before
+}
 
+fn change<E>(step: fn(edit Play) fails E) fails E {
+  if finds_a_missed_row() { return }
+  before = copy @draft
   was_revealed = @play.is_revealed
   if edit @opened is some(it) { step(edit it) }
   if @draft == before and @play.is_revealed == was_revealed { return }

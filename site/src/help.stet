@@ -31,9 +31,9 @@ pub view Help() {
       </ul>
       <p>
         "The shortest possible row earns three stars. Each hint picks one of the theater’s own "
-        "words, and after three you can reveal its row. A reveal counts for good: the theater’s trio "
-        "never again earns stars in that show. You keep the stars that you had, and other trios "
-        "earn as before."
+        "words, and once all three are picked, Hint asks whether to reveal its row. A reveal counts "
+        "for good: the theater’s trio never again earns stars in that show. You keep the stars that "
+        "you had, and other trios earn as before."
       </p>
       <div class="wide-only"><shortcuts.Sheet commands={commands.all}/></div>
       <button class="primary" on.click={commands.close_help()}>"On with the show"</button>

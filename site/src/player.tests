@@ -30,7 +30,7 @@ pub fn build(tab: BrowserTab, notation: Str) {
 
 // Takes all three hints, and then the theater's row.
 pub fn give_up(tab: BrowserTab) {
-  for label in ["Hint", "Hint", "Hint", "Reveal"] { tab.click(label) }
+  for label in ["Hint", "Hint", "Hint", "Hint", "Reveal"] { tab.click(label) }
 }
 
 pub fn tile(word: Str, number: Int) -> Text {

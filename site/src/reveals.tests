@@ -1,5 +1,5 @@
 import json
-import test_tabs
+import test_tabs { css }
 import ./player { build, cast, give_up, open_show, opening_night, prompt, rating, stars_in_lobby }
 import ./rules/drafts { Draft }
 import ./rules/program { season }
@@ -64,7 +64,8 @@ test "a reveal is saved even if the theater's row was already on the stage" {
   tab = opening_night()
   tab.store(:local, "progress", earlier_save(has_peeked: false, stars: 3))
   expect rating(tab) == "3 of 3 stars"
-  tab.click("Reveal")
+  for label in ["Hint", "Reveal"] { tab.click(label) }
+
   tab.reload()
   expect rating(tab) == "0 of 3 stars" and stars_in_lobby(tab) == "3 of 36 stars"
 }
@@ -96,7 +97,21 @@ test "where no other trio fits, the verdict suggests none, and earlier stars are
   tab = open_show("flower-tree-bird-0")
   cast(tab, ["ASTER", "TERN", "ASPEN"])
   expect rating(tab) == "3 of 3 stars"
+  tab.click("Hint")
+  expect tab.has_text(css("dialog"), "No other trio fits.")
   tab.click("Reveal")
   expect prompt(tab) == "That’s the theater’s answer. It’s been revealed, so it earns no stars."
   expect (tab.stored(:local, "progress") else "").contains(`"stars":3,"is_revealed":true`)
+}
+
+test "another trio earns what the question said that it could" {
+  set_time_limit(120s)
+  tab = open_show("flower-tree-bird-2")
+  for label in ["ASTER", "ASPEN", "TERN", "Hint"] { tab.click(label) }
+
+  expect tab.has_text(css("dialog"), "Another trio can earn two stars at most.")
+  for label in ["Reveal", "Clear the stage"] { tab.click(label) }
+
+  build(tab, "Lr Ir Lrgb Argb Rgb Crg Hg Kb")
+  expect rating(tab) == "2 of 3 stars" and stars_in_lobby(tab) == "2 of 36 stars"
 }

@@ -26,7 +26,7 @@ pub view Toolbar() {
     <Tool label="Clear the stage" on.click={game.make(:clear)}><Icon name={icons.eraser}/></Tool>
     <button class="hint" on.click={game.take_hint()}>
       <Icon name={icons.lightbulb}/>
-      if game.draft.next_hint(game.show) is none { "Reveal" } else { "Hint" }
+      "Hint"
     </button>
     <Tool label={if chimes.is_on { "Mute" } else { "Unmute" }} on.click={chimes.toggle()}>
       <Icon name={if chimes.is_on { icons.volume_2 } else { icons.volume_x }}/>

@@ -50,7 +50,8 @@ test "three hints pick the theater's words, and then its row can be revealed" {
   for _ in 0..3 { tab.click("Hint") }
 
   expect tab.texts(css(".answer[aria-pressed=true]")) == ["CRANE", "RAKE", "DATE"]
-  tab.click("Reveal")
+  for label in ["Hint", "Reveal"] { tab.click(label) }
+
   expect shadows(tab) == ["CRANE", "RAKE", "DATE"]
 }
 

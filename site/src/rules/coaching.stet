@@ -60,6 +60,17 @@ fn intended_word(show: Show, draft: Draft, lamp: Lamp) -> Word? {
   if show.is_listed(lamp, cast) { cast } else { draft.picks.at(lamp) }
 }
 
+pub fn cost_of_reveal(show: Show) -> Text {
+  prospects = match show.best_other_stars() {
+    0 => "No other trio fits."
+    1 => "Another trio can earn one star at most."
+    2 => "Another trio can earn two stars at most."
+    else => "Another trio can earn three stars."
+  }
+
+  "The theater’s trio will never again earn stars in this show. {prospects}"
+}
+
 // What the theater says of a row that it has accepted.
 pub fn review(show: Show, draft: Draft, stars: Stars) -> Text {
   (used, fewest) = (draft.row.glasses.size, show.house_row.size)

@@ -1,6 +1,6 @@
 import ./light { trio_of }
 import ./notation { row_of }
-import ./program { season }
+import ./program { parse_code, season }
 import ./spelling { word_of }
 
 fn advice_for(picks: [Str], notation: Str) -> Text {
@@ -24,4 +24,15 @@ test "a player who's out of stands is told whether their words can fit at all" {
     == "GRAPE is 2 stands short. These three can fit, so reorder the glass or share more of it."
   expect advice_for(["CRANE", "RAKE", "PLUM"], "Cr Rrg Arg Nr Kg Erg")
     == "However they’re merged, these three need 10 stands. Change a word."
+}
+
+test "the question before a reveal gives the most stars that are left" {
+  (code, prospects) = each(
+    ("bird-tool-fruit-1", "Another trio can earn three stars."),
+    ("flower-tree-bird-2", "Another trio can earn two stars at most."),
+    ("bird-boat-dog-2", "Another trio can earn one star at most."),
+    ("flower-tree-bird-0", "No other trio fits."),
+  )
+  expect cost_of_reveal(Show(parse_code(code) else panic("it's a code")))
+    == "The theater’s trio will never again earn stars in this show. {prospects}"
 }
