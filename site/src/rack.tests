@@ -87,3 +87,16 @@ test "a finger moves a glass, unless its touch is interrupted" {
     expect shadows(tab)[0] == if is_interrupted { "WREN" } else { "REWN" }
   }
 }
+
+test "Enter on a × hands the focus to the next, then to the last, and then to Undo" {
+  set_time_limit(120s)
+  tab = opening_night()
+  tab.click("CRANE")
+  tab.press_in("Remove A on stand 3", "enter")
+  for name in ["N on stand 3", "E on stand 3", "R on stand 2", "C on stand 1"] {
+    expect tab.is_focused("Remove {name}")
+    tab.press("enter")
+  }
+
+  expect shadows(tab)[0] == "nothing" and tab.is_focused("Undo")
+}
