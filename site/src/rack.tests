@@ -100,3 +100,21 @@ test "Enter on a × hands the focus to the next, then to the last, and then to U
 
   expect shadows(tab)[0] == "nothing" and tab.is_focused("Undo")
 }
+
+test "whichever key removes a glass, the focus moves only if it was on that glass" {
+  set_time_limit(120s)
+  (control, key, heir) = each(
+    ("Remove A on stand 1", "space", "Remove B on stand 1"),
+    ("Remove C on stand 3", "enter", "Remove B on stand 2"),
+    ("Remove C on stand 3", "backspace", "Remove B on stand 2"),
+    ("C on stand 3 blocks red", "backspace", "Remove B on stand 2"),
+    ("Move C", "ctrl+z", "Remove B on stand 2"),
+    ("Move A", "backspace", "Move A"),
+    ("Hint", "backspace", "Hint"),
+  )
+  tab = opening_night()
+  for letter in ["a", "b", "c"] { tab.press(letter) }
+
+  tab.press_in(control, key)
+  expect shadows(tab)[0].size == 2 and tab.is_focused(heir)
+}
