@@ -2,6 +2,7 @@
 // glass, a bead for each lamp, and a button that takes the glass away.
 import icons { Icon }
 import extra/sortable
+import ./commands
 import ./game
 import ./picture/motion { Cue }
 import ./rules/light { Lamp, trio_of }
@@ -47,7 +48,7 @@ view Controls(glass: Glass) {
   stand = game.draft.row.glasses.find_where(other => other.id == glass.id) else return
   name = "{Char(glass.letter)} on stand {stand + 1}"
 
-  <div class="controls">
+  <div class="controls" data-glass="{glass.id}">
     for lamp in Lamp.all {
       <button
         class="plain bead lamp-{lamp.name}"
@@ -57,8 +58,18 @@ view Controls(glass: Glass) {
         on.click={game.make(:toggle(stand, lamp))}
       ></button>
     }
-    <button class="plain remove" aria-label="Remove {name}" on.click={game.make(:remove(stand))}>
+    <button class="plain remove" aria-label="Remove {name}" on.click={remove(stand, event)}>
       <Icon name={icons.x}/>
     </button>
   </div>
+}
+
+// After a tap, moving the focus could scroll the page.
+fn remove(stand: Size, event: PointerEvent) {
+  is_by_key = event.click_count == 0
+  if is_by_key {
+    commands.keep_focus(() => game.make(:remove(stand)))
+  } else {
+    game.make(:remove(stand))
+  }
 }

@@ -1,6 +1,6 @@
-import test_tabs { BrowserTab, css, wait }
+import test_tabs { BrowserTab, css, role, wait }
 import ./audience { layout_of, read_band, read_wall }
-import ./player { cast, opening_night, prompt, shadows }
+import ./player { cast, give_up, opening_night, prompt, shadows }
 
 with test_tabs
 
@@ -98,7 +98,7 @@ test "Enter on a × hands the focus to the next, then to the last, and then to U
     tab.press("enter")
   }
 
-  expect shadows(tab)[0] == "nothing" and tab.is_focused("Undo")
+  expect shadows(tab)[0] == "nothing" and tab.is_focused(role(:button, "Undo"))
 }
 
 test "whichever key removes a glass, the focus moves only if it was on that glass" {
@@ -117,4 +117,12 @@ test "whichever key removes a glass, the focus moves only if it was on that glas
 
   tab.press_in(control, key)
   expect shadows(tab)[0].size == 2 and tab.is_focused(heir)
+}
+
+test "Backspace hands on the focus of the verdict that it takes away" {
+  set_time_limit(120s)
+  tab = opening_night()
+  give_up(tab)
+  tab.press_in("Next show", "backspace")
+  expect tab.is_focused("Remove T on stand 7")
 }

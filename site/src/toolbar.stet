@@ -17,7 +17,7 @@ pub view Toolbar() {
         on.input={game.spread_lamps(value)}
       />
     </label>
-    <Tool label="Undo" disabled={not game.can_undo} on.click={game.step_back()}>
+    <Tool label="Undo" id="undo" disabled={not game.can_undo} on.click={game.step_back()}>
       <Icon name={icons.undo_2}/>
     </Tool>
     <Tool label="Redo" disabled={not game.can_redo} on.click={game.step_forward()}>
