@@ -138,3 +138,21 @@ test "one damaged row doesn't cost the season its stars" {
   tab.visit("/")
   expect tab.texts(css("h2")) == ["The season 4 of 36 stars"]
 }
+
+const loss_notice = "Your saved progress couldn’t be read, so the season starts afresh."
+
+test "the lobby says when what's saved can't be read, until a new move is saved" {
+  set_time_limit(120s)
+  tab = open_tab("/")
+  expect not tab.is_visible(loss_notice)
+  tab.store(:local, "progress", "oops")
+  tab.reload()
+  expect tab.is_visible(loss_notice)
+
+  for label in ["Raise the curtain", "WREN"] { tab.click(label) }
+
+  tab.reload()
+  expect shadows(tab)[0] == "WREN"
+  tab.click("All shows")
+  expect not tab.is_visible(loss_notice)
+}
