@@ -132,6 +132,7 @@ test "one damaged row doesn't cost the season its stars" {
   expect damaged != three_stars_and_one
   tab.store(:local, "progress", damaged)
   tab.reload()
+  expect not tab.is_visible(loss_notice)
   tab.click("Tonight’s show")
   tab.press("a")
   expect tab.stored(:local, "progress.replaced") == damaged
@@ -155,4 +156,25 @@ test "the lobby says when what's saved can't be read, until a new move is saved"
   expect shadows(tab)[0] == "WREN"
   tab.click("All shows")
   expect not tab.is_visible(loss_notice)
+}
+
+type Discovery = on_loading | on_hearing | at_a_move
+
+test "the player is told once of a total loss, whatever it is and however it's found" {
+  set_time_limit(120s)
+  (junk, discovery) = each(
+    (`{"shows":{"bird-tool`, Discovery.on_loading),
+    ("", Discovery.on_loading),
+    (`{}`, Discovery.on_hearing),
+    (`{"shows":{"bird-tool-fruit-1":7}}`, Discovery.on_hearing),
+    (`{"shows":null}`, Discovery.at_a_move),
+    ("[7]", Discovery.at_a_move),
+  )
+  tab = opening_night()
+  tab.store(:local, "progress", junk, is_heard: discovery == :on_hearing)
+  if discovery == :on_loading { tab.reload() }
+  expect tab.is_visible(loss_notice) == (discovery != :at_a_move)
+  tab.press("a")
+  expect tab.count(loss_notice) == 1 and shadows(tab)[0] == "A"
+  if junk != "" { expect tab.stored(:local, "progress.unread") == junk }
 }
