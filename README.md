@@ -92,6 +92,7 @@ A reveal counts for good in that show, in every tab. The theater's trio is still
 - At the curtain call, each shadow closes the gaps between its letters. That's stagecraft, and not optics.
 - Hint asks before every reveal, even in a show that's been revealed, since the theater's row replaces yours.
 - Only a show's latest row is saved, and Undo isn't. So a row that's been cleared can't be brought back after a reload or a visit to the lobby, though its stars are kept.
+- If nothing that's saved can be read, a notice says so, and that the season starts afresh. It comes up on either screen, since a link may lead straight to a show, and stays until it's dismissed.
 - The lobby lists and counts only the season. Nightly shows and surprises are saved too, and their address leads back to them.
 - Two tabs on the same show play one row, and each can undo the other's moves. A tab that has missed a save catches up at its next press, and that press does nothing else.
 

@@ -1,5 +1,6 @@
 // What this browser remembers: each show's draft, its best stars, and whether it has been revealed.
 import storage
+import widgets/toasts
 import ./rules/drafts { Draft }
 import ./rules/plays { Play }
 import ./rules/program { season }
@@ -17,7 +18,29 @@ pub fn draft(bill: Bill) -> Draft? { @saved.value.draft(bill) }
 
 pub fn is_revealed(bill: Bill) -> Bool { @saved.value.is_revealed(bill) }
 
-pub fn read_again() { @saved.read_again() }
+pub fn read_again() {
+  @saved.read_again()
+
+  // A save may follow at once, and the task would then find nothing wrong.
+  report_any_loss()
+}
 
 // `change` starts from what was last saved, so another tab's stars are kept too.
 pub fn save(play: Play) { @saved.change(it => it.record(play)) }
+
+var was_unreadable = false
+
+task watch_for_loss {
+  restart on @saved.is_unreadable
+
+  report_any_loss()
+}
+
+fn report_any_loss() {
+  if @saved.is_unreadable and not @was_unreadable {
+    notice = "Your saved progress couldn’t be read, so the season starts afresh."
+    toasts.show(notice, kind: :warning, duration: 0s)
+  }
+
+  @was_unreadable = @saved.is_unreadable
+}

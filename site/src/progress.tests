@@ -175,6 +175,6 @@ test "the player is told once of a total loss, whatever it is and however it's f
   if discovery == :on_loading { tab.reload() }
   expect tab.is_visible(loss_notice) == (discovery != :at_a_move)
   tab.press("a")
-  expect tab.count(loss_notice) == 1 and shadows(tab)[0] == "A"
+  expect tab.count(css("[data-kind=warning]"), showing: loss_notice) == 1 and shadows(tab)[0] == "A"
   if junk != "" { expect tab.stored(:local, "progress.unread") == junk }
 }

@@ -29,9 +29,13 @@ pub fn Progress.new() -> Progress { Progress {} }
 // Earlier versions of the page marked a reveal by this field of the draft, which decoding skips.
 const earlier_mark = "has_peeked"
 
+// Returns none if nothing in the text can be read.
 pub fn read_progress(text: Str) -> Progress? {
   if text.contains(earlier_mark) { return salvage(text) }
-  json.decode_saved<Progress>(text) catch _ { return salvage(text) }
+  progress = json.decode_saved<Progress>(text) catch _ { return salvage(text) }
+
+  // Decoding takes a missing table for an empty one.
+  if progress.shows.is_empty() { salvage(text) } else { progress }
 }
 
 // Reads each part of each entry by itself, so that damage to one costs no other.
@@ -47,7 +51,8 @@ fn salvage(text: Str) -> Progress? {
     progress.shows[show.name] = Entry { draft, stars, is_revealed }
   }
 
-  progress
+  has_read_any = progress.shows.any((_, entry) => entry != Entry { draft: Draft(0), stars: 0 })
+  if has_read_any or progress.shows.is_empty() { progress } else { none }
 }
 
 pub fn Progress.stars(self, bill: Bill) -> Stars { @shows.get(code_of(bill))?.stars else 0 }
