@@ -116,3 +116,15 @@ test "at any width, the longest advice fits the room that the prompter keeps" {
   expect prompt(tab).starts_with("Every stand is taken. The green lamp casts PARSNIPWWWWWW, not")
   expect overflowing_widths(tab) == []
 }
+
+test "the advice names a shadow that isn't on its list" {
+  set_time_limit(120s)
+  tab = opening_night()
+  for letter in "abcdefghi".chars { tab.press("{letter}") }
+
+  expected =
+    "The red lamp casts ABCDEFGHI, which isn’t on its list. Change its letters, or pick a bird."
+  expect prompt(tab) == expected
+  tab.press("j")
+  expect prompt(tab) == "Every stand is taken. {expected}"
+}
