@@ -1,7 +1,8 @@
-import ./light { trio_of }
+import ./light { Tint, trio_of }
 import ./notation { row_of }
 import ./program { parse_code, season }
 import ./spelling { word_of }
+import ./subjects { Subject }
 
 fn advice_for(picks: [Str], notation: Str) -> Text {
   draft = Draft {
@@ -35,4 +36,33 @@ test "the question before a reveal gives the most stars that are left" {
   )
   expect cost_of_reveal(Show(parse_code(code) else panic("it's a code")))
     == "The theater’s trio will never again earn stars in this show. {prospects}"
+}
+
+// The lamps before this one are done, so the advice turns to it.
+fn draft_casting(show: Show, lamp: Lamp, cast: Word) -> Draft {
+  var draft = Draft(21)
+  for other in Lamp.all[..Int(lamp) + 1] {
+    word = if other == lamp { cast } else { show.lists.at(other)[0] }
+    for letter in word {
+      draft.row.insert(draft.row.glasses.size, letter, Tint.only(other))
+    }
+  }
+
+  draft
+}
+
+// It tries the start of every word on every list, from none of its letters to all.
+test "the advice for a lamp with no word goes by what it casts" {
+  (show, lamp) = (Show(season[0].bill), Lamp.all[each(0..3)])
+  for word in Subject.all.flat_map(subject => subject.answers()) {
+    for size in 0..=word.size {
+      cast: Word = word[..size]
+      said = advice(show, draft_casting(show, lamp, cast))
+      is_unfinished = not show.is_listed(lamp, cast)
+      expect said.starts_with("The {lamp.name} lamp casts {spell(cast)}, which isn’t on its list.")
+        == (is_unfinished and size > 0)
+      expect said.lower_ascii().contains("pick {show.bill.subjects.at(lamp).request}")
+        == is_unfinished
+    }
+  }
 }
