@@ -1,6 +1,6 @@
 import test_tabs { BrowserTab, css, open_tab, wait }
 import ./audience { read_band, read_wall, sees_confetti }
-import ./player { cast, give_up, opening_night, prompt, shadows }
+import ./player { cast, give_up, open_show, opening_night, prompt, shadows }
 
 with test_tabs
 
@@ -127,4 +127,13 @@ test "the advice names a shadow that isn't on its list" {
   expect prompt(tab) == expected
   tab.press("j")
   expect prompt(tab) == "Every stand is taken. {expected}"
+}
+
+test "at any width, the advice on the widest unlisted shadow fits the prompter" {
+  set_time_limit(120s)
+  tab = open_show("vegetable-dance-insect-2")
+  for _ in 0..14 { tab.press("w") }
+
+  expect prompt(tab).starts_with("Every stand is taken. The red lamp casts WWWWWWWWWWWWW, which")
+  expect overflowing_widths(tab) == []
 }

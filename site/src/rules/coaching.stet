@@ -25,6 +25,12 @@ pub fn advice(show: Show, draft: Draft) -> Text {
   if under_way.first() is some((lamp, word)) { return advice_on_word(show, draft, lamp, word) }
   lamp = unfinished.first() else return ""
   request = show.bill.subjects.at(lamp).request
+  cast = draft.row.shadow(lamp)
+  if not cast.is_empty() {
+    return "The {lamp.name} lamp casts {spell(cast)}, which isn’t on its list. "
+      + "Change its letters, or pick {request}."
+  }
+
   if draft.row.glasses.is_empty() {
     return "Pick {request} for the {lamp.name} lamp, or start with any list."
   }
