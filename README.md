@@ -61,13 +61,13 @@ A reveal counts for good in that show, in every tab. The theater's trio is still
 
 - The row in play has the open show's stands, even if it was loaded from what's saved. For Undo and Redo this is checked on every call instead, since no claim can name the steps inside extra/undo.
 - A refused move leaves the row, the picks and the steps to undo as they were. Any other takes effect. Moving or removing a glass, putting a word back, clearing and revealing are never refused, and nor is a tile or a typed letter while a stand is free.
-- No handler builds the revealed row unless the player has said yes to a question. The page asks only one, whose yes is "Reveal".
+- No handler builds the revealed row unless the player has said yes to a question. That the yes is "Reveal", and what the question says, are only tested.
 - No move, Undo, Redo or save forgets a reveal. Once one is saved, saving the theater's trio leaves that show's stars as they were, even from a tab that hasn't heard of it.
 - Saving keeps the draft, any reveal, and the better of its stars and those that were saved. No show's stars go down, and nothing changes under another show's code. The compiler checks that only `progress.save` and the mute button write to storage.
 
 ### Where the proofs stop
 
-- They're about the functions in site/src/rules, and say nothing of a call that panics or never ends. Tests stage every subject for every lamp.
+- Nearly all are about the functions in site/src/rules. They say nothing of a call that panics or never ends. Tests stage every subject for every lamp.
 - They take as given which lamps a tint blocks (`Tint.blocks`), and how a subject's listing is split into words (`Subject.answers`). Both are tested.
 - They don't say what a view draws, or that a control makes the right move. That `Play.draft_after` passes each move to the right function is only tested too.
 - They end at the value that's saved. Reading it back, and that `progress.save` records on top of the newest one, are only tested. Stars can still be lost if the browser's storage is erased or full, if what's saved is no longer JSON with a table of shows, if the browser is killed within a minute of a save, or if two tabs save within a few milliseconds. A reveal can be forgotten in the same ways, or by a save from a tab that still runs an earlier version of the page.
@@ -83,7 +83,8 @@ A reveal counts for good in that show, in every tab. The theater's trio is still
 - A saved reveal reaches every tab, and outlasts a reload. A draft that an earlier version saved as revealed counts as one.
 - Damage to a saved row, its stars or its mark of a reveal costs only that part.
 - Undo and Redo bring back the right drafts, as compared with a plain list.
-- The controls, advice, hints, saving and links work, and the page and the prompter's lines fit windows from 320 pixels wide, in the fonts that the tests have. Nothing checks how the chimes sound.
+- Confetti falls only on a row that earns stars, as read from the canvas.
+- The controls, focus, advice, hints, saving and links work, and the page and the prompter's lines fit windows from 320 pixels wide, in the fonts that the tests have. Nothing checks how the chimes sound.
 
 ## Choices that the brief left open
 

@@ -115,3 +115,12 @@ test "leaving the show takes its question away, and reveals nothing" {
   tab.forward()
   expect shadows(tab) == ["CRANE", "nothing", "nothing"]
 }
+
+test "a tab that missed a save catches up in place of asking" {
+  set_time_limit(120s)
+  tab = out_of_hints()
+  cleared = `{"shows":{"bird-tool-fruit-1":{"draft":{"row":{"stands":9,"glasses":[]}},"stars":0}}}`
+  tab.store(:local, "progress", cleared, is_heard: false)
+  tab.click("Hint")
+  expect tab.count(css("dialog")) == 0 and shadows(tab)[0] == "nothing"
+}

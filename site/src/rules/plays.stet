@@ -41,7 +41,12 @@ pub fn Play.new(show: Show, saved: Draft?, is_revealed: Bool) -> Play {
   Play { show, draft, history: undo.History<Draft>.new(), is_revealed }
 }
 
-pub fn Play.stars(self) -> Stars { @draft.stars(@show, @is_revealed) }
+pub fn Play.stars(self) -> Stars {
+  spec is_copied = @is_revealed and @show.is_house_trio(@draft.row.glasses)
+  claim result == if is_copied { 0 } else { @show.stars(@draft.row.glasses) }
+
+  @draft.stars(@show, @is_revealed)
+}
 
 pub fn Play.make(edit self, move: Move) fails Refusal {
   claim if fails { identical(self, old self) }
