@@ -27,6 +27,18 @@ The shortest possible row earns three stars, and each further stand costs one. A
 
 A reveal counts for good in that show, in every tab. The theater's trio is still accepted there, but earns nothing, in any order of glass. Stars that you already had stay, and other trios earn as before, so some shows can then never earn three. A row that earns nothing gets its curtain call, but no confetti or fanfare, and its verdict suggests another trio only if one fits.
 
+After a reveal, a verdict of one or two stars gives the fewest stands that would still earn more, or says that nothing can.
+
+### The repertoire
+
+Each show has a repertoire to fill. A trio is **found** when a row that casts it earns stars, and it's the same trio in any order of glass. The repertoire keeps your shortest row for each, and the earlier on a tie. The verdict says whether the trio is new, shorter than before or already found, and gives the count. Finding every trio that fits is a **full house**.
+
+- **Reveals.** A row that earns nothing never changes the repertoire. If you found the theater's trio before revealing it, it keeps its row and stars. Otherwise it can never be found, the total stays the same, and the question warns that this rules out a full house.
+- **The list.** The button with the count opens it. Fewest stands come first, and then the red, green and blue words in alphabetical order. Choosing a trio stages its row with its words picked, as one step to undo. The arrows, Home and End move through the list, and no key changes the row while it's open.
+- **The hunt.** After your first find in a show, each word on its cards says how many trios with that word you can still find. One with none left is dimmed, but can be picked.
+- **The lobby** gives each show's finds, and marks a full house. "Other shows" lists every show outside the season in which you've made a move, ten to a page, with the latest move first. Opening a show isn't a move.
+- **Saving.** Finds outlast Undo, clearing and a reload, and tabs keep each other's. A damaged find costs only itself, and a saved row that the show wouldn't accept never counts. Saves from before there were repertoires keep their stars and reveals, and their other shows come last. A row in one that still earns stars is found once its show is opened.
+
 ## The rules, and how they're kept
 
 ### Proved
