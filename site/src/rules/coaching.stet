@@ -86,7 +86,7 @@ pub fn review(show: Show, draft: Draft, stars: Stars) -> Text {
     0 if show.best_other_stars() > 0 =>
       "That’s the theater’s answer. For stars, clear the stage and try another trio."
     0 => "That’s the theater’s answer. It’s been revealed, so it earns no stars."
-    3 => "Bravo! {feat}, and no row is shorter. Just {show.fitting_trios} of {trios.with_commas()} trios can fit."
+    3 => "Bravo! {feat}, and no row is shorter. Just {show.fitting_trios.size} of {trios.with_commas()} trios can fit."
     else => "Well cast! That’s {feat}. It can be done with {fewest}."
   }
 }

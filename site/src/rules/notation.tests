@@ -1,4 +1,5 @@
 // Tests write a row as "Hrg Er Ob": each letter, followed by the lamps that it blocks.
+import ./finds { Find }
 import ./light { Lamp, Tint }
 import ./rows { Row }
 import ./spelling { spell, word_of }
@@ -24,3 +25,5 @@ pub fn notation_of(row: Row) -> Text {
 }
 
 pub fn shadows_of(row: Row) -> List<Text> { Lamp.all.map(lamp => spell(row.shadow(lamp))) }
+
+pub fn find_of(notation: Str) -> Find { Find(row_of(21, notation).glasses) }

@@ -1,6 +1,6 @@
 // The row of glass letters, and the shadows that it casts.
 import json { Json }
-import ./light { Lamp, Tint, trio_of }
+import ./light { Lamp, Tint, Trio, trio_of }
 import ./spelling { Letter, Word }
 
 // The id lets the page follow a glass as it moves.
@@ -17,6 +17,12 @@ pub fn shadow(glasses: [Glass], lamp: Lamp) -> Word {
   }
 
   letters
+}
+
+pub fn shadows(glasses: [Glass]) -> Trio<Word> {
+  claim every lamp: Lamp { result.at(lamp) == cast_by(glasses, lamp) }
+
+  trio_of(lamp => shadow(glasses, lamp))
 }
 
 pub spec fn cast_by(glasses: [Glass], lamp: Lamp) -> [Letter] {

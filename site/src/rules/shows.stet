@@ -24,7 +24,7 @@ pub type Show {
   pub readonly house_row: List<Glass>,
   // This is a shortest row of any other trio, whether or not it fits.
   runner_up: List<Glass>,
-  pub readonly fitting_trios: Int,
+  pub readonly fitting_trios: List<Trio<Word>>,
 }
   claim every lamp: Lamp { @lists.at(lamp) == @bill.subjects.at(lamp).answers() }
   claim @stands == @house_row.size + @bill.spare
@@ -40,12 +40,18 @@ pub type Show {
       @runner_up.size <= glasses.size
     }
   }
+  claim every trio: Trio<Word> { @fitting_trios.has(trio) == fits(@lists, @stands, trio) }
+
+// Some row of no more than these stands casts the trio, and its words are on their lists.
+pub spec fn fits(lists: Trio<List<Word>>, stands: Int, trio: Trio<Word>) -> Bool {
+  is_from(lists, trio) and fewest_stands(trio) <= stands
+}
 
 spec fn cast_alike(first: [Glass], second: [Glass]) -> Bool {
   every lamp: Lamp { cast_by(first, lamp) == cast_by(second, lamp) }
 }
 
-spec fn is_answer(lists: Trio<List<Word>>, stands: Int, glasses: [Glass]) -> Bool {
+pub spec fn is_answer(lists: Trio<List<Word>>, stands: Int, glasses: [Glass]) -> Bool {
   glasses.size <= stands and every lamp: Lamp {
     any word in lists.at(lamp) { cast_by(glasses, lamp) == word }
   }
@@ -53,7 +59,7 @@ spec fn is_answer(lists: Trio<List<Word>>, stands: Int, glasses: [Glass]) -> Boo
 
 pub fn Show.new(bill: Bill) -> Show {
   claim result.bill == bill
-  claim result.fitting_trios
+  claim result.fitting_trios.size
     == all_trios(result.lists).count(trio => fewest_stands(trio) <= result.stands)
 
   lists = trio_of(lamp => bill.subjects.at(lamp).answers())
@@ -86,8 +92,21 @@ pub fn Show.new(bill: Bill) -> Show {
     stands,
     house_row,
     runner_up,
-    fitting_trios: needs.count(need => need <= stands),
+    fitting_trios: trios_within(trios, needs, stands),
   }
+}
+
+fn trios_within(trios: [Trio<Word>], needs: [Int], stands: Int) -> List<Trio<Word>> {
+  proved require needs.size == trios.size
+  proved require every at, trio in trios { needs[at] == fewest_stands(trio) }
+  claim result == trios.filter(trio => fewest_stands(trio) <= stands)
+
+  var within = List<Trio<Word>>()
+  for at, trio in trios {
+    if needs[at] <= stands { within.push(trio) }
+  }
+
+  within
 }
 
 fn next_best(trios: [Trio<Word>], needs: [Int], best: Trio<Word>) -> Trio<Word> {
@@ -157,7 +176,13 @@ pub spec fn Show.is_house_trio(self, glasses: [Glass]) -> Bool { cast_alike(glas
 pub fn Show.accepts(self, glasses: [Glass]) -> Bool {
   claim result == is_answer(@lists, @stands, glasses)
 
-  glasses.size <= @stands and Lamp.all.all(lamp => @is_listed(lamp, shadow(glasses, lamp)))
+  is_accepted(@lists, @stands, glasses)
+}
+
+pub fn is_accepted(lists: Trio<List<Word>>, stands: Int, glasses: [Glass]) -> Bool {
+  claim result == is_answer(lists, stands, glasses)
+
+  glasses.size <= stands and Lamp.all.all(lamp => lists.at(lamp).has(shadow(glasses, lamp)))
 }
 
 // A row as short as the game's own earns three stars, and each further stand costs one.

@@ -7,7 +7,7 @@ const bill = Bill { subjects: Trio { red: :bird, green: :tool, blue: :fruit }, s
 test "a bird, a tool and a fruit get nine stands" {
   show = Show(bill)
   expect show.stands == 9
-  expect show.fitting_trios == 135
+  expect show.fitting_trios.size == 135
   expect spell(show.house_row.map(glass => glass.letter)) == "CRDANKTE"
 }
 
