@@ -1,4 +1,5 @@
-// What this browser remembers: each show's draft, its best stars, and whether it has been revealed.
+// What this browser remembers: each show's draft, its best stars, its finds, and whether it has
+// been revealed.
 import storage
 import widgets/toasts
 import ./rules/drafts { Draft }

@@ -1,12 +1,23 @@
-// A player's record: each show's latest draft, the most stars that it has earned, and whether it
-// has been revealed.
+// A player's record: each show's latest draft, the most stars that it has earned, its finds,
+// and whether it has been revealed.
 import json { Json }
 import ./drafts { Draft }
+import ./finds { Find }
+import ./light { Trio }
 import ./plays { Play }
 import ./program { code_of }
-import ./shows { Bill, Stars }
+import ./repertoires { Repertoire, best_of }
+import ./shows { Bill, Show, Stars }
+import ./spelling { Word }
 
-data Entry { draft: Draft, stars: Stars, is_revealed: Bool = false }
+data Entry {
+  draft: Draft,
+  stars: Stars,
+  is_revealed: Bool = false,
+  // Each row that was new or shorter when it was cast, from the first to the latest.
+  finds: List<Find> = [],
+}
+
 Entry is Json
 
 // The keys are the shows' codes.
@@ -20,6 +31,10 @@ pub type Progress { shows: Map<Text, Entry> = Map() }
     every bill: Bill {
       if old @is_revealed(bill) { @is_revealed(bill) }
     }
+  }
+  // No find is ever lost or changed.
+  claim every method {
+    every bill: Bill { @finds(bill).starts_with(old @finds(bill)) }
   }
 
 pub Progress is Json
@@ -48,7 +63,10 @@ fn salvage(text: Str) -> Progress? {
     stars = show.value.at("stars").decode<Stars>() catch _ { 0 }
     is_revealed = show.value.at("is_revealed").as_bool() == true
       or show.value.at("draft").at(earlier_mark).as_bool() == true
-    progress.shows[show.name] = Entry { draft, stars, is_revealed }
+    finds = (show.value.at("finds").as_list() else json.no_items).filter_map(
+      find => Find.read(try find.as_text())
+    )
+    progress.shows[show.name] = Entry { draft, stars, is_revealed, finds }
   }
 
   has_read_any = progress.shows.any((_, entry) => entry != Entry { draft: Draft(0), stars: 0 })
@@ -63,25 +81,66 @@ pub fn Progress.is_revealed(self, bill: Bill) -> Bool {
   @shows.get(code_of(bill))?.is_revealed else false
 }
 
+pub fn Progress.finds(self, bill: Bill) -> List<Find> { @shows.get(code_of(bill))?.finds else [] }
+
+// This is what the show's repertoire has for a trio.
+spec fn Progress.best_find(self, show: Show, words: Trio<Word>) -> Find? {
+  best_of(show.lists, show.stands, @finds(show.bill), words)
+}
+
+// If a row has earned stars, it's the find for its trio, unless that had one as short. Nothing else
+// in the repertoire has changed.
+spec fn is_credited(
+  before: Progress,
+  after: Progress,
+  show: Show,
+  find: Find,
+  earned: Stars,
+) -> Bool {
+  every words: Trio<Word> {
+    earlier = before.best_find(show, words)
+    is_beaten = earlier is some(best) and best.glasses.size <= find.glasses.size
+    after.best_find(show, words)
+      == if earned > 0 and words == find.words() and not is_beaten { some(find) } else { earlier }
+  }
+}
+
 pub fn Progress.record(edit self, play: Play) {
   spec bill = play.show.bill
   claim @draft(bill) == play.draft
   claim @is_revealed(bill) == (old @is_revealed(bill) or play.is_revealed)
-  claim @stars(bill) == max(old @stars(bill), play.draft.stars(play.show, @is_revealed(bill)))
+  spec earned = play.draft.stars(play.show, old @is_revealed(bill) or play.is_revealed)
+  claim @stars(bill) == max(old @stars(bill), earned)
+  claim is_credited(old self, self, play.show, Find(play.draft.row.glasses), earned)
+  claim if earned == 0 { @finds(bill) == old @finds(bill) }
   claim every other: Bill {
     if code_of(other) != code_of(bill) {
       @stars(other) == old @stars(other)
         and @draft(other) == old @draft(other)
         and @is_revealed(other) == old @is_revealed(other)
+        and @finds(other) == old @finds(other)
     }
   }
 
   // The theater's trio gains nothing after a reveal, even one that this play hasn't heard of.
   claim if @is_revealed(bill) and play.show.is_house_trio(play.draft.row.glasses) {
-    @stars(bill) == old @stars(bill)
+    @stars(bill) == old @stars(bill) and @finds(bill) == old @finds(bill)
   }
 
-  is_revealed = play.is_revealed or @is_revealed(play.show.bill)
-  stars = max(@stars(play.show.bill), play.draft.stars(play.show, is_revealed))
-  @shows[code_of(play.show.bill)] = Entry { draft: play.draft, stars, is_revealed }
+  edit entry = @shows.get_or_insert(code_of(play.show.bill), Entry { draft: play.draft, stars: 0 })
+  entry.draft = play.draft
+  if play.is_revealed { entry.is_revealed = true }
+  entry.credit(play.show)
+}
+
+// Gives the entry what its draft earns.
+fn Entry.credit(edit self, show: Show) {
+  @stars = max(@stars, @draft.stars(show, @is_revealed))
+  if @has_a_new_find(show) { @finds.push(Find(@draft.row.glasses)) }
+}
+
+fn Entry.has_a_new_find(self, show: Show) -> Bool {
+  @draft.stars(show, @is_revealed) > 0
+    and Repertoire(show.lists, show.stands, @finds).news_of(Find(@draft.row.glasses))
+      != :already_found
 }

@@ -1,4 +1,4 @@
-import ./notation { row_of }
+import ./notation { find_of, row_of }
 import ./program { season }
 import ./spelling { word_of }
 
@@ -6,7 +6,7 @@ fn entry_with(stars: Stars) -> Entry {
   var draft = Draft { row: row_of(9, "Ar Erg") }
   draft.pick(:blue, word_of("APPLE"))
   draft.place(:blue, 2)
-  Entry { draft, stars, is_revealed: stars < 3 }
+  Entry { draft, stars, is_revealed: stars < 3, finds: ["Ar Bg", "Cb", "Drgb"].map(find_of) }
 }
 
 // The season's first three shows have one, two and three stars.
@@ -53,10 +53,13 @@ test "damage anywhere in a show's entry costs only the part that it's in" {
     for bill in [season[0].bill, season[2].bill] {
       expect found.stars(bill) == saved.stars(bill) and found.draft(bill) == saved.draft(bill)
       expect found.is_revealed(bill) == saved.is_revealed(bill)
+      expect found.finds(bill) == saved.finds(bill)
     }
 
     if damaged.contains(`"stars":2`) { expect found.stars(season[1].bill) == 2 }
     expect found.is_revealed(season[1].bill) == damaged.contains(`"is_revealed":true`)
+    expect found.finds(season[1].bill)
+      == entry.finds.filter(find => damaged.contains(json.encode(find)))
     if damaged.contains(json.encode(entry.draft)) {
       expect found.draft(season[1].bill) == entry.draft
     }
@@ -71,5 +74,45 @@ test "an earlier version's mark of a reveal counts, whatever has happened to its
     found = read_progress(text.replace("ROW", form).replace("MARK", "{has_peeked}")) else Progress()
     expect found.is_revealed(season[0].bill) == has_peeked and found.stars(season[0].bill) == 2
     expect read_progress(json.encode(found)) == found
+  }
+}
+
+// Rows for The Dawn Chorus, with the stars that each earns. The theater's is ASTER, ASPEN and TERN.
+table Cast        | notation: Str                     | trio: Str | stars: Int {
+  house           | "Arg Srg Pg Trb Ergb Rrb Ngb"     | "house"   | 3
+  unlisted        | "Arg Srg Trb Pg Ergb Ngb Rr"      | "none"    | 0
+  house_split     | "Ar Ag Srg Pg Trb Ergb Rrb Ngb"   | "house"   | 2
+  lilac           | "Lrgb Ir Lr Argb Rgb Crg Hg Kb"   | "lilac"   | 2
+  lilac_reordered | "Lr Ir Lrgb Argb Rgb Kb Crg Hg"   | "lilac"   | 2
+  lilac_split     | "Lr Lgb Ir Lr Argb Rgb Crg Hg Kb" | "lilac"   | 1
+}
+
+type Step = cast(Cast) | reveal_row | reload
+
+// Each step comes from a tab of its own, which hasn't heard of any reveal.
+test "the repertoire matches a plain list of the rows that earned stars" (steps: List<Step>) {
+  show = Show(season[3].bill)
+  var progress = Progress(), earners = List<Cast>(), is_revealed = false
+  for step in steps {
+    match step {
+      :cast(cast) => {
+        progress.record(Play(show, Draft { row: row_of(9, cast.notation) }, is_revealed: false))
+        if cast.stars > 0 and not (is_revealed and cast.trio == "house") { earners.push(cast) }
+      }
+      :reveal_row => {
+        var play = Play(show, none, is_revealed: false)
+        play.give_up()
+        progress.record(play)
+        is_revealed = true
+      }
+      :reload => progress = read_progress(json.encode(progress)) else panic("it was just written")
+    }
+
+    repertoire = Repertoire(show.lists, show.stands, progress.finds(show.bill))
+    expect repertoire.count() == Set.of(earners.map(cast => Text(cast.trio))).size
+    for cast in earners {
+      best = earners.filter(other => other.trio == cast.trio).sorted_by(other => -other.stars)[0]
+      expect repertoire.find_of(find_of(cast.notation).words()) == find_of(best.notation)
+    }
   }
 }
