@@ -25,6 +25,7 @@ task follow_the_address {
   restart on @requested
 
   commands.close_help()
+  commands.close_repertoire()
   if @requested is some(bill) { game.open(bill) }
 }
 

@@ -14,8 +14,12 @@ pub const all: List<Command<Order>> = [
 
 var listener = shortcuts.Listener()
 pub var is_help_open = false
+pub var is_repertoire_open = false
 
 pub fn close_help() { @is_help_open = false }
+
+pub fn open_repertoire() { @is_repertoire_open = true }
+pub fn close_repertoire() { @is_repertoire_open = false }
 
 pub fn obey(order: Order) {
   match order {

@@ -8,6 +8,7 @@ import ./rules/coaching { cost_of_reveal }
 import ./rules/light { Lamp, trio_of }
 import ./rules/plays { Move, Play }
 import ./rules/program { nightly, place_in_season, season }
+import ./rules/repertoires { Repertoire }
 import ./rules/rows { Refusal }
 import ./rules/shows { Bill, Show, Stars }
 import ./theater { prefers_stillness }
@@ -35,6 +36,10 @@ pub live draft = @play.draft
 pub live stars = @play.stars()
 pub live can_undo = @play.history.can_undo()
 pub live can_redo = @play.history.can_redo()
+
+// The repertoire is read from what's saved, so it's the same in every tab.
+live saved_finds = progress.finds(@bill)
+pub live repertoire = Repertoire(@show.lists, @show.stands, @saved_finds)
 
 live saved_draft = if @opened is none { none } else { progress.draft(@bill) }
 live is_reveal_saved = @opened is not none and progress.is_revealed(@bill)

@@ -6,6 +6,7 @@ import ./game
 import ./help { Help }
 import ./prompter { Prompter }
 import ./rack { PlayableStage }
+import ./repertoire { RepertoireButton, RepertoireList }
 import ./rules/light { Lamp }
 import ./rules/program { request_of }
 import ./toolbar { Toolbar }
@@ -20,6 +21,7 @@ pub view Performance() {
         <h1>{game.title}</h1>
         <p>"Cast {request_of(game.bill)} with " <b>"{game.show.stands} stands"</b> "."</p>
       </hgroup>
+      <RepertoireButton/>
     </header>
     <Toolbar/>
     <div class="playhouse">
@@ -30,5 +32,6 @@ pub view Performance() {
       for lamp in Lamp.all { <Card lamp={lamp}/> }
     </div>
     if commands.is_help_open { <Help/> }
+    if commands.is_repertoire_open { <RepertoireList/> }
   </main>
 }

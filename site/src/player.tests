@@ -1,5 +1,7 @@
 // Helpers that play a show through its controls.
+import json
 import test_tabs { BrowserTab, css, open_tab }
+import ./rules/drafts { Draft }
 import ./rules/light { Lamp }
 
 pub fn opening_night() -> BrowserTab { open_show("bird-tool-fruit-1") }
@@ -51,4 +53,29 @@ pub fn rating(tab: BrowserTab) -> Text { tab.name_of(css(".rating")) }
 pub fn stars_in_lobby(tab: BrowserTab) -> Text {
   tab.click("All shows")
   tab.texts(css("h2 span")).join(" ")
+}
+
+// The count on the repertoire's button, such as "2 of 135".
+pub fn found(tab: BrowserTab) -> Text { tab.texts(css(".count")).join(" ") }
+
+pub fn open_list(tab: BrowserTab) { tab.click(css(".count")) }
+
+// Opens the repertoire, reads each line's words, row and stars, and closes it.
+pub fn read_list(tab: BrowserTab) -> List<Text> {
+  open_list(tab)
+  lines = List.filled_by(tab.count(css(".find")), at => {
+    line = "dialog li:nth-child({at + 1})"
+    words = tab.texts(css("{line} .words span")).join(" ")
+    row = tab.texts(css("{line} .glass span")).join("")
+    "{words}, {row}, {tab.count(css("{line} .earned"))}"
+  })
+
+  tab.click("Close")
+  lines
+}
+
+// Saves rows such as "Cr Gb Rrgb" as a show's finds, in place of all that's saved.
+pub fn save_finds(tab: BrowserTab, code: Str, rows: List<Text>) {
+  entry = json.fill(`{"draft":?,"stars":3,"finds":?}`, Draft(0), rows)
+  tab.store(:local, "progress", `{"shows":{` + "{json.quote(code)}:{entry}}}")
 }

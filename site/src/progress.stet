@@ -3,6 +3,7 @@
 import storage
 import widgets/toasts
 import ./rules/drafts { Draft }
+import ./rules/finds { Find }
 import ./rules/plays { Play }
 import ./rules/program { season }
 import ./rules/records { Progress, read_progress }
@@ -16,6 +17,8 @@ pub live first_unsolved = season.first_where(entry => stars(entry.bill) == 0)?.b
 pub fn stars(bill: Bill) -> Stars { @saved.value.stars(bill) }
 
 pub fn draft(bill: Bill) -> Draft? { @saved.value.draft(bill) }
+
+pub fn finds(bill: Bill) -> List<Find> { @saved.value.finds(bill) }
 
 pub fn is_revealed(bill: Bill) -> Bool { @saved.value.is_revealed(bill) }
 

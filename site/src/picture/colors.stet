@@ -1,5 +1,5 @@
-import ../rules/light { Lamp, Trio }
-import ./motion { mix }
+import ../rules/light { Lamp, Tint, Trio, trio_of }
+import ./motion { level, mix }
 
 pub data Color { red: F64, green: F64, blue: F64 }
 
@@ -20,6 +20,11 @@ pub fn glass_color(blocking: Trio<F64>) -> Color {
     green: mix(226.0, 82.0, blocking.green),
     blue: mix(250.0, 92.0, blocking.blue),
   }
+}
+
+// The color at the core of a glass that's at rest.
+pub fn color_of(tint: Tint) -> Color {
+  glass_color(trio_of(lamp => level(tint.blocks(lamp)))).lightened(0.15)
 }
 
 // These add up to white. They aren't pure, since a shadow on pure blue is too dark to read.

@@ -100,7 +100,7 @@ fn Sprite.moved_toward(self, goal: Sprite, step: F64) -> Sprite {
   }
 }
 
-fn level(is_on: Bool) -> F64 {
+pub fn level(is_on: Bool) -> F64 {
   if is_on { 1.0 } else { 0.0 }
 }
 

@@ -29,8 +29,16 @@ pub fn Draft.revealed(show: Show) -> Draft {
   claim result.stars(show, is_revealed: true) == 0
   claim result.suits(show)
 
-  picks = trio_of(lamp => some(shadow(show.house_row, lamp)))
-  Draft { row: Row.holding(show.stands, show.house_row), picks }
+  Draft.staging(show.stands, show.house_row)
+}
+
+// A finished row, with its words picked.
+pub fn Draft.staging(stands: Size, glasses: [Glass]) -> Draft {
+  require glasses.size <= stands
+  claim result.row == Row.holding(stands, glasses)
+  claim every lamp: Lamp { result.picks.at(lamp) is some(word) and word == cast_by(glasses, lamp) }
+
+  Draft { row: Row.holding(stands, glasses), picks: trio_of(lamp => some(shadow(glasses, lamp))) }
 }
 
 // A saved draft may come from a version of the page that had other lists.

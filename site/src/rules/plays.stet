@@ -1,6 +1,7 @@
 // A show that's being played. The page keeps one Play, and can change it only by these methods.
 import extra/undo
 import ./drafts { Draft }
+import ./finds { Find }
 import ./light { Lamp }
 import ./rows { Refusal }
 import ./shows { Show, Stars }
@@ -15,6 +16,7 @@ pub type Move =
   | carry(from: Size, to: Size)
   | remove(stand: Size)
   | clear
+  | restage(Find)
 
 pub type Play {
   pub readonly show: Show,
@@ -64,6 +66,9 @@ fn Play.draft_after(self, move: Move) -> Draft fails Refusal {
   claim if move is :carry(_, _) | :remove(_) | :put_back(_) | :clear { succeeds }
   claim if move is :place(_, _) | :type_letter(_) and @draft.row.free_stands() > 0 { succeeds }
   claim if succeeds and move is :clear { result.row.glasses.is_empty() }
+  claim if move is :restage(find) and @show.accepts(find.glasses) {
+    succeeds and result == Draft.staging(@show.stands, find.glasses)
+  }
 
   var draft = copy @draft
   match move {
@@ -75,6 +80,7 @@ fn Play.draft_after(self, move: Move) -> Draft fails Refusal {
     :carry(from, to) => draft.row.move(from, to)
     :remove(stand) => draft.row.remove(stand)
     :clear => draft = Draft(@show.stands)
+    :restage(find) => draft = Draft.staging(@show.stands, find.glasses)
   }
 
   draft

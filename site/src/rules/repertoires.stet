@@ -66,3 +66,17 @@ pub fn Repertoire.news_of(self, find: Find) -> News {
 pub fn Repertoire.is_full_house(self, show: Show) -> Bool {
   show.fitting_trios.all(words => @has(words))
 }
+
+// Fewest stands come first, and then the words in alphabetical order.
+pub fn Repertoire.listing(self) -> List<Find> {
+  claim result.size == @count()
+  claim every find: Find { result.has(find) == (@find_of(find.words()) == find) }
+  claim every at in 1..result.size { rank(result[at - 1]) <= rank(result[at]) }
+
+  @best.values().sorted_by(rank)
+}
+
+fn rank(find: Find) -> (Size, Word, Word, Word) {
+  words = find.words()
+  (find.glasses.size, words.red, words.green, words.blue)
+}

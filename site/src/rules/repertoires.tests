@@ -1,3 +1,5 @@
+import ./light { Lamp }
+import ./spelling { spell }
 import ./merging { merge }
 import ./notation { find_of }
 import ./program { season }
@@ -36,4 +38,14 @@ test "a full house needs every trio that fits" {
   finds = show.fitting_trios.map(words => Find(merge(words)))
   expect Repertoire(show.lists, show.stands, finds).is_full_house(show)
   expect not Repertoire(show.lists, show.stands, finds[1..] + finds[1..]).is_full_house(show)
+}
+
+test "the list goes by stands, and then by the red, green and blue word" {
+  show = Show(season[0].bill)
+  finds = show.fitting_trios.reversed().map(words => Find(merge(words)))
+  lines = Repertoire(show.lists, show.stands, finds).listing().map(find => {
+    "{find.glasses.size} {Lamp.all.map(lamp => spell(find.words().at(lamp))).join(" ")}"
+  })
+
+  expect lines.size == 135 and lines == lines.sorted() and lines[0] == "8 CRANE RAKE DATE"
 }

@@ -51,6 +51,7 @@ pub fn Row.new(stands: Size) -> Row {
 pub fn Row.holding(stands: Size, glasses: [Glass]) -> Row {
   require glasses.size <= stands
   claim result.stands == stands and result.glasses.size == glasses.size
+  claim every id, glass in glasses { result.glasses[id] == Glass { ..glass, id } }
   claim every lamp: Lamp { cast_by(result.glasses, lamp) == cast_by(glasses, lamp) }
 
   Row { stands, glasses: List.filled_by(glasses.size, id => Glass { ..glasses[id], id }) }
