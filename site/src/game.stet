@@ -5,10 +5,11 @@ import widgets/dialog
 import ./chimes
 import ./progress
 import ./rules/coaching { cost_of_reveal }
+import ./rules/finds { Find }
 import ./rules/light { Lamp, trio_of }
 import ./rules/plays { Move, Play }
 import ./rules/program { nightly, place_in_season, season }
-import ./rules/repertoires { Repertoire }
+import ./rules/repertoires { News, Repertoire }
 import ./rules/rows { Refusal }
 import ./rules/shows { Bill, Show, Stars }
 import ./theater { prefers_stillness }
@@ -56,6 +57,11 @@ pub var spread_percent = 100
 // Why the latest move was refused, if it was.
 pub var refusal: Refusal? = none
 
+// What the row meant to the repertoire when it was cast in this tab. One that came from storage, or
+// that earns nothing, has changed nothing.
+var latest_news: News = :already_found
+pub live news: News = if @stars > 0 { @latest_news } else { :already_found }
+
 pub live is_listed = trio_of(lamp => @show.is_listed(lamp, @draft.row.shadow(lamp)))
 
 pub live is_solved = @show.accepts(@draft.row.glasses)
@@ -72,6 +78,7 @@ pub fn open(requested: Bill) {
   staged = if is_open(requested) { @show } else { Show(requested) }
   @opened = Play(staged, progress.draft(requested), progress.is_revealed(requested))
   @refusal = none
+  @latest_news = :already_found
   spread_lamps(100)
 }
 
@@ -87,6 +94,7 @@ fn catch_up() {
   if saved == @draft { return }
   if edit @opened is some(it) { it.catch_up(saved) }
   @refusal = none
+  @latest_news = :already_found
 }
 
 pub fn spread_lamps(percent: Int) {
@@ -120,7 +128,7 @@ action offer_to_reveal() {
 
   is_wanted = await dialog.confirm(
     "Reveal the theater’s row?",
-    detail: cost_of_reveal(@show),
+    detail: cost_of_reveal(@show, @repertoire, @play.is_revealed),
     accept: "Reveal",
     decline: "Keep trying",
     is_destructive: true,
@@ -153,6 +161,7 @@ fn change<E>(step: fn(edit Play) fails E) fails E {
   if edit @opened is some(it) { step(edit it) }
   if @draft == before and @play.is_revealed == was_revealed { return }
   @refusal = none
+  if @draft.row != before.row { @latest_news = @repertoire.news_of(Find(@draft.row.glasses)) }
   progress.save(@play)
   if curtain_call.running { spread_lamps(100) }
   changed_lamps = Lamp.all.filter(lamp => @draft.row.shadow(lamp) != before.row.shadow(lamp))

@@ -23,5 +23,5 @@ hgroup p { margin: 0; color: var(--cream); font: italic 1.2rem var(--font-headin
 /* On a phone, the cards scroll beneath the stage, so that a move's shadows are always in sight. */
 @media (width < 60rem) and (height >= 38rem) {
   .playhouse { position: sticky; top: 0; z-index: 1; margin-block: -0.25rem -0.5rem; padding-top: 0.25rem; background: var(--night); }
-  .cards :global(button) { scroll-margin-top: max(25rem, 45svh + 5rem); }
+  .cards :global(button) { scroll-margin-top: max(26rem, 45svh + 6rem); }
 }

@@ -20,10 +20,13 @@ pub fn cast(tab: BrowserTab, words: [Str]) {
   }
 }
 
-// Types a row such as "Hrg Er Ob" onto a clear stage, and tints it with the beads.
+// Types a row such as "Hrg Er Ob" onto a clear stage, and tints it with the beads. It's all typed
+// first, or a shorter row might earn stars on the way.
 pub fn build(tab: BrowserTab, notation: Str) {
-  for stand, part in notation.split(' ').list() {
-    tab.press(part[..1].lower_ascii())
+  parts = notation.split(' ').list()
+  for part in parts { tab.press(part[..1].lower_ascii()) }
+
+  for stand, part in parts {
     for lamp in Lamp.all.filter(lamp => not part.has(lamp.name[0])) {
       tab.click("{part[..1]} on stand {stand + 1} blocks {lamp.name}")
     }
@@ -46,6 +49,8 @@ pub fn shadows(tab: BrowserTab) -> List<Text> {
 }
 
 pub fn prompt(tab: BrowserTab) -> Text { tab.texts(css(".prompter p")).join(" ") }
+
+pub fn news(tab: BrowserTab) -> Text { tab.texts(css(".bulletin")).join(" ") }
 
 pub fn rating(tab: BrowserTab) -> Text { tab.name_of(css(".rating")) }
 
@@ -78,4 +83,8 @@ pub fn read_list(tab: BrowserTab) -> List<Text> {
 pub fn save_finds(tab: BrowserTab, code: Str, rows: List<Text>) {
   entry = json.fill(`{"draft":?,"stars":3,"finds":?}`, Draft(0), rows)
   tab.store(:local, "progress", `{"shows":{` + "{json.quote(code)}:{entry}}}")
+}
+
+pub fn hint_until_asked(tab: BrowserTab) {
+  while tab.count(css("dialog")) == 0 { tab.click("Hint") }
 }

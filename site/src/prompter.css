@@ -1,20 +1,22 @@
 /* Its height is fixed, so that nothing moves under the pointer as the advice changes. */
-.prompter { display: flex; align-items: center; gap: 0.625rem; height: 3.75rem; }
+.prompter { display: flex; flex-wrap: wrap; align-content: center; align-items: center; column-gap: 0.625rem; height: 4.75rem; }
 .prompter > :global(.rating) { font-size: 2rem; }
 
 p { flex: 1; margin: 0; font: 1.125rem / 1.2 var(--font-heading); text-align: center; text-wrap: balance; }
 .solved p { text-align: start; }
 strong { color: #ffb067; }
 button, .button { flex: none; }
+.bulletin { flex-basis: 100%; color: var(--gold); font: 700 1.125rem / 1.2 var(--font-heading); text-align: center; }
 
 /* It's narrow on a phone, and also where the cards have only just moved beside it. */
 @media (width < 40rem), (60rem <= width < 70rem) {
-  .prompter { gap: 0.375rem; }
+  .prompter { column-gap: 0.375rem; }
   .prompter > :global(.rating) { display: grid; font-size: 1.125rem; }
   p { font-size: 0.95rem; }
   .solved p { font-size: 0.85rem; line-height: 1.1; text-wrap: wrap; }
+  .bulletin { font-size: 0.85rem; line-height: 1.1; }
 }
 
 @media (width < 22.5rem) {
-  .prompter { height: 4.75rem; }
+  .prompter { height: 5.75rem; }
 }

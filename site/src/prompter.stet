@@ -5,7 +5,7 @@ import widgets/toasts
 import ./game
 import ./lobby { open_a_surprise }
 import ./rating { Rating }
-import ./rules/coaching { advice, explain, review }
+import ./rules/coaching { advice, bulletin, explain, review }
 import ./rules/program { code_of, next_in_season, request_of }
 import ./rules/spelling { spell }
 
@@ -24,6 +24,11 @@ pub view Prompter() {
       }
     </p>
     if game.is_solved { <Exits/> }
+    <div class="bulletin" role="status">
+      if game.is_solved {
+        "{bulletin(game.show, game.draft, game.repertoire, game.news)}"
+      }
+    </div>
   </div>
 }
 

@@ -1,6 +1,10 @@
 import test_tabs { BrowserTab, css, open_tab, wait }
 import ./audience { read_band, read_wall, sees_confetti }
-import ./player { cast, give_up, open_show, opening_night, prompt, shadows }
+import ./player { news, cast, give_up, open_show, opening_night, prompt, save_finds, shadows }
+import ./rules/finds { Find }
+import ./rules/merging { merge }
+import ./rules/program { season }
+import ./rules/shows { Show }
 
 with test_tabs
 
@@ -88,7 +92,9 @@ const tightest_widths = [320, 360, 384, 480, 576, 640, 736, 960, 1024, 1120, 128
 fn overflowing_widths(tab: BrowserTab) -> List<Int> {
   tightest_widths.filter(width => {
     tab.resize(width, 700)
-    tab.bounding_box(css(".prompter p")).height > tab.bounding_box(css(".prompter")).height
+    room = tab.bounding_box(css(".prompter"))
+    tab.bounding_boxes(css(".prompter > :not(:empty)"))
+      .any(box => { box.y < room.y or box.y + box.height > room.y + room.height })
   })
 }
 
@@ -103,6 +109,18 @@ test "at any width, each verdict fits the room that the prompter keeps" {
   }
 
   expect tab.name_of(css(".rating")) == "{stars} of 3 stars"
+  expect overflowing_widths(tab) == []
+}
+
+test "at any width, the longest news of the repertoire fits beside its verdict" {
+  set_time_limit(120s)
+  show = Show(season[0].bill)
+  rows = show.fitting_trios.map(words => Find(merge(words)).text())
+  tab = opening_night()
+  others = rows.filter(row => row != Find(show.house_row).text())
+  save_finds(tab, "bird-tool-fruit-1", others + ["Cr Db Rrg Argb Kg Nr Tb Erg Eb"])
+  cast(tab, ["CRANE", "RAKE", "DATE"])
+  expect news(tab) == "Shorter than before: 135 of 135. Full house!"
   expect overflowing_widths(tab) == []
 }
 

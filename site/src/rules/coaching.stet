@@ -2,7 +2,8 @@
 import ./drafts { Draft }
 import ./light { Lamp, Trio }
 import ./merging { stands_needed }
-import ./rows { Refusal }
+import ./repertoires { News, Repertoire }
+import ./rows { Refusal, shadows }
 import ./shows { Show, Stars }
 import ./spelling { Word, spell }
 
@@ -66,7 +67,7 @@ fn intended_word(show: Show, draft: Draft, lamp: Lamp) -> Word? {
   if show.is_listed(lamp, cast) { cast } else { draft.picks.at(lamp) }
 }
 
-pub fn cost_of_reveal(show: Show) -> Text {
+pub fn cost_of_reveal(show: Show, repertoire: Repertoire, is_revealed: Bool) -> Text {
   prospects = match show.best_other_stars() {
     0 => "No other trio fits."
     1 => "Another trio can earn one star at most."
@@ -74,7 +75,9 @@ pub fn cost_of_reveal(show: Show) -> Text {
     else => "Another trio can earn three stars."
   }
 
-  "The theater’s trio will never again earn stars in this show. {prospects}"
+  cost = "The theater’s trio will never again earn stars in this show. {prospects}"
+  if is_revealed or repertoire.has(shadows(show.house_row)) { return cost }
+  "{cost} You haven’t found the theater’s trio, so a reveal rules out a full house."
 }
 
 // What the theater says of a row that it has accepted.
@@ -89,4 +92,17 @@ pub fn review(show: Show, draft: Draft, stars: Stars) -> Text {
     3 => "Bravo! {feat}, and no row is shorter. Just {show.fitting_trios.size} of {trios.with_commas()} trios can fit."
     else => "Well cast! That’s {feat}. It can be done with {fewest}."
   }
+}
+
+// What the verdict says of the repertoire. That's nothing if the row's trio isn't in it.
+pub fn bulletin(show: Show, draft: Draft, repertoire: Repertoire, news: News) -> Text {
+  if not repertoire.has(shadows(draft.row.glasses)) { return "" }
+  report = "{headline(news)}: {repertoire.count()} of {show.fitting_trios.size}."
+  if repertoire.is_full_house(show) { "{report} Full house!" } else { report }
+}
+
+table headline(news: News) -> Str {
+  :new           => "A new trio"
+  :shorter       => "Shorter than before"
+  :already_found => "Already found"
 }

@@ -1,3 +1,4 @@
+import ./finds { Find }
 import ./light { Tint, trio_of }
 import ./notation { row_of }
 import ./program { parse_code, season }
@@ -34,8 +35,19 @@ test "the question before a reveal gives the most stars that are left" {
     ("bird-boat-dog-2", "Another trio can earn one star at most."),
     ("flower-tree-bird-0", "No other trio fits."),
   )
-  expect cost_of_reveal(Show(parse_code(code) else panic("it's a code")))
-    == "The theater’s trio will never again earn stars in this show. {prospects}"
+  show = Show(parse_code(code) else panic("it's a code"))
+  cost = "The theater’s trio will never again earn stars in this show. {prospects}"
+  expect cost_of_reveal(show, repertoire_of(show, [Find(show.house_row)]), is_revealed: false)
+    == cost
+
+  // Only the first reveal of a trio that hasn't been found costs the full house.
+  expect cost_of_reveal(show, repertoire_of(show, []), is_revealed: true) == cost
+  expect cost_of_reveal(show, repertoire_of(show, []), is_revealed: false)
+    == "{cost} You haven’t found the theater’s trio, so a reveal rules out a full house."
+}
+
+fn repertoire_of(show: Show, finds: [Find]) -> Repertoire {
+  Repertoire(show.lists, show.stands, finds)
 }
 
 // The lamps before this one are done, so the advice turns to it.
