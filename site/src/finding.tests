@@ -1,4 +1,9 @@
-import test_tabs { css }
+import json
+import test_tabs { css, open_tab }
+import ./rules/drafts { Draft }
+import ./rules/notation { row_of }
+import ./rules/program { season }
+import ./rules/shows { Show }
 import ./player {
   build, news, cast, found, hint_until_asked, open_show, opening_night, rating, read_list,
   stars_in_lobby,
@@ -76,4 +81,43 @@ test "a tab that was frozen keeps the finds that it hadn't heard of" {
   tab.store(:local, "progress", unheard, is_heard: false)
   cast(tab, ["WREN", "WRENCH", "LEMON"])
   expect news(tab) == "A new trio: 2 of 135."
+}
+
+// This is how the page saved two shows before it had repertoires.
+fn earlier_save(opening_stands: Size) -> Text {
+  json.fill(
+    `{"shows":{"bird-tool-fruit-1":{"draft":?,"stars":3,"is_revealed":false},"spice-city-boat-0":{"draft":?,"stars":3,"is_revealed":true}}}`,
+    Draft { row: row_of(opening_stands, "Lb Wrg Rrg Ergb Mb Ob Nrgb Cg Hg") },
+    Draft.revealed(Show(season[11].bill)),
+  )
+}
+
+test "a row from an earlier version is found once its show is opened, if it still earns stars" {
+  set_time_limit(120s)
+  tab = open_tab("/")
+  tab.set_frame_rate(4)
+  tab.store(:local, "progress", earlier_save(9))
+  for label in [css("li a", showing: "Opening Night"), "Clear the stage"] { tab.click(label) }
+
+  tab.reload()
+  expect found(tab) == "1 of 135" and read_list(tab) == ["WREN WRENCH LEMON, LWREMONCH, 2"]
+  for label in ["All shows", css("li a", showing: "The Spice Route")] { tab.click(label) }
+
+  expect found(tab) == "0 of 2" and stars_in_lobby(tab) == "6 of 36 stars"
+}
+
+test "a row that an earlier version saves while the show is open is found too" {
+  set_time_limit(120s)
+  tab = opening_night()
+  tab.store(:local, "progress", earlier_save(9), is_heard: each(true, false))
+  for _ in 0..2 { tab.click("Clear the stage") }
+
+  expect found(tab) == "1 of 135" and news(tab) == ""
+}
+
+test "a saved draft that's set aside finds nothing, and opening its show writes nothing" {
+  tab = opening_night()
+  tab.store(:local, "progress", earlier_save(10))
+  tab.reload()
+  expect found(tab) == "0 of 135" and tab.stored(:local, "progress") == earlier_save(10)
 }

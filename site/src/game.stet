@@ -77,6 +77,7 @@ pub fn is_open(wanted: Bill) -> Bool { @opened is some(it) and it.show.bill == w
 pub fn open(requested: Bill) {
   staged = if is_open(requested) { @show } else { Show(requested) }
   @opened = Play(staged, progress.draft(requested), progress.is_revealed(requested))
+  progress.count_saved_row(@show)
   @refusal = none
   @latest_news = :already_found
   spread_lamps(100)
@@ -91,6 +92,7 @@ task follow_other_tabs {
 fn catch_up() {
   if @is_reveal_saved and edit @opened is some(it) { it.hear_of_reveal() }
   saved = @saved_draft else return
+  progress.count_saved_row(@show)
   if saved == @draft { return }
   if edit @opened is some(it) { it.catch_up(saved) }
   @refusal = none

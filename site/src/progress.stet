@@ -7,7 +7,7 @@ import ./rules/finds { Find }
 import ./rules/plays { Play }
 import ./rules/program { season }
 import ./rules/records { Progress, read_progress }
-import ./rules/shows { Bill, Stars }
+import ./rules/shows { Bill, Show, Stars }
 
 live saved = storage.slot("progress", Progress(), from_text: read_progress)
 
@@ -31,6 +31,11 @@ pub fn read_again() {
 
 // `change` starts from what was last saved, so another tab's stars are kept too.
 pub fn save(play: Play) { @saved.change(it => it.record(play)) }
+
+// Opening a show writes nothing unless there's a find to keep.
+pub fn count_saved_row(show: Show) {
+  if @saved.value.has_an_uncounted_row(show) { @saved.change(it => it.count_saved_row(show)) }
+}
 
 var was_unreadable = false
 

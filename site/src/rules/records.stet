@@ -105,6 +105,17 @@ spec fn is_credited(
   }
 }
 
+spec fn keeps_other_shows(before: Progress, after: Progress, bill: Bill) -> Bool {
+  every other: Bill {
+    if code_of(other) != code_of(bill) {
+      after.stars(other) == before.stars(other)
+        and after.draft(other) == before.draft(other)
+        and after.is_revealed(other) == before.is_revealed(other)
+        and after.finds(other) == before.finds(other)
+    }
+  }
+}
+
 pub fn Progress.record(edit self, play: Play) {
   spec bill = play.show.bill
   claim @draft(bill) == play.draft
@@ -113,14 +124,7 @@ pub fn Progress.record(edit self, play: Play) {
   claim @stars(bill) == max(old @stars(bill), earned)
   claim is_credited(old self, self, play.show, Find(play.draft.row.glasses), earned)
   claim if earned == 0 { @finds(bill) == old @finds(bill) }
-  claim every other: Bill {
-    if code_of(other) != code_of(bill) {
-      @stars(other) == old @stars(other)
-        and @draft(other) == old @draft(other)
-        and @is_revealed(other) == old @is_revealed(other)
-        and @finds(other) == old @finds(other)
-    }
-  }
+  claim keeps_other_shows(old self, self, bill)
 
   // The theater's trio gains nothing after a reveal, even one that this play hasn't heard of.
   claim if @is_revealed(bill) and play.show.is_house_trio(play.draft.row.glasses) {
@@ -131,6 +135,28 @@ pub fn Progress.record(edit self, play: Play) {
   entry.draft = play.draft
   if play.is_revealed { entry.is_revealed = true }
   entry.credit(play.show)
+}
+
+// An earlier version of the page saved rows without counting them as finds.
+pub fn Progress.has_an_uncounted_row(self, show: Show) -> Bool {
+  @shows.get(code_of(show.bill)) is some(entry) and entry.draft.suits(show) and entry.has_a_new_find(show)
+}
+
+pub fn Progress.count_saved_row(edit self, show: Show) {
+  claim if old @draft(show.bill) is some(draft) and draft.suits(show) {
+    earned = draft.stars(show, @is_revealed(show.bill))
+    is_credited(old self, self, show, Find(draft.row.glasses), earned)
+      and @stars(show.bill) == max(old @stars(show.bill), earned)
+  } else {
+    self == old self
+  }
+
+  claim keeps_other_shows(old self, self, show.bill)
+  claim @draft(show.bill) == old @draft(show.bill)
+  claim @is_revealed(show.bill) == old @is_revealed(show.bill)
+
+  edit entry = @shows.get(code_of(show.bill)) else return
+  if entry.draft.suits(show) { entry.credit(show) }
 }
 
 // Gives the entry what its draft earns.
