@@ -24,6 +24,7 @@ h2::first-letter { text-transform: uppercase; }
 .answers { display: grid; grid-template-columns: repeat(4, 1fr); gap: 0.1875rem; }
 
 .answer {
+  position: relative;
   display: block;
   min-height: 1.625rem;
   border-radius: 0.375rem;
@@ -38,6 +39,13 @@ h2::first-letter { text-transform: uppercase; }
 
 .answer:hover { background: rgb(255 255 255 / 0.12); }
 .answer[aria-pressed="true"] { background: rgb(0 0 0 / 0.4); box-shadow: inset 0 0 0 1px var(--lamp); }
+
+/* The count lies in a corner, so that no button moves when it appears. */
+.answer:has(small) { padding-top: 0.4375rem; line-height: 1; }
+.answer small { position: absolute; top: 1px; right: 0.1875rem; color: var(--lamp); font-size: 0.6875rem; letter-spacing: 0; line-height: 1; }
+.spent > * { opacity: 0.55; }
+.spent:not(:hover, [aria-pressed="true"]) { background: none; }
+.spent small { color: inherit; }
 
 .shared {
   color: #ffd98a;

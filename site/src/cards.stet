@@ -50,15 +50,20 @@ fn glass_of_other_lamps(lamp: Lamp) -> List<Glass> {
 }
 
 view Answer(lamp: Lamp, word: Word, others: List<Glass>) {
+  live left = game.left_to_find.map(trios => trios.count(trio => trio.at(lamp) == word))
+  live note = if @left is some(left) { ", {left.with_noun("trio", "trios")} left to find" } else { "" }
+
   <button
     class="plain answer"
-    aria-label={spell(word)}
+    class.spent={@left == 0}
+    aria-label="{spell(word)}{@note}"
     aria-pressed={game.draft.picks.at(lamp) == word}
     on.click={game.make(:pick(lamp, word))}
   >
     for position, found in line_up(word, others, lamp) key position {
       <span class.shared={found is not :missing}>{Char(word[position])}</span>
     }
+    if @left is some(left) { <small>{left}</small> }
   </button>
 }
 

@@ -35,12 +35,14 @@ pub live show = @play.show
 pub live bill = @show.bill
 pub live draft = @play.draft
 pub live stars = @play.stars()
+pub live is_revealed = @play.is_revealed
 pub live can_undo = @play.history.can_undo()
 pub live can_redo = @play.history.can_redo()
 
 // The repertoire is read from what's saved, so it's the same in every tab.
 live saved_finds = progress.finds(@bill)
 pub live repertoire = Repertoire(@show.lists, @show.stands, @saved_finds)
+pub live left_to_find = @repertoire.left_to_find(@show, @is_revealed)
 
 live saved_draft = if @opened is none { none } else { progress.draft(@bill) }
 live is_reveal_saved = @opened is not none and progress.is_revealed(@bill)
@@ -130,7 +132,7 @@ action offer_to_reveal() {
 
   is_wanted = await dialog.confirm(
     "Reveal the theater’s row?",
-    detail: cost_of_reveal(@show, @repertoire, @play.is_revealed),
+    detail: cost_of_reveal(@show, @repertoire, @is_revealed),
     accept: "Reveal",
     decline: "Keep trying",
     is_destructive: true,

@@ -16,6 +16,10 @@ hgroup p { margin: 0; color: var(--cream); font: italic 1.2rem var(--font-headin
   .cards { gap: 0.375rem; }
 }
 
+@media (60rem <= width < 70rem) {
+  hgroup p { font-size: 1rem; }
+}
+
 @media (46rem <= width < 60rem) {
   .cards { grid-template-columns: repeat(3, minmax(0, 1fr)); }
 }

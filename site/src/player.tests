@@ -15,7 +15,7 @@ pub fn open_show(code: Str) -> BrowserTab {
 // Picks each word, and presses its tiles from left to right.
 pub fn cast(tab: BrowserTab, words: [Str]) {
   for word in words {
-    tab.click(css(".answer[aria-label={word}]"))
+    tab.click(answer(word))
     for number in 1..=word.size { tab.click(tile(word, number)) }
   }
 }
@@ -36,6 +36,13 @@ pub fn build(tab: BrowserTab, notation: Str) {
 // Takes all three hints, and then the theater's row.
 pub fn give_up(tab: BrowserTab) {
   for label in ["Hint", "Hint", "Hint", "Hint", "Reveal"] { tab.click(label) }
+}
+
+// A word's label goes on with a count, once the hunt is on.
+pub fn answer(word: Str) -> Text { css(".answer:is([aria-label={word}], [aria-label^='{word},'])") }
+
+pub fn picks(tab: BrowserTab) -> List<Text> {
+  Lamp.all.map(lamp => tab.texts(css(".lamp-{lamp.name} .answer[aria-pressed=true] span")).join("")).filter(word => word != "")
 }
 
 pub fn tile(word: Str, number: Int) -> Text {

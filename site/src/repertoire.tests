@@ -1,6 +1,6 @@
 import test_tabs { BrowserTab, css, wait }
 import ./player {
-  build, cast, found, open_list, open_show, opening_night, read_list, save_finds, shadows,
+  cast, found, open_list, open_show, opening_night, picks, read_list, save_finds, shadows,
   stars_in_lobby,
 }
 import ./rules/merging { merge }
@@ -41,11 +41,11 @@ test "finds outlast clearing and a reload, and choosing one is a step to undo" {
   open_list(tab)
   tab.click(css(".find", showing: "LEMON"))
   expect tab.count(css("dialog")) == 0 and shadows(tab) == ["WREN", "WRENCH", "LEMON"]
-  expect tab.texts(css(".answer[aria-pressed=true]")) == ["WREN", "WRENCH", "LEMON"]
+  expect picks(tab) == ["WREN", "WRENCH", "LEMON"]
   expect found(tab) == "3 of 135"
   tab.click("Undo")
   expect shadows(tab) == ["LARK", "nothing", "nothing"]
-  expect tab.texts(css(".answer[aria-pressed=true]")) == ["LARK"]
+  expect picks(tab) == ["LARK"]
   expect stars_in_lobby(tab) == "3 of 36 stars"
 }
 

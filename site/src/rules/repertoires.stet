@@ -1,7 +1,9 @@
 // The trios that a player has found in one show, each with its best row.
 import ./finds { Find }
 import ./light { Trio }
-import ./shows { Show, is_accepted, is_answer }
+import ./merging { casts }
+import ./rows { shadows }
+import ./shows { Show, fits, is_accepted, is_answer }
 import ./spelling { Word }
 
 pub type Repertoire { best: Map<Trio<Word>, Find> }
@@ -65,6 +67,21 @@ pub fn Repertoire.news_of(self, find: Find) -> News {
 
 pub fn Repertoire.is_full_house(self, show: Show) -> Bool {
   show.fitting_trios.all(words => @has(words))
+}
+
+// The trios that can still be found. Returns none before the first find, to give nothing away.
+pub fn Repertoire.left_to_find(self, show: Show, is_revealed: Bool) -> List<Trio<Word>>? {
+  claim (result is none) == (@count() == 0)
+  claim if result is some(left) {
+    every words: Trio<Word> {
+      is_lost = is_revealed and casts(show.house_row, words)
+      left.has(words) == (fits(show.lists, show.stands, words) and not @has(words) and not is_lost)
+    }
+  }
+
+  if @count() == 0 { return none }
+  house_trio = shadows(show.house_row)
+  show.fitting_trios.filter(words => not @has(words) and not (is_revealed and words == house_trio))
 }
 
 // Fewest stands come first, and then the words in alphabetical order.
