@@ -5,8 +5,8 @@ import ./rules/notation { row_of }
 import ./rules/program { season }
 import ./rules/shows { Show }
 import ./player {
-  build, news, cast, found, hint_until_asked, open_show, opening_night, rating, read_list,
-  stars_in_lobby,
+  build, news, cast, finds_in_lobby, found, hint_until_asked, open_show, opening_night, rating,
+  read_list, stars_in_lobby,
 }
 
 with test_tabs
@@ -67,8 +67,12 @@ test "two tabs fill one repertoire, and a full house outlasts a reveal" {
   cast(other, ["ANISE", "HANOI", "CANOE"])
   expect news(other) == "A new trio: 2 of 2. Full house!"
   expect news(tab) == "Already found: 2 of 2. Full house!"
+  lobby = open_tab("/")
+  lobby.set_frame_rate(4)
+  expect finds_in_lobby(lobby, 12) == "2 found · Full house"
   hint_until_asked(tab)
   tab.click("Reveal")
+  expect finds_in_lobby(lobby, 12) == "2 found · Full house"
   for it in [tab, other] {
     expect found(it) == "2 of 2" and news(it) == "Already found: 2 of 2. Full house!"
   }

@@ -46,6 +46,8 @@ li a:hover { border-color: var(--gold); }
 li b { font: 600 1rem var(--font-heading); }
 li small { grid-column: 2; font-size: 0.75rem; }
 li small span { color: var(--lamp); }
+.finds { color: var(--faint); }
+.finds strong { color: var(--gold); }
 li :global(.rating) { font-size: 0.6875rem; text-align: center; }
 .place { color: var(--gold); font: italic 1rem var(--font-heading); text-align: center; }
 

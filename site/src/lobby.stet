@@ -7,7 +7,9 @@ import ./rating { Rating }
 import ./rules/light { Lamp, Trio }
 import ./rules/merging { merge }
 import ./rules/program { code_of, season, surprise }
+import ./rules/shows { Bill }
 import ./rules/spelling { word_of }
+import ./rules/tallies { tally }
 import ./theater { Stage, prefers_stillness }
 
 const overture =
@@ -55,10 +57,23 @@ view Season() {
               <span class="lamp-{lamp.name}">"{entry.bill.subjects.at(lamp).name} "</span>
             }
           </small>
+          <Finds bill={entry.bill}/>
         </a>
       </li>
     }
   </ol>
+}
+
+view Finds(bill: Bill) {
+  live saved = progress.finds(bill)
+  live total = tally(bill, @saved)
+
+  if @total.found > 0 {
+    <small class="finds">
+      "{@total.found} found"
+      if @total.is_full_house { " · " <strong>"Full house"</strong> }
+    </small>
+  }
 }
 
 view Overture() {

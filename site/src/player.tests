@@ -95,3 +95,8 @@ pub fn save_finds(tab: BrowserTab, code: Str, rows: List<Text>) {
 pub fn hint_until_asked(tab: BrowserTab) {
   while tab.count(css("dialog")) == 0 { tab.click("Hint") }
 }
+
+// What the lobby says of the finds in a show of the season.
+pub fn finds_in_lobby(tab: BrowserTab, place: Int) -> Text {
+  tab.texts(css("ol:first-of-type li:nth-child({place}) .finds")).join(" ")
+}

@@ -1,7 +1,7 @@
 import test_tabs { BrowserTab, css, wait }
 import ./player {
-  cast, found, open_list, open_show, opening_night, picks, read_list, save_finds, shadows,
-  stars_in_lobby,
+  cast, finds_in_lobby, found, open_list, open_show, opening_night, picks, read_list, save_finds,
+  shadows, stars_in_lobby,
 }
 import ./rules/merging { merge }
 import ./rules/program { parse_code }
@@ -47,6 +47,7 @@ test "finds outlast clearing and a reload, and choosing one is a step to undo" {
   expect shadows(tab) == ["LARK", "nothing", "nothing"]
   expect picks(tab) == ["LARK"]
   expect stars_in_lobby(tab) == "3 of 36 stars"
+  expect finds_in_lobby(tab, 1) == "3 found" and tab.count(css(".finds")) == 1
 }
 
 fn with_two_finds() -> BrowserTab {
@@ -147,4 +148,6 @@ test "a damaged find, or one that the show wouldn't accept, costs only itself" {
   tab.reload()
   expect found(tab) == "2 of 135"
   expect read_list(tab) == ["CRANE RAKE GRAPE, CGRANKPE, 3", "WREN WRENCH LEMON, WRLEMONCH, 2"]
+  tab.click("All shows")
+  expect finds_in_lobby(tab, 1) == "2 found"
 }

@@ -57,12 +57,14 @@ pub spec fn is_answer(lists: Trio<List<Word>>, stands: Int, glasses: [Glass]) ->
   }
 }
 
+pub fn lists_for(bill: Bill) -> Trio<List<Word>> { trio_of(lamp => bill.subjects.at(lamp).answers()) }
+
 pub fn Show.new(bill: Bill) -> Show {
   claim result.bill == bill
   claim result.fitting_trios.size
     == all_trios(result.lists).count(trio => fewest_stands(trio) <= result.stands)
 
-  lists = trio_of(lamp => bill.subjects.at(lamp).answers())
+  lists = lists_for(bill)
   trios = all_trios(lists)
   needs = trios.map(stands_needed)
   fewest = needs.min() else panic("no list is empty")
@@ -134,11 +136,11 @@ spec fn listed_words(lists: Trio<List<Word>>, glasses: [Glass]) -> Trio<Word> {
   trio_of(lamp => lists.at(lamp).first_where(word => cast_by(glasses, lamp) == word) else Word())
 }
 
-spec fn is_from(lists: Trio<List<Word>>, trio: Trio<Word>) -> Bool {
+pub spec fn is_from(lists: Trio<List<Word>>, trio: Trio<Word>) -> Bool {
   every lamp: Lamp { lists.at(lamp).has(trio.at(lamp)) }
 }
 
-fn all_trios(lists: Trio<List<Word>>) -> List<Trio<Word>> {
+pub fn all_trios(lists: Trio<List<Word>>) -> List<Trio<Word>> {
   claim every trio in result { is_from(lists, trio) }
   claim every trio: Trio<Word> {
     if is_from(lists, trio) { result.has(trio) }
