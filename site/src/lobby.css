@@ -45,11 +45,26 @@ li a {
 li a:hover { border-color: var(--gold); }
 li b { font: 600 1rem var(--font-heading); }
 li small { grid-column: 2; font-size: 0.75rem; }
-li small span { color: var(--lamp); }
+li :is(b, small) span { color: var(--lamp); }
 .finds { color: var(--faint); }
 .finds strong { color: var(--gold); }
 li :global(.rating) { font-size: 0.6875rem; text-align: center; }
+
+.others { grid-template-columns: minmax(0, 1fr); }
+.others a { grid-template-columns: 2rem auto 1fr; }
+.others b { grid-column: 2 / -1; }
+.others :global(.rating) { grid-area: 1 / 1 / 3; }
+.others small { color: var(--faint); }
+.others .finds { grid-column: 3; text-align: end; }
+.playbill :global(nav button[aria-current="page"]) { box-shadow: inset 0 0 0 1px var(--gold); color: var(--gold); }
+
 .place { color: var(--gold); font: italic 1rem var(--font-heading); text-align: center; }
+
+/* The playbill may be longer than the window, and then scrolls past the stage. */
+@media (width >= 60rem) {
+  main.house { height: auto; }
+  main.house > :global(.stage) { position: sticky; top: 1.25rem; height: calc(clamp(38rem, 100dvh, 64rem) - 2.5rem); }
+}
 
 @media (width < 60rem) {
   main.house { padding-top: 0.5rem; }
@@ -57,4 +72,8 @@ li :global(.rating) { font-size: 0.6875rem; text-align: center; }
   .doors > .primary { flex-basis: 100%; }
   ol { grid-template-columns: repeat(auto-fill, minmax(13rem, 1fr)); }
   li a { padding-block: 0.375rem; }
+}
+
+@media (width < 22.5rem) {
+  .playbill :global(nav button) { min-width: 1.75rem; padding-inline: 0.25rem; }
 }

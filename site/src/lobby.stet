@@ -1,5 +1,6 @@
 // The first screen, where the stage performs by itself.
 import router
+import extra/data_table/pagination { Pagination }
 import ./game
 import ./picture/motion { Cue }
 import ./progress
@@ -14,6 +15,8 @@ import ./theater { Stage, prefers_stillness }
 
 const overture =
   merge(Trio { red: word_of("THREE"), green: word_of("SHARED"), blue: word_of("SHADES") })
+
+const shows_to_a_page = 10
 
 pub view Lobby() {
   <main class="house">
@@ -35,6 +38,7 @@ pub view Lobby() {
         <button on.click={open_a_surprise()}>"Surprise me"</button>
       </div>
       <Season/>
+      if not progress.other_shows.is_empty() { <OtherShows/> }
     </div>
   </main>
 }
@@ -52,16 +56,49 @@ view Season() {
           <span class="place">{place + 1}</span>
           <b>{entry.title}</b>
           <Rating stars={progress.stars(entry.bill)}/>
-          <small>
-            for lamp in Lamp.all {
-              <span class="lamp-{lamp.name}">"{entry.bill.subjects.at(lamp).name} "</span>
-            }
-          </small>
+          <small><Subjects bill={entry.bill}/></small>
           <Finds bill={entry.bill}/>
         </a>
       </li>
     }
   </ol>
+}
+
+view OtherShows() {
+  var page = 1
+  live page_count = progress.other_shows.size.ceil_div(shows_to_a_page)
+
+  // Another tab may have erased some of the list.
+  live shown_page = min(@page, @page_count)
+  live shown = progress.other_shows.chunks(shows_to_a_page).get(@shown_page - 1) else []
+
+  <h2>"Other shows"</h2>
+  <ol class="others">
+    for bill in @shown key code_of(bill) {
+      <li>
+        <a href="?show={code_of(bill)}">
+          <b><Subjects bill={bill}/></b>
+          <Rating stars={progress.stars(bill)}/>
+          <small>{Int(bill.spare).with_noun("spare stand", "spare stands")}</small>
+          <Finds bill={bill}/>
+        </a>
+      </li>
+    }
+  </ol>
+  if @page_count > 1 {
+    <Pagination
+      label="Pages of other shows"
+      page={@shown_page}
+      page_count={@page_count}
+      on.change={@page = value}
+    />
+  }
+}
+
+view Subjects(bill: Bill) {
+  for lamp in Lamp.all {
+    <span class="lamp-{lamp.name}">"{bill.subjects.at(lamp).name} "</span>
+  }
 }
 
 view Finds(bill: Bill) {

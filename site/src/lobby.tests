@@ -1,4 +1,9 @@
-import test_tabs { css, open_tab, wait }
+import json
+import test_tabs { BrowserTab, css, open_tab, wait }
+import ./player { build, news, open_show }
+import ./rules/drafts { Draft }
+import ./rules/notation { row_of }
+import ./rules/program { place_in_season }
 
 with test_tabs
 
@@ -45,4 +50,89 @@ test "a tab that's left open overnight offers the new night's show" {
 
 test "a damaged link leads to the lobby" {
   expect open_tab("/?show=bird-bird-pie").is_visible("Raise the curtain")
+}
+
+// Each of the other shows, with its stars at the end.
+fn other_shows(tab: BrowserTab) -> List<Text> {
+  List.filled_by(tab.count(css(".others li")), at => {
+    line = ".others li:nth-child({at + 1})"
+    "{tab.texts(css("{line} :is(b, small)")).join(", ")}, {tab.count(css("{line} .earned"))}"
+  })
+}
+
+test "other shows are listed by their latest move, and opening one isn't a move" {
+  set_time_limit(120s)
+  tab = open_show("flower-tree-bird-0")
+  build(tab, "Arg Srg Pg Trb Ergb Rrb Ngb")
+  expect news(tab) == "A new trio: 1 of 1. Full house!"
+  tab.visit("/?show=dog-gem-city-1")
+  tab.press("a")
+  for code in ["fish-metal-dance-1", "flower-tree-bird-0"] { tab.visit("/?show={code}") }
+
+  tab.click("All shows")
+  dog = "dog gem city, 1 spare stand, 0"
+  flower = "flower tree bird, 0 spare stands, 1 found · Full house, 3"
+  expect other_shows(tab) == [dog, flower]
+  expect tab.texts(css("h2")) == ["The season 0 of 36 stars", "Other shows"]
+  for label in [css(".others a", showing: "flower"), "Clear the stage", "All shows"] {
+    tab.click(label)
+  }
+
+  expect other_shows(tab) == [flower, dog]
+}
+
+test "a lobby in another tab follows a move that only changes the order" {
+  tab = open_tab("/")
+  (dog, fish) =
+    (`"dog-gem-city-1":{"draft":7,"stars":1}`, `"fish-metal-dance-1":{"draft":7,"stars":1}`)
+  for (entries, latest) in [([dog, fish], "fish"), ([fish, dog], "dog")] {
+    tab.store(:local, "progress", `{"shows":{` + entries.join(",") + "}}")
+    expect other_shows(tab)[0].starts_with(latest)
+  }
+}
+
+test "counting an earlier version's row doesn't move its show, and like shows differ" {
+  set_time_limit(120s)
+  tab = open_show("flower-tree-bird-2")
+  saved = json.fill(
+    `{"shows":{"flower-tree-bird-0":{"draft":?,"stars":3},"flower-tree-bird-1":{"draft":?,"stars":0}}}`,
+    Draft { row: row_of(7, "Arg Srg Pg Trb Ergb Rrb Ngb") },
+    Draft(8),
+  )
+  tab.store(:local, "progress", saved)
+  for code in ["tree-flower-bird-0", "flower-tree-bird-2"] {
+    tab.visit("/?show={code}")
+    tab.press("a")
+  }
+
+  tab.visit("/?show=flower-tree-bird-0")
+  tab.click("All shows")
+  expect other_shows(tab) == [
+    "tree flower bird, 0 spare stands, 0",
+    "flower tree bird, 1 spare stand, 0",
+    "flower tree bird, 0 spare stands, 1 found · Full house, 3",
+  ]
+}
+
+test "of 5,000 other shows, ten are shown, and the pages lead to the rest" {
+  set_time_limit(120s)
+  bills = List.filled_by(12_000, surprise).filter(bill => place_in_season(bill) is none)
+  codes = Set.of(bills.map(code_of)).keys()[..5000]
+  entry = json.fill(`{"draft":?,"stars":1,"finds":["Ar Brg"]}`, Draft(9))
+  tab = open_tab("/")
+  tab.set_frame_rate(4)
+  tab.store(
+    :local,
+    "progress",
+    `{"shows":{` + codes.map(code => "\"{code}\":{entry}").join(",") + "}}",
+  )
+  tab.resize(320, 640)
+  for (label, latest) in [("Page 1", 4999), ("Next page", 4989), ("Page 500", 9)] {
+    tab.click(label)
+    expect tab.count(css(".others li")) == 10 and not tab.overflows_horizontally(css("html"))
+    expect tab.attribute(css(".others li:first-child a"), "href") == "?show={codes[latest]}"
+  }
+
+  tab.store(:local, "progress", `{"shows":{"dog-gem-city-1":{"draft":7,"stars":1}}}`)
+  expect other_shows(tab) == ["dog gem city, 1 spare stand, 1"]
 }

@@ -13,6 +13,7 @@ live saved = storage.slot("progress", Progress(), from_text: read_progress)
 
 pub live season_stars = season.sum(entry => stars(entry.bill))
 pub live first_unsolved = season.first_where(entry => stars(entry.bill) == 0)?.bill
+pub live other_shows = @saved.value.other_shows()
 
 pub fn stars(bill: Bill) -> Stars { @saved.value.stars(bill) }
 

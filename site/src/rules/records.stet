@@ -5,7 +5,7 @@ import ./drafts { Draft }
 import ./finds { Find }
 import ./light { Trio }
 import ./plays { Play }
-import ./program { code_of }
+import ./program { code_of, parse_code, place_in_season }
 import ./repertoires { Repertoire, best_of }
 import ./shows { Bill, Show, Stars }
 import ./spelling { Word }
@@ -20,7 +20,8 @@ data Entry {
 
 Entry is Json
 
-// The keys are the shows' codes.
+// The keys are the shows' codes, in the order of their latest moves. Earlier versions of the page
+// left them in the order of their first.
 pub type Progress { shows: Map<Text, Entry> = Map() }
   // No show's stars ever go down.
   claim every method {
@@ -83,6 +84,16 @@ pub fn Progress.is_revealed(self, bill: Bill) -> Bool {
 
 pub fn Progress.finds(self, bill: Bill) -> List<Find> { @shows.get(code_of(bill))?.finds else [] }
 
+// The shows outside the season in which a move has been made, with the latest first.
+pub fn Progress.other_shows(self) -> List<Bill> { @shows.keys().reversed().filter_map(other_show) }
+
+fn other_show(code: Str) -> Bill? {
+  bill = try parse_code(code)
+
+  // A damaged code, such as one that ends in "01", may name a show whose entry is elsewhere.
+  if code_of(bill) == code and place_in_season(bill) is none { bill } else { none }
+}
+
 // This is what the show's repertoire has for a trio.
 spec fn Progress.best_find(self, show: Show, words: Trio<Word>) -> Find? {
   best_of(show.lists, show.stands, @finds(show.bill), words)
@@ -125,21 +136,27 @@ pub fn Progress.record(edit self, play: Play) {
   claim is_credited(old self, self, play.show, Find(play.draft.row.glasses), earned)
   claim if earned == 0 { @finds(bill) == old @finds(bill) }
   claim keeps_other_shows(old self, self, bill)
+  claim @shows.keys() == (old @shows).keys().filter(code => code != code_of(bill)) + [code_of(bill)]
 
   // The theater's trio gains nothing after a reveal, even one that this play hasn't heard of.
   claim if @is_revealed(bill) and play.show.is_house_trio(play.draft.row.glasses) {
     @stars(bill) == old @stars(bill) and @finds(bill) == old @finds(bill)
   }
 
-  edit entry = @shows.get_or_insert(code_of(play.show.bill), Entry { draft: play.draft, stars: 0 })
+  code = code_of(play.show.bill)
+  var entry = copy @shows.get(code) else Entry { draft: play.draft, stars: 0 }
   entry.draft = play.draft
   if play.is_revealed { entry.is_revealed = true }
   entry.credit(play.show)
+  @shows.retain((other, _) => other != code)
+  @shows[code] = entry
 }
 
 // An earlier version of the page saved rows without counting them as finds.
 pub fn Progress.has_an_uncounted_row(self, show: Show) -> Bool {
-  @shows.get(code_of(show.bill)) is some(entry) and entry.draft.suits(show) and entry.has_a_new_find(show)
+  @shows.get(code_of(show.bill)) is some(entry)
+    and entry.draft.suits(show)
+    and entry.has_a_new_find(show)
 }
 
 pub fn Progress.count_saved_row(edit self, show: Show) {
@@ -151,7 +168,7 @@ pub fn Progress.count_saved_row(edit self, show: Show) {
     self == old self
   }
 
-  claim keeps_other_shows(old self, self, show.bill)
+  claim keeps_other_shows(old self, self, show.bill) and @shows.keys() == (old @shows).keys()
   claim @draft(show.bill) == old @draft(show.bill)
   claim @is_revealed(show.bill) == old @is_revealed(show.bill)
 

@@ -1,5 +1,5 @@
 import ./notation { find_of, row_of }
-import ./program { season }
+import ./program { season, surprise }
 import ./spelling { word_of }
 
 fn entry_with(stars: Stars) -> Entry {
@@ -114,5 +114,24 @@ test "the repertoire matches a plain list of the rows that earned stars" (steps:
       best = earners.filter(other => other.trio == cast.trio).sorted_by(other => -other.stars)[0]
       expect repertoire.find_of(find_of(cast.notation).words()) == find_of(best.notation)
     }
+  }
+}
+
+test "other shows are listed from the latest move, and an earlier version's come last" {
+  bills = List.filled_by(4, surprise)
+  var progress = three_shows()
+  for code in [code_of(bills[0]), "junk", "bird-tool-fruit-02", code_of(bills[1])] {
+    progress.shows[code] = entry_with(1)
+  }
+
+  for at in [2, 3, 0, 2] {
+    progress.record(Play(Show(bills[at]), none, is_revealed: false))
+  }
+
+  progress.count_saved_row(Show(bills[1]))
+  expected = [2, 0, 3, 1].map(at => bills[at])
+  text = json.encode(progress)
+  for saved in [text, text.replace(`"stars":1`, `"stars":"damaged"`)] {
+    expect read_progress(saved)?.other_shows() == expected
   }
 }
