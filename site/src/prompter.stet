@@ -19,7 +19,7 @@ pub view Prompter() {
           {advice(game.show, game.draft)}
         }
         some(refusal) => <strong>{explain(refusal)}</strong>
-        none if game.is_solved => "{review(game.show, game.draft, game.stars)}"
+        none if game.is_solved => "{review(game.show, game.draft, game.is_revealed)}"
         none => "{advice(game.show, game.draft)}"
       }
     </p>

@@ -1,6 +1,8 @@
 import json
 import test_tabs { css }
-import ./player { build, cast, give_up, open_show, opening_night, prompt, rating, stars_in_lobby }
+import ./player {
+  build, cast, give_up, news, open_show, opening_night, prompt, rating, stars_in_lobby,
+}
 import ./rules/drafts { Draft }
 import ./rules/program { season }
 import ./rules/shows { Show }
@@ -114,4 +116,18 @@ test "another trio earns what the question said that it could" {
 
   build(tab, "Lr Ir Lrgb Argb Rgb Crg Hg Kb")
   expect rating(tab) == "2 of 3 stars" and stars_in_lobby(tab) == "2 of 36 stars"
+}
+
+test "after a reveal, the verdict points only to a row that would earn more" {
+  set_time_limit(120s)
+  tab = open_show("flower-tree-bird-2")
+  give_up(tab)
+  tab.click("Clear the stage")
+  build(tab, "Lrgb Ir Lr Argb Rgb Crg Hg Kb")
+  expect prompt(tab) == "Well cast! That’s 14 letters from 8 stands. Nothing can now earn more."
+  expect rating(tab) == "2 of 3 stars" and news(tab) == "A new trio: 1 of 38."
+  tab.click("Clear the stage")
+  build(tab, "Lr Lgb Ir Lr Argb Rgb Crg Hg Kb")
+  expect prompt(tab) == "Well cast! That’s 14 letters from 9 stands. It can be done with 8."
+  expect rating(tab) == "1 of 3 stars" and news(tab) == "Already found: 1 of 38."
 }

@@ -4,7 +4,7 @@ import ./light { Lamp, Trio }
 import ./merging { stands_needed }
 import ./repertoires { News, Repertoire }
 import ./rows { Refusal, shadows }
-import ./shows { Show, Stars }
+import ./shows { Show }
 import ./spelling { Word, spell }
 
 pub table explain(refusal: Refusal) -> Str {
@@ -81,8 +81,8 @@ pub fn cost_of_reveal(show: Show, repertoire: Repertoire, is_revealed: Bool) -> 
 }
 
 // What the theater says of a row that it has accepted.
-pub fn review(show: Show, draft: Draft, stars: Stars) -> Text {
-  (used, fewest) = (draft.row.glasses.size, show.house_row.size)
+pub fn review(show: Show, draft: Draft, is_revealed: Bool) -> Text {
+  (used, stars) = (draft.row.glasses.size, draft.stars(show, is_revealed))
   feat = "{Lamp.all.sum(lamp => draft.row.shadow(lamp).size)} letters from {used} stands"
   trios = show.lists.red.size * show.lists.green.size * show.lists.blue.size
   match stars {
@@ -90,7 +90,10 @@ pub fn review(show: Show, draft: Draft, stars: Stars) -> Text {
       "That’s the theater’s answer. For stars, clear the stage and try another trio."
     0 => "That’s the theater’s answer. It’s been revealed, so it earns no stars."
     3 => "Bravo! {feat}, and no row is shorter. Just {show.fitting_trios.size} of {trios.with_commas()} trios can fit."
-    else => "Well cast! That’s {feat}. It can be done with {fewest}."
+    else => match show.fewest_to_beat(stars, is_revealed) {
+      some(fewest) => "Well cast! That’s {feat}. It can be done with {fewest}."
+      none => "Well cast! That’s {feat}. Nothing can now earn more."
+    }
   }
 }
 

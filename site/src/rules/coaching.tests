@@ -78,3 +78,10 @@ test "the advice for a lamp with no word goes by what it casts" {
     }
   }
 }
+
+test "a reveal changes the fewest stands only if no other trio is as short" {
+  lilac = Draft { row: row_of(9, "Lrgb Ir Lr Argb Rgb Crg Hg Kb") }
+  expect review(Show(season[3].bill), lilac, is_revealed: false).ends_with("It can be done with 7.")
+  grape = Draft { row: row_of(9, "Cr Gb Rrgb Argb Nr Kg Pb Erg Eb") }
+  expect review(Show(season[0].bill), grape, is_revealed: true).ends_with("It can be done with 8.")
+}

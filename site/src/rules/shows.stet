@@ -210,3 +210,21 @@ pub fn Show.best_other_stars(self) -> Stars {
 
   @stars(@runner_up)
 }
+
+// The fewest stands of any row that would earn more than these stars. Returns none if no row would.
+pub fn Show.fewest_to_beat(self, stars: Stars, is_revealed: Bool) -> Size? {
+  claim every glasses: List<Glass> {
+    if @earnings(glasses, is_revealed) > stars { result is some(fewest) and fewest <= glasses.size }
+  }
+
+  claim if result is some(fewest) {
+    any glasses: List<Glass> { @earnings(glasses, is_revealed) > stars and glasses.size == fewest }
+  }
+
+  best = if is_revealed { @runner_up } else { @house_row }
+  if @stars(best) > stars { best.size } else { none }
+}
+
+spec fn Show.earnings(self, glasses: [Glass], is_revealed: Bool) -> Int {
+  if is_revealed and @is_house_trio(glasses) { 0 } else { @stars(glasses) }
+}
