@@ -18,7 +18,7 @@ It's written in Stet, whose pages are experimental, and has been tried only in C
 ## How to play
 
 - **Pick** a word on each lamp's card, and press its tiles. A gold tile shares a glass that's in the row, and a dashed one takes a stand. Typing a letter presses its tile, or else adds it to the end of the row.
-- **Tint** a glass with the beads below it, one for each lamp that it blocks. A glass has the color that it lets through, so one that blocks red looks cyan.
+- **Tint** a glass with the beads below it, one for each lamp that it blocks. A glass has the color that it lets through, so one that blocks red looks cyan. One that blocks all three is silver.
 - **Drag** a glass along the row, or use Space and the arrows. Another order may let the third word share more.
 - **Remove** a glass by its ×, or the last by Backspace. If a key removes the glass that has the focus, the focus goes to the × that takes its place, or else to the last ×, or else to Undo.
 - **Slide the lamps** together to see one jumbled shadow, and apart to see the three words.

@@ -27,7 +27,7 @@ pub fn read_band(tab: BrowserTab, stands: Int, lamp: Lamp, shift: F64 = 0.0) -> 
   letters.join("")
 }
 
-// The glass letter on each stand, or a "." if it's free. Smoked glass is too dark for this.
+// The glass letter on each stand, or a "." if it's free.
 pub fn read_glass(tab: BrowserTab, stands: Int) -> Text {
   stage = layout_of(tab, stands)
   y = stage.stand_top() - stage.glass_height() / 2.0

@@ -18,7 +18,7 @@ pub view Help() {
         <li>
           <b>"Tint"</b>
           " a glass with the beads below it, one for each lamp that it blocks. It shows the color that "
-          "gets through, so one that blocks red looks cyan."
+          "gets through, so one that blocks red looks cyan. One that blocks all three is silver."
         </li>
         <li>
           <b>"Drag"</b>

@@ -1,5 +1,5 @@
 import test_tabs { css, open_tab, wait }
-import ./audience { layout_of, lights_at, read_band, read_wall }
+import ./audience { layout_of, lights_at, read_band, read_glass, read_wall }
 
 with test_tabs
 
@@ -14,7 +14,7 @@ test "once the lamps part, each band has the letters that block its lamp" {
     == "The red lamp casts THREE. The green lamp casts SHARED. The blue lamp casts SHADES."
 }
 
-test "every letter can be read on the wall" {
+test "every letter can be read on the wall, and in glass that blocks all three lamps" {
   set_time_limit(120s)
   letters = each("ABCDEFGHIJKLM", "NOPQRSTUVWXYZ")
 
@@ -24,7 +24,7 @@ test "every letter can be read on the wall" {
   for letter in letters.lower_ascii().chars { tab.press("{letter}") }
 
   wait(4s)
-  expect read_band(tab, 13, :green) == letters
+  expect read_band(tab, 13, :green) == letters and read_glass(tab, 13) == letters
 }
 
 test "with the lamps together, a glass and its shadow have the color that it lets through" {
@@ -32,9 +32,12 @@ test "with the lamps together, a glass and its shadow have the color that it let
   tab.set_frame_rate(4)
   wait(1500ms)
   stage = layout_of(tab, 9)
-  for y in [stage.band_y(:green, 0.0), stage.stand_top() - stage.glass_height() / 2.0] {
+  (wall, glass) = (stage.band_y(:green, 0.0), stage.stand_top() - stage.glass_height() / 2.0)
+
+  // The H blocks every lamp, so its shadow is black and its glass is silvered.
+  for (y, smoked) in [(wall, ""), (glass, "rgb")] {
     expect [0.0, 2.0, 5.0, 7.0, 8.0].map(stand => lights_at(tab, stage.x_of(stand), y))
-      == ["gb", "", "b", "g", "rg"]
+      == ["gb", smoked, "b", "g", "rg"]
   }
 
   expect lights_at(tab, stage.x_of(4.5), stage.band_y(:green, 0.0)) == "rgb"

@@ -13,13 +13,16 @@ pub fn Color.lightened(self, share: F64) -> Color {
   }
 }
 
-// A glass has the color of the light that it lets through, so one that blocks red looks cyan.
+// A glass has the color of the light that it lets through, so one that blocks red looks cyan. One
+// that lets none through would be lost against the floor, so it's silvered.
 pub fn glass_color(blocking: Trio<F64>) -> Color {
-  Color {
+  passed = Color {
     red: mix(250.0, 76.0, blocking.red),
     green: mix(226.0, 82.0, blocking.green),
     blue: mix(250.0, 92.0, blocking.blue),
   }
+
+  passed.lightened(0.75 * blocking.red * blocking.green * blocking.blue)
 }
 
 // The color at the core of a glass that's at rest.
