@@ -1,5 +1,6 @@
 import test_tabs { css, open_tab, wait }
-import ./player { cast, give_up, opening_night }
+import ./audience { read_glass, read_wall }
+import ./player { cast, give_up, opening_night, tile }
 
 with test_tabs
 
@@ -12,6 +13,30 @@ test "on a phone nothing spills sideways, and the stage stays in sight" {
   cast(tab, ["PEAR"])
   expect not tab.overflows_horizontally(css("html"))
   expect tab.bounding_box(css("h1")).y < 0.0 <= tab.bounding_box(css("canvas")).y
+}
+
+test "on a phone held sideways, the wall, the row and the advice are in sight of every card's tiles" {
+  set_time_limit(120s)
+  (width, height) = each((800, 380), (568, 320), (998, 448))
+  tab = opening_night()
+  tab.set_reduced_motion(true)
+  tab.resize(width, height, pixel_ratio: 2.0)
+  for word in ["CRANE", "RAKE", "PLUM"] {
+    tab.tap(word)
+    tab.tap(tile(word, 3))
+    boxes = tab.bounding_boxes(css("canvas, .prompter p")) + [tab.bounding_box(tile(word, 3))]
+    for at, box in boxes {
+      expect 0.0 <= box.y and box.y + box.height <= F64(height) + 0.5
+      expect not boxes[..at].any(other => other.overlaps(box))
+    }
+  }
+
+  wait(1s)
+  expect not tab.overflows_horizontally(css("html, .answers, .tiles, .toolbar"))
+  if width == 800 {
+    expect read_wall(tab, 9) == [".CRA.NE..", "....K....", "U........"]
+    expect read_glass(tab, 9) == "UCRAKNE.."
+  }
 }
 
 test "the longest words fit their cards at any width" {

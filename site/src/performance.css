@@ -29,3 +29,21 @@ hgroup p { margin: 0; color: var(--cream); font: italic 1.2rem var(--font-headin
   .playhouse { position: sticky; top: 0; z-index: 1; margin-block: -0.25rem -0.5rem; padding-top: 0.25rem; background: var(--night); }
   .cards :global(button) { scroll-margin-top: max(26rem, 45svh + 6rem); }
 }
+
+/* On a phone that's held sideways, all else scrolls beside the stage and the prompter. The toolbar
+   and the prompter have the same query. */
+@media (35rem <= width < 60rem) and (height < 38rem) and (orientation: landscape), (width >= 60rem) and (height < 30rem) {
+  main.house {
+    display: grid;
+    grid-template: auto auto 1fr / minmax(0, 5fr) minmax(0, 4fr);
+    gap: 0.375rem 0.5rem;
+    height: auto;
+    padding: 0.25rem 0.5rem;
+  }
+
+  h1 { font-size: 1.125rem; }
+  hgroup p { font-size: 0.85rem; }
+  .playhouse { position: sticky; top: 0.25rem; display: grid; grid-area: 1 / 1 / 4; gap: 0; height: calc(100svh - 0.5rem); }
+  .playhouse :global(.stage) { height: auto; }
+  .cards { grid-template-columns: minmax(0, 1fr); }
+}

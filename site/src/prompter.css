@@ -8,8 +8,9 @@ strong { color: #ffb067; }
 button, .button { flex: none; }
 .bulletin { flex-basis: 100%; color: var(--gold); font: 700 1.125rem / 1.2 var(--font-heading); text-align: center; }
 
-/* It's narrow on a phone, and also where the cards have only just moved beside it. */
-@media (width < 40rem), (60rem <= width < 70rem) {
+/* It's narrow on a phone, whichever way that's held, and also where the cards have only just moved beside it. */
+@media (width < 40rem), (60rem <= width < 70rem),
+  (35rem <= width < 60rem) and (height < 38rem) and (orientation: landscape), (width >= 60rem) and (height < 30rem) {
   .prompter { column-gap: 0.375rem; }
   .prompter > :global(.rating) { display: grid; font-size: 1.125rem; }
   p { font-size: 0.95rem; }
@@ -17,6 +18,10 @@ button, .button { flex: none; }
   .bulletin { font-size: 0.85rem; line-height: 1.1; }
 }
 
-@media (width < 22.5rem) {
+@media (35rem <= width < 60rem) and (height < 38rem) and (orientation: landscape), (width >= 60rem) and (height < 30rem) {
+  .wide-only { display: none; }
+}
+
+@media (width < 22.5rem), (35rem <= width < 42rem) and (height < 38rem) and (orientation: landscape) {
   .prompter { height: 5.75rem; }
 }

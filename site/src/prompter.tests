@@ -88,10 +88,11 @@ test "the verdict isn't hidden behind the stage in a small window" {
 
 // A layout has least room at the width where it begins.
 const tightest_widths = [320, 360, 384, 480, 576, 640, 736, 960, 1024, 1120, 1280]
+const tightest_sideways = [(560, 320), (672, 360), (800, 380), (960, 440)]
 
-fn overflowing_widths(tab: BrowserTab) -> List<Int> {
-  tightest_widths.filter(width => {
-    tab.resize(width, 700)
+fn overflowing_widths(tab: BrowserTab) -> List<(Int, Int)> {
+  (tightest_widths.map(width => (width, 700)) + tightest_sideways).filter(((width, height)) => {
+    tab.resize(width, height)
     room = tab.bounding_box(css(".prompter"))
     tab.bounding_boxes(css(".prompter > :not(:empty)"))
       .any(box => { box.y < room.y or box.y + box.height > room.y + room.height })
