@@ -18,6 +18,7 @@ test "a typed letter presses its tile or joins the end, and Backspace removes th
 test "the row takes no keys while the help is open" {
   tab = opening_night()
   tab.press("?")
+  expect tab.has_text(css("dialog"), "Find every trio that fits for a full house.")
   tab.press("a")
   tab.click("On with the show")
   tab.press("b")

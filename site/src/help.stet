@@ -35,6 +35,15 @@ pub view Help() {
         "for good: the theater’s trio never again earns stars in that show. You keep the stars that "
         "you had, and other trios earn as before."
       </p>
+      <p>
+        "Each trio that earns stars joins the show’s "
+        <b>"repertoire"</b>
+        ", with your shortest row for it. The button with the count lists them, and choosing one "
+        "stages it again. After your first find, each word shows how many trios you can still find "
+        "with it, and is dimmed if there are none. Find every trio that fits for a "
+        <b>"full house"</b>
+        ". If you reveal the theater’s trio before you’ve found it, it can never be found."
+      </p>
       <div class="wide-only"><shortcuts.Sheet commands={commands.all}/></div>
       <button class="primary" on.click={commands.close_help()}>"On with the show"</button>
     </div>
