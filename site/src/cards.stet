@@ -51,7 +51,11 @@ fn glass_of_other_lamps(lamp: Lamp) -> List<Glass> {
 
 view Answer(lamp: Lamp, word: Word, others: List<Glass>) {
   live left = game.left_to_find.map(trios => trios.count(trio => trio.at(lamp) == word))
-  live note = if @left is some(left) { ", {left.with_noun("trio", "trios")} left to find" } else { "" }
+  live note = if @left is some(left) {
+    ", {left.with_noun("trio", "trios")} left to find"
+  } else {
+    ""
+  }
 
   <button
     class="plain answer"

@@ -39,10 +39,14 @@ pub fn give_up(tab: BrowserTab) {
 }
 
 // A word's label goes on with a count, once the hunt is on.
-pub fn answer(word: Str) -> Text { css(".answer:is([aria-label={word}], [aria-label^='{word},'])") }
+pub fn answer(word: Str) -> Text {
+  css(".answer:is([aria-label={word}], [aria-label^='{word},'])")
+}
 
 pub fn picks(tab: BrowserTab) -> List<Text> {
-  Lamp.all.map(lamp => tab.texts(css(".lamp-{lamp.name} .answer[aria-pressed=true] span")).join("")).filter(word => word != "")
+  Lamp.all
+    .map(lamp => tab.texts(css(".lamp-{lamp.name} .answer[aria-pressed=true] span")).join(""))
+    .filter(word => word != "")
 }
 
 pub fn tile(word: Str, number: Int) -> Text {

@@ -36,7 +36,9 @@ pub fn Layout.glass_height(self) -> F64 { 104.0 * @letter_scale() }
 pub fn Layout.glass_top(self) -> F64 { @stand_top() - @glass_height() }
 
 // On a very low stage the controls give way, or they'd leave no room for the wall.
-pub fn Layout.control_height(self) -> F64 { min((@height * 0.042).clamp(25.0, 32.0), @height * 0.085) }
+pub fn Layout.control_height(self) -> F64 {
+  min((@height * 0.042).clamp(25.0, 32.0), @height * 0.085)
+}
 
 pub fn Layout.stand_top(self) -> F64 { @stand_bottom() - control_rows * @control_height() - 8.0 }
 pub fn Layout.stand_bottom(self) -> F64 { @height * 0.89 }

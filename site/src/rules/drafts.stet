@@ -36,7 +36,9 @@ pub fn Draft.revealed(show: Show) -> Draft {
 pub fn Draft.staging(stands: Size, glasses: [Glass]) -> Draft {
   require glasses.size <= stands
   claim result.row == Row.holding(stands, glasses)
-  claim every lamp: Lamp { result.picks.at(lamp) is some(word) and word == cast_by(glasses, lamp) }
+  claim every lamp: Lamp {
+    result.picks.at(lamp) is some(word) and word == cast_by(glasses, lamp)
+  }
 
   Draft { row: Row.holding(stands, glasses), picks: trio_of(lamp => some(shadow(glasses, lamp))) }
 }

@@ -116,6 +116,14 @@ spec fn is_credited(
   }
 }
 
+// Whatever is saved later, no trio leaves a repertoire, and its row never gets longer.
+pub proof fn no_find_gets_worse(before: Progress, after: Progress, show: Show, words: Trio<Word>) {
+  require after.finds(show.bill).starts_with(before.finds(show.bill))
+  claim if before.best_find(show, words) is some(earlier) {
+    after.best_find(show, words) is some(later) and later.glasses.size <= earlier.glasses.size
+  }
+}
+
 spec fn keeps_other_shows(before: Progress, after: Progress, bill: Bill) -> Bool {
   every other: Bill {
     if code_of(other) != code_of(bill) {
@@ -148,8 +156,20 @@ pub fn Progress.record(edit self, play: Play) {
   entry.draft = play.draft
   if play.is_revealed { entry.is_revealed = true }
   entry.credit(play.show)
-  @shows.retain((other, _) => other != code)
-  @shows[code] = entry
+  put_last(edit @shows, code, entry)
+}
+
+fn put_last(edit shows: Map<Text, Entry>, code: Text, take entry: Entry) {
+  claim identical(shows.get(code), some(entry))
+  claim every other: Text {
+    other == code or identical(shows.get(other), (old shows).get(other))
+  }
+
+  claim shows.keys() == (old shows).keys().filter(other => other != code) + [code]
+
+  shows.retain((other, _) => other != code)
+  prove shows.keys() == (old shows).keys().filter(other => other != code)
+  shows[code] = entry
 }
 
 // An earlier version of the page saved rows without counting them as finds.

@@ -4,7 +4,7 @@ import ./light { Trio }
 import ./merging { casts }
 import ./rows { shadows }
 import ./shows { Show, fits, is_accepted, is_answer }
-import ./spelling { Word }
+import ./spelling { Word, spell }
 
 pub type Repertoire { best: Map<Trio<Word>, Find> }
   claim every words, find in @best { find.words() == words }
@@ -61,11 +61,19 @@ pub type News = new | shorter | already_found
 
 // What a row would mean to the repertoire, if it earned stars.
 pub fn Repertoire.news_of(self, find: Find) -> News {
-  best = @best.get(find.words()) else return :new
-  if find.glasses.size < best.glasses.size { :shorter } else { :already_found }
+  spec best = @find_of(find.words())
+  claim (result == :new) == (best is none)
+  claim (result == :shorter) == (best is some(it) and find.glasses.size < it.glasses.size)
+
+  kept = @best.get(find.words()) else return :new
+  if find.glasses.size < kept.glasses.size { :shorter } else { :already_found }
 }
 
 pub fn Repertoire.is_full_house(self, show: Show) -> Bool {
+  claim result == every words: Trio<Word> {
+    if fits(show.lists, show.stands, words) { @find_of(words) is not none }
+  }
+
   show.fitting_trios.all(words => @has(words))
 }
 
@@ -93,7 +101,7 @@ pub fn Repertoire.listing(self) -> List<Find> {
   @best.values().sorted_by(rank)
 }
 
-fn rank(find: Find) -> (Size, Word, Word, Word) {
+fn rank(find: Find) -> (Size, Text, Text, Text) {
   words = find.words()
-  (find.glasses.size, words.red, words.green, words.blue)
+  (find.glasses.size, spell(words.red), spell(words.green), spell(words.blue))
 }

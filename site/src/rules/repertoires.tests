@@ -1,5 +1,4 @@
 import ./light { Lamp }
-import ./spelling { spell }
 import ./merging { merge }
 import ./notation { find_of }
 import ./program { season }

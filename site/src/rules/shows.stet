@@ -40,6 +40,10 @@ pub type Show {
       @runner_up.size <= glasses.size
     }
   }
+  claim every trio: Trio<Word> {
+    if is_from(@lists, trio) { @house_row.size <= fewest_stands(trio) }
+  }
+  claim not @fitting_trios.is_empty()
   claim every trio: Trio<Word> { @fitting_trios.has(trio) == fits(@lists, @stands, trio) }
 
 // Some row of no more than these stands casts the trio, and its words are on their lists.
@@ -57,7 +61,9 @@ pub spec fn is_answer(lists: Trio<List<Word>>, stands: Int, glasses: [Glass]) ->
   }
 }
 
-pub fn lists_for(bill: Bill) -> Trio<List<Word>> { trio_of(lamp => bill.subjects.at(lamp).answers()) }
+pub fn lists_for(bill: Bill) -> Trio<List<Word>> {
+  trio_of(lamp => bill.subjects.at(lamp).answers())
+}
 
 pub fn Show.new(bill: Bill) -> Show {
   claim result.bill == bill
@@ -70,7 +76,10 @@ pub fn Show.new(bill: Bill) -> Show {
   fewest = needs.min() else panic("no list is empty")
   house_trio = trios[needs.find(fewest) else panic("the least is in the list")]
   house_row = merge(house_trio)
-  runner_up = merge(next_best(trios, needs, house_trio))
+  next_trio = next_best(trios, needs, house_trio)
+  runner_up = merge(next_trio)
+  prove is_from(lists, next_trio)
+  prove is_answer(lists, runner_up.size, runner_up)
   stands = house_row.size + bill.spare
   prove every glasses: List<Glass> {
     if is_answer(lists, stands, glasses) { fewest <= glasses.size }
@@ -218,7 +227,9 @@ pub fn Show.fewest_to_beat(self, stars: Stars, is_revealed: Bool) -> Size? {
   }
 
   claim if result is some(fewest) {
-    any glasses: List<Glass> { @earnings(glasses, is_revealed) > stars and glasses.size == fewest }
+    any glasses: List<Glass> {
+      @earnings(glasses, is_revealed) > stars and glasses.size == fewest
+    }
   }
 
   best = if is_revealed { @runner_up } else { @house_row }

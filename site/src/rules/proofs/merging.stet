@@ -79,3 +79,39 @@ proof fn sharing_never_loses(words: Trio<Word>, ours: Placed, theirs: Placed, gl
     sharing_never_loses(words, after(words, ours, glass.letter), next, glasses[1..])
   }
 }
+
+// A row like that of `merge`, for proofs that need one but don't call it.
+pub spec fn shortest_row(words: Trio<Word>) -> [Glass] {
+  claim casts(result, words) and result.size == fewest_stands(words)
+
+  rest_of_row(words, Placed { red: 0, green: 0, blue: 0 })
+}
+
+spec fn rest_of_row(words: Trio<Word>, placed: Placed) -> [Glass] {
+  require is_within(words, placed)
+  decreases letters_left(words, placed)
+  claim result.size == stands_left(words, placed)
+  claim every lamp: Lamp { cast_by(result, lamp) == words.at(lamp)[placed.at(lamp)..] }
+
+  best = trio_of(lamp => best_letter(words, placed, lamp))
+  first = if best.red is not none {
+    best.red
+  } else if best.green is not none {
+    best.green
+  } else {
+    best.blue
+  }
+
+  letter = first else return []
+  tint = Tint.blocking(trio_of(lamp => next_letter(words, placed, lamp) == letter)) else return []
+  [Glass { id: 0, letter, tint }] + rest_of_row(words, after(words, placed, letter))
+}
+
+// The lamp's next letter, if a shortest row can go on with that.
+spec fn best_letter(words: Trio<Word>, placed: Placed, lamp: Lamp) -> Letter? {
+  require is_within(words, placed)
+
+  letter = try next_letter(words, placed, lamp)
+  is_best = 1 + stands_left(words, after(words, placed, letter)) == stands_left(words, placed)
+  if is_best { letter } else { none }
+}
