@@ -91,6 +91,16 @@ test "no key changes the row while the list is open" {
   expect tab.is_focused(if is_held { "Move A" } else { css(".count") })
 }
 
+test "a held Enter on the button only opens the list" {
+  tab = with_two_finds()
+  tab.focus(css(".count"))
+  tab.key_down("enter")
+  for _ in 0..5 { tab.key_repeat("enter") }
+
+  tab.key_up("enter")
+  expect tab.count(css("dialog")) == 1 and shadows(tab)[0] == "nothing"
+}
+
 test "a double click on a find presses nothing that was behind it" {
   set_time_limit(120s)
   tab = with_two_finds()
