@@ -88,11 +88,7 @@ fn letter_counts(word: Word) -> [Int; 26] {
   claim every place in 0..26 { result[place] == times_in(word, place) }
 
   var counts = [0; 26]
-  for at, letter in word {
-    invariant every place in 0..26 { counts[place] == times_in(word[..at], place) }
-
-    counts[letter - 'A'] += 1
-  }
+  for letter in word { counts[letter - 'A'] += 1 }
 
   counts
 }

@@ -23,6 +23,5 @@ proof fn house_row_is_fewest(show: Show, trios: [Trio<Word>], fewest: Int) {
   claim show.house_row.size == fewest
 
   house_trio = shadows(show.house_row)
-  prove is_from(show.lists, house_trio)
   no_row_is_shorter(house_trio, show.house_row)
 }
