@@ -7,7 +7,7 @@ A word puzzle in a shadow theater. One row of colored glass letters stands befor
     green lamp        R A   K   E     a tool
     blue lamp       G R A     P E     a fruit
 
-There's a season of twelve shows that get harder, a show for each night, and surprises drawn from twenty subjects. Your rows and stars are kept in the browser.
+There's a season of twelve shows that get harder, a show for each night, and surprises drawn from twenty subjects. Your rows, stars and finds are kept in the browser.
 
 It's written in Stet, whose pages are experimental, and has been tried only in Chromium.
 
@@ -58,6 +58,7 @@ Each show has a repertoire to fill. A trio is **found** when a row that casts it
 - No row casts three words with less glass than their merge, however long they are. No accepted row is shorter than the show's own, so "no row is shorter" is true of any row with three stars.
 - Each further stand costs one star. After a reveal, the theater's trio earns none in any order of glass, and any other earns what it did.
 - The most stars that another trio can earn is exact: some row of one earns that many, and none earns more.
+- The number of stands that a verdict names is the fewest of any row that would still earn more, and there's none only if no row would.
 - A hint is one of the theater's own words that isn't picked yet.
 - The count of trios that fit tries every trio, by its shortest row.
 
@@ -69,20 +70,31 @@ Each show has a repertoire to fill. A trio is **found** when a row that casts it
 - A typed letter presses the first tile that lacks it, or else joins the end of the row.
 - Pressing a bead or a tile, picking a word or putting one back never changes the other two shadows.
 
+**The repertoire**
+
+- It has one row for each trio that an accepted saved row casts: the shortest, and the earlier on a tie. A saved row that the show wouldn't accept never counts, and hides no other.
+- Saving a row that earns stars makes it its trio's find, unless that has one as short, and changes no other trio's. Saving one that earns nothing changes no find. So once a reveal is saved, the theater's trio is never added or improved, even from a tab that hasn't heard of it. The same goes for counting a row that an earlier version saved.
+- No save drops or changes a saved find, so no trio leaves a repertoire, and its row never gets longer.
+- A row is new if its trio has no find, and shorter than before if it has fewer stands than that find. A full house has a find for every trio that fits.
+- The list has every find and no other, by stands and then by words. Staging an accepted row is never refused, and gives its letters and tints in order, with its three words picked.
+- The trios that are left to find are exactly those that fit and aren't found, less the theater's after a reveal. They're withheld only until the first find. Counting them for each word is only tested.
+- The lobby's count and its full house agree with the show's own, though the lobby doesn't stage the show.
+- Saving a move puts its show last in what's saved, and keeps the others in order. Counting an earlier version's row moves none. Making "Other shows" from that order is only tested.
+
 **The page's state**
 
 - The row in play has the open show's stands, even if it was loaded from what's saved. For Undo and Redo this is checked on every call instead, since no claim can name the steps inside extra/undo.
 - A refused move leaves the row, the picks and the steps to undo as they were. Any other takes effect. Moving or removing a glass, putting a word back, clearing and revealing are never refused, and nor is a tile or a typed letter while a stand is free.
 - No handler builds the revealed row unless the player has said yes to a question. That the yes is "Reveal", and what the question says, are only tested.
 - No move, Undo, Redo or save forgets a reveal. Once one is saved, saving the theater's trio leaves that show's stars as they were, even from a tab that hasn't heard of it.
-- Saving keeps the draft, any reveal, and the better of its stars and those that were saved. No show's stars go down, and nothing changes under another show's code. The compiler checks that only `progress.save` and the mute button write to storage.
+- Saving keeps the draft, any reveal, and the better of its stars and those that were saved. No show's stars go down, and nothing changes under another show's code. The compiler checks that only `progress.save`, `progress.count_saved_row` and the mute button write to storage.
 
 ### Where the proofs stop
 
 - Nearly all are about the functions in site/src/rules. They say nothing of a call that panics or never ends. Tests stage every subject for every lamp.
 - They take as given which lamps a tint blocks (`Tint.blocks`), and how a subject's listing is split into words (`Subject.answers`). Both are tested.
 - They don't say what a view draws, or that a control makes the right move. That `Play.draft_after` passes each move to the right function is only tested too.
-- They end at the value that's saved. Reading it back, and that `progress.save` records on top of the newest one, are only tested. Stars can still be lost if the browser's storage is erased or full, if what's saved is no longer JSON with a table of shows, if the browser is killed within a minute of a save, or if two tabs save within a few milliseconds. A reveal can be forgotten in the same ways, or by a save from a tab that still runs an earlier version of the page.
+- They end at the value that's saved. Reading it back, and that `progress.save` records on top of the newest one, are only tested. Stars and finds can still be lost if the browser's storage is erased or full, if what's saved is no longer JSON with a table of shows, if the browser is killed within a minute of a save, or if two tabs save within a few milliseconds. A reveal can be forgotten in the same ways. A tab that still runs an earlier version of the page drops what it doesn't know when it saves, which is every show's finds, and for the oldest versions their reveals too.
 
 ### Only tested
 
@@ -93,7 +105,10 @@ Each show has a repertoire to fill. A trio is **found** when a row that casts it
 - The row in play is the one that's saved, whichever tab saved it. That's checked after every event of every page test.
 - A double click, a double tap or a held Enter on Hint only asks, even in a window so low that Reveal comes up under the pointer. It's Stet that drops the second press, if it comes within half a second. Declining changes nothing, and no key changes the row meanwhile.
 - A saved reveal reaches every tab, and outlasts a reload. A draft that an earlier version saved as revealed counts as one.
-- Damage to a saved row, its stars or its mark of a reveal costs only that part.
+- Damage to a saved row, its stars, its mark of a reveal or one of its finds costs only that part.
+- Every move is saved with its find, and a show counts its saved row when it's opened. Finds read back as they were written, and reach every tab. A repertoire is compared with a plain list of the rows that earned stars.
+- The words of the verdict and of the reveal's warning, the counts on the cards, and what the list and the lobby draw. The list is tried with 985 finds, the most that any show has room for, and the lobby with 5,000 shows. Their speed was only measured by hand.
+- Glass that blocks all three lamps is read from the canvas, for all 26 letters. On a phone held sideways, the stage and the advice stay in sight of each card's tiles.
 - Undo and Redo bring back the right drafts, as compared with a plain list.
 - Confetti falls only on a row that earns stars, as read from the canvas.
 - The controls, focus, advice, hints, saving and links work, and the page and the prompter's lines fit windows from 320 pixels wide, in the fonts that the tests have. Nothing checks how the chimes sound.
@@ -104,19 +119,22 @@ Each show has a repertoire to fill. A trio is **found** when a row that casts it
 - A list has twelve words, and is shown whole. The game tries all 1,728 trios, and gives a show the fewest stands that any needs, plus up to two.
 - At the curtain call, each shadow closes the gaps between its letters. That's stagecraft, and not optics.
 - Hint asks before every reveal, even in a show that's been revealed, since the theater's row replaces yours.
-- Only a show's latest row is saved, and Undo isn't. So a row that's been cleared can't be brought back after a reload or a visit to the lobby, though its stars are kept.
+- Only a show's latest row and its finds are saved, and Undo isn't. So any other row that's been cleared can't be brought back after a reload or a visit to the lobby.
 - If nothing that's saved can be read, a notice says so, and that the season starts afresh. It comes up on either screen, since a link may lead straight to a show, and stays until it's dismissed.
-- The lobby lists and counts only the season. Nightly shows and surprises are saved too, and their address leads back to them.
+- Any row on the stage that earns stars is a find, even one that you pass on the way to another.
+- A row that comes from a reload, the list or another tab is "already found". So is the theater's trio after a reveal, if you'd found it: on the stage it earns nothing, while the list shows the stars that it had.
+- The question warns of the full house only if this reveal is what rules it out, so not a second time.
+- The lobby's 36 stars are the season's alone. Other shows with the same subjects are told apart by the order of those, and by their spare stands, which are how many they have beyond the fewest.
 - Two tabs on the same show play one row, and each can undo the other's moves. A tab that has missed a save catches up at its next press, and that press does nothing else.
 
 ## The code
 
 | In site/src | What it has |
 |-|-|
-| rules/ | The row, the merge, the lists, the shows, the moves, the saved stars and the advice, with no vars or views |
-| rules/proofs/ | The lemmas behind the claims about merging, lining up and pressing tiles |
+| rules/ | The row, the merge, the lists, the shows, the moves, the repertoire, what's saved and the advice, with no vars or views |
+| rules/proofs/ | The lemmas behind the claims about merging, lining up, pressing tiles and the lobby's tally |
 | picture/ | The canvas. wall.stet adds up the light of three lamps, so the shadows' colors come out by themselves |
 | game.stet, progress.stet | The vars that hold the open show and what's saved |
 | app.stet and the rest | The views, each with its styles beside it |
 
-The page uses Stet's look, icons, dialog, toasts, tooltips, shortcuts, extra/undo and extra/sortable, whose handles lie over the painted glass. It leaves out widgets/tabs, which might have held the cards on a phone, since the puzzle is to compare the lists side by side.
+The page uses Stet's look, icons, dialog, toasts, tooltips, shortcuts, list_keys, the pagination of extra/data_table, extra/undo and extra/sortable, whose handles lie over the painted glass. It leaves out widgets/tabs, which might have held the cards on a phone, since the puzzle is to compare the lists side by side. It also leaves out the table of extra/data_table, since each line of the repertoire and of "Other shows" is one button or link, in a fixed order, with no columns to sort or filter.
