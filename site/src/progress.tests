@@ -137,7 +137,7 @@ test "one damaged row doesn't cost the season its stars" {
   tab.press("a")
   expect tab.stored(:local, "progress.replaced") == damaged
   tab.visit("/")
-  expect tab.texts(css("h2")) == ["The season 4 of 36 stars"]
+  expect tab.texts(css("h2")) == ["The season 4 of 36 stars", "Other shows"]
 }
 
 const loss_notice = "Your saved progress couldn’t be read, so the season starts afresh."
