@@ -92,7 +92,7 @@ Each show has a repertoire to fill. A trio is **found** when a row that casts it
 ### Where the proofs stop
 
 - Nearly all are about the functions in site/src/rules. They say nothing of a call that panics or never ends. Tests stage every subject for every lamp.
-- They take as given which lamps a tint blocks (`Tint.blocks`), and how a subject's listing is split into words (`Subject.answers`). Both are tested.
+- They take as given which lamps a tint blocks (`Tint.blocks`), how a subject's listing is split into words (`Subject.answers`), and the key by which finds are listed (`rank`). All three are tested.
 - They don't say what a view draws, or that a control makes the right move. That `Play.draft_after` passes each move to the right function is only tested too.
 - They end at the value that's saved. Reading it back, and that `progress.save` records on top of the newest one, are only tested. Stars and finds can still be lost if the browser's storage is erased or full, if what's saved is no longer JSON with a table of shows, if the browser is killed within a minute of a save, or if two tabs save within a few milliseconds. A reveal can be forgotten in the same ways. A tab that still runs an earlier version of the page drops what it doesn't know when it saves, which is every show's finds, and for the oldest versions their reveals too.
 
