@@ -32,6 +32,7 @@ li { display: grid; margin: 0; }
 li a {
   display: grid;
   grid-template-columns: 2rem 1fr;
+  align-content: start;
   align-items: center;
   column-gap: 0.375rem;
   padding: clamp(0.125rem, 3vh - 1rem, 0.5rem) 0.375rem;
