@@ -39,6 +39,14 @@ Each show has a repertoire to fill. A trio is **found** when a row that casts it
 - **The lobby** gives each show's finds, and marks a full house. "Other shows" lists every show outside the season in which you've made a move, ten to a page, with the latest move first. Opening a show isn't a move.
 - **Saving.** Finds outlast Undo, clearing and a reload, and tabs keep each other's. A damaged find costs only itself, and a saved row that the show wouldn't accept never counts. Saves from before there were repertoires keep their stars and reveals, and their other shows come last. A row in one that still earns stars is found once its show is opened.
 
+### Removing a show
+
+Each line of "Other shows" has a Remove button, which asks nothing. The season's shows have none.
+
+- **What goes.** The show leaves the list in every tab, and its row and picks are cleared, even in a tab that has it open. It stays off the list until your next move in it, which puts it first. No other show changes, and nor does their order.
+- **What stays.** Its stars, its finds and any reveal are kept, and are there when you open it again. If an earlier version's row still earns stars, it's counted as a find before it's cleared.
+- **The list** closes up. You stay on your page, or go to the one before if yours is now empty. The focus goes to the Remove button that takes this one's place, or else to the last on the page, or to "Surprise me" if no show is left. A double click or a held Enter removes only one.
+
 ## The rules, and how they're kept
 
 ### Proved
