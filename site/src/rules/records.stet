@@ -1,5 +1,5 @@
 // A player's record: each show's latest draft, the most stars that it has earned, its finds,
-// and whether it has been revealed.
+// and whether it has been revealed or removed.
 import json { Json }
 import ./drafts { Draft }
 import ./finds { Find }
@@ -16,6 +16,8 @@ data Entry {
   is_revealed: Bool = false,
   // Each row that was new or shorter when it was cast, from the first to the latest.
   finds: List<Find> = [],
+  // The show has been taken off "Other shows", and has had no move since.
+  is_removed: Bool = false,
 }
 
 Entry is Json
@@ -67,7 +69,8 @@ fn salvage(text: Str) -> Progress? {
     finds = (show.value.at("finds").as_list() else json.no_items).filter_map(
       find => Find.read(try find.as_text())
     )
-    progress.shows[show.name] = Entry { draft, stars, is_revealed, finds }
+    is_removed = show.value.at("is_removed").as_bool() == true
+    progress.shows[show.name] = Entry { draft, stars, is_revealed, finds, is_removed }
   }
 
   has_read_any = progress.shows.any((_, entry) => entry != Entry { draft: Draft(0), stars: 0 })
@@ -84,8 +87,13 @@ pub fn Progress.is_revealed(self, bill: Bill) -> Bool {
 
 pub fn Progress.finds(self, bill: Bill) -> List<Find> { @shows.get(code_of(bill))?.finds else [] }
 
-// The shows outside the season in which a move has been made, with the latest first.
-pub fn Progress.other_shows(self) -> List<Bill> { @shows.keys().reversed().filter_map(other_show) }
+fn Progress.is_removed(self, code: Str) -> Bool { @shows.get(code)?.is_removed else false }
+
+// The shows outside the season in which a move has been made, with the latest first, less those
+// that have been removed since.
+pub fn Progress.other_shows(self) -> List<Bill> {
+  @shows.keys().filter(code => not @is_removed(code)).reversed().filter_map(other_show)
+}
 
 fn other_show(code: Str) -> Bill? {
   bill = try parse_code(code)
@@ -154,6 +162,7 @@ pub fn Progress.record(edit self, play: Play) {
   code = code_of(play.show.bill)
   var entry = copy @shows.get(code) else Entry { draft: play.draft, stars: 0 }
   entry.draft = play.draft
+  entry.is_removed = false
   if play.is_revealed { entry.is_revealed = true }
   entry.credit(play.show)
   put_last(edit @shows, code, entry)
@@ -194,6 +203,16 @@ pub fn Progress.count_saved_row(edit self, show: Show) {
 
   edit entry = @shows.get(code_of(show.bill)) else return
   if entry.draft.suits(show) { entry.credit(show) }
+}
+
+// Takes a show off "Other shows", and clears its stage. Its entry stays, since stars, finds and a
+// reveal are kept for good.
+pub fn Progress.remove(edit self, show: Show) {
+  // An earlier version's row may be all that's saved of a find.
+  @count_saved_row(show)
+  edit entry = @shows.get(code_of(show.bill)) else return
+  entry.draft = Draft(show.stands)
+  entry.is_removed = true
 }
 
 // Gives the entry what its draft earns.

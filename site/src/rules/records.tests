@@ -1,3 +1,4 @@
+import random
 import ./notation { find_of, row_of }
 import ./program { season, surprise }
 import ./spelling { word_of }
@@ -6,7 +7,8 @@ fn entry_with(stars: Stars) -> Entry {
   var draft = Draft { row: row_of(9, "Ar Erg") }
   draft.pick(:blue, word_of("APPLE"))
   draft.place(:blue, 2)
-  Entry { draft, stars, is_revealed: stars < 3, finds: ["Ar Bg", "Cb", "Drgb"].map(find_of) }
+  finds = ["Ar Bg", "Cb", "Drgb"].map(find_of)
+  Entry { draft, stars, is_revealed: stars < 3, finds, is_removed: stars > 1 }
 }
 
 // The season's first three shows have one, two and three stars.
@@ -54,10 +56,12 @@ test "damage anywhere in a show's entry costs only the part that it's in" {
       expect found.stars(bill) == saved.stars(bill) and found.draft(bill) == saved.draft(bill)
       expect found.is_revealed(bill) == saved.is_revealed(bill)
       expect found.finds(bill) == saved.finds(bill)
+      expect found.is_removed(code_of(bill)) == saved.is_removed(code_of(bill))
     }
 
     if damaged.contains(`"stars":2`) { expect found.stars(season[1].bill) == 2 }
     expect found.is_revealed(season[1].bill) == damaged.contains(`"is_revealed":true`)
+    expect found.is_removed(code_of(season[1].bill)) == damaged.contains(`"is_removed":true`)
     expect found.finds(season[1].bill)
       == entry.finds.filter(find => damaged.contains(json.encode(find)))
     if damaged.contains(json.encode(entry.draft)) {
@@ -87,7 +91,7 @@ table Cast        | notation: Str                     | trio: Str | stars: Int {
   lilac_split     | "Lr Lgb Ir Lr Argb Rgb Crg Hg Kb" | "lilac"   | 1
 }
 
-type Step = cast(Cast) | reveal_row | reload
+type Step = cast(Cast) | reveal_row | remove | reload
 
 // Each step comes from a tab of its own, which hasn't heard of any reveal.
 test "the repertoire matches a plain list of the rows that earned stars" (steps: List<Step>) {
@@ -105,6 +109,7 @@ test "the repertoire matches a plain list of the rows that earned stars" (steps:
         progress.record(play)
         is_revealed = true
       }
+      :remove => progress.remove(show)
       :reload => progress = read_progress(json.encode(progress)) else panic("it was just written")
     }
 
@@ -134,4 +139,49 @@ test "other shows are listed from the latest move, and an earlier version's come
   for saved in [text, text.replace(`"stars":1`, `"stars":"damaged"`)] {
     expect read_progress(saved)?.other_shows() == expected
   }
+}
+
+type Visit = move | open | remove | reload
+
+// Staging is too slow to do for each generated input, so this takes one long walk.
+test "other shows match a plain list of the moves and removals" {
+  staged = List.filled_by(4, seed => Show(surprise(seed)))
+  var progress = Progress(), listed = List<Int>(), rng = random.new(1)
+  for _ in 0..1000 {
+    chosen = rng.below(staged.size)
+    match Visit.all[rng.below(Visit.all.size)] {
+      :move => {
+        draft = Draft { row: row_of(staged[chosen].stands, "Ar") }
+        progress.record(Play(staged[chosen], draft, is_revealed: false))
+        listed = [chosen] + listed.filter(other => other != chosen)
+      }
+      :open => progress.count_saved_row(staged[chosen])
+      :remove => {
+        progress.remove(staged[chosen])
+        listed.retain(other => other != chosen)
+      }
+      :reload => progress = read_progress(json.encode(progress)) else panic("it was just written")
+    }
+
+    expect progress.other_shows() == listed.map(at => staged[at].bill)
+    for at, show in staged {
+      has_a_row = progress.draft(show.bill) is some(draft) and draft != Draft(show.stands)
+      expect has_a_row == listed.has(at)
+    }
+  }
+}
+
+test "removing a show counts an earlier version's row, unless a reveal has made it earn nothing" {
+  is_revealed = each(false, true)
+  (show, row) = (Show(season[3].bill), Cast.house.notation)
+  var progress = Progress()
+  progress.shows[code_of(show.bill)] = Entry {
+    draft: Draft { row: row_of(9, row) },
+    stars: 3,
+    is_revealed,
+  }
+
+  progress.remove(show)
+  expect progress.draft(show.bill) == Draft(9)
+  expect progress.finds(show.bill) == if is_revealed { [] } else { [find_of(row)] }
 }
