@@ -13,7 +13,12 @@ import ./rules/drafts { Draft }
 import ./rules/program { code_of, parse_code }
 
 // No handler goes around the rules that saved stars never go down, and that no find is lost.
-claim never uses Storage.set except [progress.save, progress.count_saved_row, chimes.toggle]
+claim never uses Storage.set except [
+  progress.save,
+  progress.count_saved_row,
+  progress.remove,
+  chimes.toggle,
+]
 
 // No handler lays out the theater's row unless the player has said yes to a question.
 claim before Draft.revealed(_) { dialog.confirm returned true }

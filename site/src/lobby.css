@@ -52,6 +52,8 @@ li :is(b, small) span { color: var(--lamp); }
 li :global(.rating) { font-size: 0.6875rem; text-align: center; }
 
 .others { grid-template-columns: minmax(0, 1fr); }
+.others li { grid-template-columns: minmax(0, 1fr) auto; gap: 0.375rem; }
+.others .remove { height: auto; padding-inline: 0.625rem; border-radius: 0.5rem; font-size: 0.75rem; }
 .others a { grid-template-columns: 2rem auto 1fr; }
 .others b { grid-column: 2 / -1; }
 .others :global(.rating) { grid-area: 1 / 1 / 3; }

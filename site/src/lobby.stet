@@ -8,7 +8,7 @@ import ./rating { Rating }
 import ./rules/light { Lamp, Trio }
 import ./rules/merging { merge }
 import ./rules/program { code_of, season, surprise }
-import ./rules/shows { Bill }
+import ./rules/shows { Bill, Show }
 import ./rules/spelling { word_of }
 import ./rules/tallies { tally }
 import ./theater { Stage, prefers_stillness }
@@ -79,9 +79,16 @@ view OtherShows() {
         <a href="?show={code_of(bill)}">
           <b><Subjects bill={bill}/></b>
           <Rating stars={progress.stars(bill)}/>
-          <small>{Int(bill.spare).with_noun("spare stand", "spare stands")}</small>
+          <small>{spare_stands(bill)}</small>
           <Finds bill={bill}/>
         </a>
+        <button
+          class="remove"
+          aria-label="Remove {name_of(bill)}"
+          on.click={progress.remove(Show(bill))}
+        >
+          "Remove"
+        </button>
       </li>
     }
   </ol>
@@ -93,6 +100,14 @@ view OtherShows() {
       on.change={@page = value}
     />
   }
+}
+
+fn spare_stands(bill: Bill) -> Text { Int(bill.spare).with_noun("spare stand", "spare stands") }
+
+// Such as "dog, gem and city, 1 spare stand".
+fn name_of(bill: Bill) -> Text {
+  Trio { red, green, blue } = bill.subjects
+  "{red.name}, {green.name} and {blue.name}, {spare_stands(bill)}"
 }
 
 view Subjects(bill: Bill) {

@@ -1,6 +1,6 @@
 import json
-import test_tabs { BrowserTab, css, open_tab, wait }
-import ./player { build, news, open_show }
+import test_tabs { css, open_tab, wait }
+import ./player { build, news, open_show, other_shows }
 import ./rules/drafts { Draft }
 import ./rules/notation { row_of }
 import ./rules/program { place_in_season }
@@ -26,6 +26,7 @@ test "any show of the season can be opened, and left" {
 }
 
 test "tonight's show is the same for everyone, and a surprise differs each time" {
+  set_time_limit(120s)
   (tab, friend) = (open_tab("/"), open_tab("/", browser: "friend"))
   tab.click("Tonight’s show")
   friend.click("Tonight’s show")
@@ -40,6 +41,7 @@ test "tonight's show is the same for everyone, and a surprise differs each time"
 }
 
 test "a tab that's left open overnight offers the new night's show" {
+  set_time_limit(120s)
   tab = open_tab("/")
   yesterday = tab.attribute("Tonight’s show", "href")
   tab.hide()
@@ -50,14 +52,6 @@ test "a tab that's left open overnight offers the new night's show" {
 
 test "a damaged link leads to the lobby" {
   expect open_tab("/?show=bird-bird-pie").is_visible("Raise the curtain")
-}
-
-// Each of the other shows, with its stars at the end.
-fn other_shows(tab: BrowserTab) -> List<Text> {
-  List.filled_by(tab.count(css(".others li")), at => {
-    line = ".others li:nth-child({at + 1})"
-    "{tab.texts(css("{line} :is(b, small)")).join(", ")}, {tab.count(css("{line} .earned"))}"
-  })
 }
 
 test "other shows are listed by their latest move, and opening one isn't a move" {

@@ -104,3 +104,11 @@ pub fn hint_until_asked(tab: BrowserTab) {
 pub fn finds_in_lobby(tab: BrowserTab, place: Int) -> Text {
   tab.texts(css("ol:first-of-type li:nth-child({place}) .finds")).join(" ")
 }
+
+// Each of the other shows, with its stars at the end.
+pub fn other_shows(tab: BrowserTab) -> List<Text> {
+  List.filled_by(tab.count(css(".others li")), at => {
+    line = ".others li:nth-child({at + 1})"
+    "{tab.texts(css("{line} :is(b, small)")).join(", ")}, {tab.count(css("{line} .earned"))}"
+  })
+}

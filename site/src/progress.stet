@@ -1,5 +1,5 @@
 // What this browser remembers: each show's draft, its best stars, its finds, and whether it has
-// been revealed.
+// been revealed or removed.
 import storage
 import widgets/toasts
 import ./rules/drafts { Draft }
@@ -37,6 +37,8 @@ pub fn save(play: Play) { @saved.change(it => it.record(play)) }
 pub fn count_saved_row(show: Show) {
   if @saved.value.has_an_uncounted_row(show) { @saved.change(it => it.count_saved_row(show)) }
 }
+
+pub fn remove(show: Show) { @saved.change(it => it.remove(show)) }
 
 var was_unreadable = false
 

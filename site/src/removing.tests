@@ -1,0 +1,185 @@
+// Removing a show from "Other shows".
+import json
+import test_tabs { BrowserTab, css, open_tab, role }
+import ./player { answer, build, found, give_up, open_show, other_shows, picks, rating, shadows }
+import ./rules/drafts { Draft }
+import ./rules/notation { row_of }
+
+with test_tabs
+
+const dog = "dog gem city, 1 spare stand, 0"
+const fish = "fish metal dance, 1 spare stand, 0"
+const remove_dog = "Remove dog, gem and city, 1 spare stand"
+const remove_fish = "Remove fish, metal and dance, 1 spare stand"
+const remove_flower = "Remove flower, tree and bird, 0 spare stands"
+const clear_stage: List<Text> = ["nothing", "nothing", "nothing"]
+
+// Types A in the first show, B in the second and so on, and then goes to the lobby.
+fn lobby_after_typing_in(codes: [Str]) -> BrowserTab {
+  tab = open_show(codes[0])
+  for at, code in codes {
+    if at > 0 { tab.visit("/?show={code}") }
+    tab.press("abcdefghijkl"[at..at + 1])
+  }
+
+  tab.click("All shows")
+  tab
+}
+
+test "a removed show leaves the list at once, and is still gone after a reload" {
+  set_time_limit(120s)
+  tab = lobby_after_typing_in(["dog-gem-city-1", "fish-metal-dance-1"])
+  expect other_shows(tab) == [fish, dog]
+  tab.click(remove_fish)
+  expect other_shows(tab) == [dog] and tab.is_visible("Surprise me")
+  tab.reload()
+  expect other_shows(tab) == [dog] and tab.is_visible("Other shows")
+  tab.click(remove_dog)
+  expect not tab.is_visible("Other shows")
+}
+
+test "a removed show opens with a clear stage, and only a move lists it again" {
+  set_time_limit(120s)
+  tab = open_show("dog-gem-city-1")
+  tab.click(answer("BEAGLE"))
+  expect picks(tab) == ["BEAGLE"]
+  tab.visit("/?show=fish-metal-dance-1")
+  tab.press("b")
+  for label in ["All shows", remove_dog] { tab.click(label) }
+
+  tab.visit("/?show=dog-gem-city-1")
+  expect shadows(tab) == clear_stage and picks(tab) == []
+  tab.click("All shows")
+  expect other_shows(tab) == [fish]
+  tab.visit("/?show=dog-gem-city-1")
+  tab.press("c")
+  expect shadows(tab) == ["C", "C", "C"]
+  tab.click("All shows")
+  expect other_shows(tab) == [dog, fish]
+}
+
+test "Tonight's show comes back clear in the tab that played it, with nothing to undo" {
+  set_time_limit(120s)
+  tab = open_tab("/")
+  tab.set_frame_rate(4)
+  tab.click("Tonight’s show")
+  tab.press("a")
+  for target in ["All shows", css(".others button"), "Tonight’s show"] { tab.click(target) }
+
+  expect shadows(tab) == clear_stage and tab.is_disabled("Undo")
+
+  // A press that changes nothing isn't a move.
+  for label in ["Clear the stage", "All shows"] { tab.click(label) }
+
+  expect other_shows(tab) == []
+}
+
+test "like shows have buttons with different names, and removing one leaves the other's row" {
+  set_time_limit(120s)
+  tab = lobby_after_typing_in(["dog-gem-city-1", "dog-gem-city-2"])
+  expect tab.name_of(css(".others li:last-child button")) == remove_dog
+  tab.click(role(:button, "Remove dog, gem and city, 2 spare stands"))
+  expect other_shows(tab) == [dog]
+  tab.click(css(".others a"))
+  expect shadows(tab) == ["A", "A", "A"]
+}
+
+test "a removal reaches every tab, and so does the next move" {
+  set_time_limit(120s)
+  tab = open_show("dog-gem-city-1")
+  for key in ["a", "b"] { tab.press(key) }
+
+  (second, third) = (open_tab("/"), open_tab("/"))
+  expect other_shows(third) == [dog]
+  second.click(remove_dog)
+  expect other_shows(second) == [] and other_shows(third) == [] and shadows(tab) == clear_stage
+  tab.press("c")
+  expect shadows(tab) == ["C", "C", "C"]
+  expect other_shows(second) == [dog] and other_shows(third) == [dog]
+}
+
+test "in a tab that had the show open, Undo brings the row back, and is a move" {
+  set_time_limit(120s)
+  (tab, lobby) = (open_show("dog-gem-city-1"), open_tab("/"))
+  tab.press("a")
+  lobby.click(remove_dog)
+  tab.click("Undo")
+  expect shadows(tab) == ["A", "A", "A"] and other_shows(lobby) == [dog]
+}
+
+test "a tab that missed the removal catches up at its next press, which doesn't list the show" {
+  set_time_limit(120s)
+  elsewhere = lobby_after_typing_in(["dog-gem-city-1"])
+  elsewhere.click(remove_dog)
+  frozen = open_tab("/?show=dog-gem-city-1", browser: "frozen")
+  frozen.press("a")
+  frozen.store(:local, "progress", elsewhere.stored(:local, "progress"), is_heard: false)
+  frozen.press("b")
+  expect shadows(frozen) == clear_stage
+  frozen.click("All shows")
+  expect other_shows(frozen) == []
+}
+
+test "a lobby that missed a save removes its show, and keeps the other's move" {
+  set_time_limit(120s)
+  tab = lobby_after_typing_in(["dog-gem-city-1", "fish-metal-dance-1"])
+  newer = tab.stored(:local, "progress")
+  tab.store(:local, "progress", `{"shows":{"dog-gem-city-1":{"draft":7,"stars":1}}}`)
+  tab.store(:local, "progress", newer, is_heard: false)
+  tab.click(remove_dog)
+  expect other_shows(tab) == [fish]
+}
+
+test "a removed show keeps its stars and finds" {
+  set_time_limit(120s)
+  tab = open_show("flower-tree-bird-0")
+  build(tab, "Arg Srg Pg Trb Ergb Rrb Ngb")
+  for label in ["All shows", remove_flower] { tab.click(label) }
+
+  tab.visit("/?show=flower-tree-bird-0")
+  expect shadows(tab) == clear_stage and found(tab) == "1 of 1"
+  tab.press("a")
+  tab.click("All shows")
+  expect other_shows(tab) == ["flower tree bird, 0 spare stands, 1 found · Full house, 3"]
+}
+
+test "removing a show doesn't undo its reveal" {
+  set_time_limit(120s)
+  tab = open_show("flower-tree-bird-0")
+  give_up(tab)
+  for label in ["All shows", remove_flower] { tab.click(label) }
+
+  tab.visit("/?show=flower-tree-bird-0")
+  build(tab, "Arg Srg Pg Trb Ergb Rrb Ngb")
+  expect shadows(tab) == ["ASTER", "ASPEN", "TERN"]
+  expect rating(tab) == "0 of 3 stars" and found(tab) == "0 of 1"
+}
+
+test "an earlier version's show can be removed, and its row still counts as a find" {
+  set_time_limit(120s)
+  tab = open_tab("/")
+  saved = json.fill(
+    `{"shows":{"flower-tree-bird-0":{"draft":?,"stars":3},"dog-gem-city-1":{"draft":?,"stars":0}}}`,
+    Draft { row: row_of(7, "Arg Srg Pg Trb Ergb Rrb Ngb") },
+    Draft(9),
+  )
+  tab.store(:local, "progress", saved)
+  tab.click(remove_flower)
+  expect other_shows(tab) == [dog]
+  tab.visit("/?show=flower-tree-bird-0")
+  expect shadows(tab) == clear_stage and found(tab) == "1 of 1"
+}
+
+test "only other shows have a button, and on a phone it's clear of its line's words" {
+  set_time_limit(120s)
+  tab = lobby_after_typing_in(["bird-tool-fruit-1", "instrument-vegetable-weather-2"])
+  tab.resize(320, 640)
+  expect tab.texts(css("li button")) == ["Remove"]
+  button = tab.bounding_box(css("li button"))
+  words = tab.bounding_boxes(css(".others :is(a, span, small)"))
+  expect words.size >= 5 and not words.any(box => box.overlaps(button))
+  expect button.width >= 44.0 and button.height >= 44.0
+  expect not tab.overflows_horizontally(css("html, .others a"))
+  tab.tap(css("li button"))
+  expect other_shows(tab) == [] and tab.is_visible("Surprise me")
+}
