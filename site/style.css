@@ -15,6 +15,7 @@
 
 html { color-scheme: dark; }
 html, body, .dark { background: var(--night); color: var(--cream); }
+.dark { min-height: 100dvh; }
 
 dialog { background: var(--panel); color: var(--cream); }
 

@@ -35,7 +35,11 @@ task follow_the_address {
 }
 
 view Page() {
-  <div class="dark" on.keydown={if @is_playing { commands.hear(event) }}>
+  <div
+    class="dark"
+    on.keydown={if @is_playing { commands.hear(event) }}
+    on.mousedown={lobby.keep_focus_after_removal(event)}
+  >
     if @requested is none {
       <Lobby/>
     } else if @is_playing {

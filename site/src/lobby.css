@@ -48,7 +48,7 @@ li b { font: 600 1rem var(--font-heading); }
 li small { grid-column: 2; font-size: 0.75rem; }
 li :is(b, small) span { color: var(--lamp); }
 .finds { color: var(--faint); }
-.finds strong { color: var(--gold); }
+.finds strong { color: var(--gold); white-space: nowrap; }
 li :global(.rating) { font-size: 0.6875rem; text-align: center; }
 
 .others { grid-template-columns: minmax(0, 1fr); }

@@ -35,12 +35,21 @@ pub view Lobby() {
           if progress.season_stars == 0 { "Raise the curtain" } else { "Play on" }
         </a>
         <a class="button" href="?show={code_of(game.tonight)}">"Tonight’s show"</a>
-        <button on.click={open_a_surprise()}>"Surprise me"</button>
+        <button id="surprise" on.click={open_a_surprise()}>"Surprise me"</button>
       </div>
       <Season/>
       if not progress.other_shows.is_empty() { <OtherShows/> }
     </div>
   </main>
+}
+
+// When Remove was last pressed, by the clock of events.
+var removed_at_ms: F64? = none
+
+// Stet drops the second half of a double click or tap, but that would still take the focus. The
+// list has closed up by then, so it may land anywhere in the window.
+pub fn keep_focus_after_removal(press: PointerEvent) {
+  if @removed_at_ms is some(then) and press.time_stamp - then < 500.0 { press.prevent_default() }
 }
 
 pub fn open_a_surprise() {
@@ -68,13 +77,32 @@ view OtherShows() {
   var page = 1
   live page_count = progress.other_shows.size.ceil_div(shows_to_a_page)
 
-  // Another tab may have erased some of the list.
+  // The list may have shrunk, here or in another tab.
   live shown_page = min(@page, @page_count)
   live shown = progress.other_shows.chunks(shows_to_a_page).get(@shown_page - 1) else []
 
+  // Once a page has emptied, the list doesn't go back to it when it grows again.
+  task leave_an_empty_page {
+    restart on @page_count
+
+    @page = @shown_page
+  }
+
+  fn remove(bill: Bill, line: Size, press: PointerEvent) {
+    @removed_at_ms = press.time_stamp
+    place = (@shown_page - 1) * shows_to_a_page + line
+    progress.remove(Show(bill))
+    left = progress.other_shows.size
+    if left == 0 {
+      Window.focus("surprise")
+    } else {
+      Window.focus_match(".others .remove", min(place, left - 1) % shows_to_a_page)
+    }
+  }
+
   <h2>"Other shows"</h2>
   <ol class="others">
-    for bill in @shown key code_of(bill) {
+    for line, bill in @shown key code_of(bill) {
       <li>
         <a href="?show={code_of(bill)}">
           <b><Subjects bill={bill}/></b>
@@ -85,7 +113,7 @@ view OtherShows() {
         <button
           class="remove"
           aria-label="Remove {name_of(bill)}"
-          on.click={progress.remove(Show(bill))}
+          on.click={remove(bill, line, event)}
         >
           "Remove"
         </button>

@@ -1,9 +1,10 @@
 // Removing a show from "Other shows".
 import json
-import test_tabs { BrowserTab, css, open_tab, role }
+import test_tabs { BrowserTab, css, open_tab, role, wait }
 import ./player { answer, build, found, give_up, open_show, other_shows, picks, rating, shadows }
 import ./rules/drafts { Draft }
 import ./rules/notation { row_of }
+import ./rules/program { code_of, surprise }
 
 with test_tabs
 
@@ -15,7 +16,7 @@ const remove_flower = "Remove flower, tree and bird, 0 spare stands"
 const clear_stage: List<Text> = ["nothing", "nothing", "nothing"]
 
 // Types A in the first show, B in the second and so on, and then goes to the lobby.
-fn lobby_after_typing_in(codes: [Str]) -> BrowserTab {
+fn lobby_after_typing_in(codes: [Text]) -> BrowserTab {
   tab = open_show(codes[0])
   for at, code in codes {
     if at > 0 { tab.visit("/?show={code}") }
@@ -31,11 +32,11 @@ test "a removed show leaves the list at once, and is still gone after a reload" 
   tab = lobby_after_typing_in(["dog-gem-city-1", "fish-metal-dance-1"])
   expect other_shows(tab) == [fish, dog]
   tab.click(remove_fish)
-  expect other_shows(tab) == [dog] and tab.is_visible("Surprise me")
+  expect other_shows(tab) == [dog] and tab.is_focused(remove_dog) and tab.is_visible("Surprise me")
   tab.reload()
   expect other_shows(tab) == [dog] and tab.is_visible("Other shows")
   tab.click(remove_dog)
-  expect not tab.is_visible("Other shows")
+  expect not tab.is_visible("Other shows") and tab.is_focused("Surprise me")
 }
 
 test "a removed show opens with a clear stage, and only a move lists it again" {
@@ -182,4 +183,121 @@ test "only other shows have a button, and on a phone it's clear of its line's wo
   expect not tab.overflows_horizontally(css("html, .others a"))
   tab.tap(css("li button"))
   expect other_shows(tab) == [] and tab.is_visible("Surprise me")
+}
+
+fn surprises(count: Size) -> List<Text> { List.filled_by(count, seed => code_of(surprise(seed))) }
+
+// Saves shows in place of all that's saved, so that the lobby lists them in this order.
+fn save_shows(tab: BrowserTab, codes: [Text]) {
+  entry = json.fill(`{"draft":?,"stars":0}`, Draft(9))
+  entries = codes.reversed().map(code => "{json.quote(code)}:{entry}")
+  tab.store(:local, "progress", `{"shows":{` + entries.join(",") + "}}")
+}
+
+fn listed_codes(tab: BrowserTab) -> List<Text> {
+  List.filled_by(tab.count(css(".others li")), at => {
+    link = tab.attribute(css(".others li:nth-child({at + 1}) a"), "href") else ""
+    link.replace("?show=", "")
+  })
+}
+
+fn button_on_line(number: Int) -> Text { css(".others li:nth-child({number}) button") }
+
+test "the list closes up, and an emptied page gives way to the one before, for good" {
+  set_time_limit(300s)
+  codes = surprises(12)
+  tab = lobby_after_typing_in(codes.reversed())
+  tab.click(button_on_line(1))
+  expect listed_codes(tab) == codes[1..11] and tab.is_focused(button_on_line(1))
+  tab.click("Page 2")
+  expect listed_codes(tab) == codes[11..]
+  tab.click(button_on_line(1))
+  expect listed_codes(tab) == codes[1..11] and tab.is_focused(button_on_line(10))
+  expect tab.count(css("nav")) == 0
+
+  open_show(codes[0]).press("a")
+  expect listed_codes(tab) == codes[..10] and tab.count(css("nav")) == 1
+}
+
+test "by keyboard, the page stays, and the focus goes to the next button or else the last" {
+  set_time_limit(120s)
+  (tab, codes) = (open_tab("/"), surprises(21))
+  tab.set_frame_rate(4)
+  save_shows(tab, codes)
+  tab.click("Page 2")
+  tab.focus(css(".others li:last-child a"))
+  for key in ["tab", "enter"] { tab.press(key) }
+
+  expect listed_codes(tab) == codes[10..19] + [codes[20]] and tab.is_focused(button_on_line(10))
+  tab.press("space")
+  expect listed_codes(tab) == codes[10..19] and tab.is_focused(button_on_line(9))
+  tab.press_in(button_on_line(2), "enter")
+  expect listed_codes(tab) == [codes[10]] + codes[12..19] and tab.is_focused(button_on_line(2))
+}
+
+fn hold_enter(tab: BrowserTab, target: Str) {
+  tab.focus(target)
+  tab.key_down("enter")
+  for _ in 0..5 {
+    wait(250ms)
+    tab.key_repeat("enter")
+  }
+
+  tab.key_up("enter")
+}
+
+test "a double click or a held Enter removes only one" {
+  set_time_limit(120s)
+  codes = surprises(4)
+  tab = lobby_after_typing_in(codes.reversed())
+  tab.double_click(button_on_line(1))
+  expect listed_codes(tab) == codes[1..] and tab.is_focused(button_on_line(1))
+  hold_enter(tab, button_on_line(1))
+  expect listed_codes(tab) == codes[2..] and tab.is_focused(button_on_line(1))
+}
+
+test "a held Enter on the last show doesn't go on to open a surprise" {
+  tab = open_tab("/")
+  tab.set_frame_rate(4)
+  save_shows(tab, surprises(1))
+  hold_enter(tab, button_on_line(1))
+  expect listed_codes(tab) == [] and tab.is_focused("Surprise me")
+}
+
+// The page gets shorter, so the second press may land on a link, another button or nothing at all.
+test "a double click or tap removes one and keeps the focus, whatever comes under the pointer" {
+  set_time_limit(120s)
+  (width, height) = each((1280, 1400), (1280, 700), (320, 640))
+  is_touch = each(false, true)
+  (tab, codes) = (open_tab("/"), surprises(11))
+  tab.set_frame_rate(4)
+  tab.resize(width, height)
+  for (count, line) in [(4, 1), (10, 10), (11, 10), (1, 1)] {
+    save_shows(tab, codes[..count])
+    wait(1s)
+    if is_touch {
+      double_tap(tab, button_on_line(line))
+    } else {
+      tab.double_click(button_on_line(line))
+    }
+
+    left = codes[..line - 1] + codes[line..count]
+    expect listed_codes(tab) == left
+    expect tab.is_focused(
+      if left.is_empty() { "Surprise me" } else { button_on_line(min(line, left.size)) }
+    )
+  }
+}
+
+fn double_tap(tab: BrowserTab, target: Str) {
+  tab.focus(target)
+  spot = tab.bounding_box(target)
+  tab.tap(target)
+  box = tab.bounding_box(css(".dark"))
+  tab.finger_down(
+    css(".dark"),
+    spot.x + spot.width / 2.0 - box.x,
+    spot.y + spot.height / 2.0 - box.y,
+  )
+  tab.finger_up()
 }
