@@ -10,6 +10,8 @@ import ./repertoires { Repertoire, best_of }
 import ./shows { Bill, Show, Stars }
 import ./spelling { Word }
 
+part proofs/records
+
 data Entry {
   draft: Draft,
   stars: Stars,
@@ -38,6 +40,12 @@ pub type Progress { shows: Map<Text, Entry> = Map() }
   // No find is ever lost or changed.
   claim every method {
     every bill: Bill { @finds(bill).starts_with(old @finds(bill)) }
+  }
+  // Only a move brings a removed show back.
+  claim every method except [record] {
+    every code: Text {
+      if old @is_removed(code) { @is_removed(code) }
+    }
   }
 
 pub Progress is Json
@@ -92,6 +100,10 @@ fn Progress.is_removed(self, code: Str) -> Bool { @shows.get(code)?.is_removed e
 // The shows outside the season in which a move has been made, with the latest first, less those
 // that have been removed since.
 pub fn Progress.other_shows(self) -> List<Bill> {
+  claim every bill in result {
+    not @is_removed(code_of(bill)) and place_in_season(bill) is none
+  }
+
   @shows.keys().filter(code => not @is_removed(code)).reversed().filter_map(other_show)
 }
 
@@ -139,13 +151,14 @@ spec fn keeps_other_shows(before: Progress, after: Progress, bill: Bill) -> Bool
         and after.draft(other) == before.draft(other)
         and after.is_revealed(other) == before.is_revealed(other)
         and after.finds(other) == before.finds(other)
+        and after.is_removed(code_of(other)) == before.is_removed(code_of(other))
     }
   }
 }
 
 pub fn Progress.record(edit self, play: Play) {
   spec bill = play.show.bill
-  claim @draft(bill) == play.draft
+  claim @draft(bill) == play.draft and not @is_removed(code_of(bill))
   claim @is_revealed(bill) == (old @is_revealed(bill) or play.is_revealed)
   spec earned = play.draft.stars(play.show, old @is_revealed(bill) or play.is_revealed)
   claim @stars(bill) == max(old @stars(bill), earned)
@@ -200,6 +213,7 @@ pub fn Progress.count_saved_row(edit self, show: Show) {
   claim keeps_other_shows(old self, self, show.bill) and @shows.keys() == (old @shows).keys()
   claim @draft(show.bill) == old @draft(show.bill)
   claim @is_revealed(show.bill) == old @is_revealed(show.bill)
+  claim every code: Text { @is_removed(code) == old @is_removed(code) }
 
   edit entry = @shows.get(code_of(show.bill)) else return
   if entry.draft.suits(show) { entry.credit(show) }
@@ -208,6 +222,30 @@ pub fn Progress.count_saved_row(edit self, show: Show) {
 // Takes a show off "Other shows", and clears its stage. Its entry stays, since stars, finds and a
 // reveal are kept for good.
 pub fn Progress.remove(edit self, show: Show) {
+  spec bill = show.bill
+  claim @other_shows()
+      == (old self).other_shows().filter(other => code_of(other) != code_of(bill)) by {
+    the_rest_close_up(old self, self, code_of(bill))
+  }
+
+  claim keeps_other_shows(old self, self, bill) and @shows.keys() == (old @shows).keys()
+  claim if old @draft(bill) is none {
+    self == old self
+  } else {
+    @is_removed(code_of(bill)) and @draft(bill) == Draft(show.stands)
+  }
+
+  claim @is_revealed(bill) == old @is_revealed(bill)
+
+  // Clearing the row never costs the find that it earns, and nothing else is gained.
+  claim if old @draft(bill) is some(draft) and draft.suits(show) {
+    earned = draft.stars(show, @is_revealed(bill))
+    is_credited(old self, self, show, Find(draft.row.glasses), earned)
+      and @stars(bill) == max(old @stars(bill), earned)
+  } else {
+    @stars(bill) == old @stars(bill) and @finds(bill) == old @finds(bill)
+  }
+
   // An earlier version's row may be all that's saved of a find.
   @count_saved_row(show)
   edit entry = @shows.get(code_of(show.bill)) else return
