@@ -31,6 +31,4 @@ proof fn the_rest_close_up(before: Progress, after: Progress, gone: Text) {
   claim after.other_shows() == before.other_shows().filter(bill => code_of(bill) != gone)
 
   codes_close_up(before, after, gone, before.shows.keys())
-  prove before.other_shows() == listed_of(before, before.shows.keys())
-  prove after.other_shows() == listed_of(after, before.shows.keys())
 }
