@@ -36,7 +36,7 @@ Each show has a repertoire to fill. A trio is **found** when a row that casts it
 - **Reveals.** A row that earns nothing never changes the repertoire. If you found the theater's trio before revealing it, it keeps its row and stars. Otherwise it can never be found, the total stays the same, and the question warns that this rules out a full house.
 - **The list.** The button with the count opens it. Fewest stands come first, and then the red, green and blue words in alphabetical order. Choosing a trio stages its row with its words picked, as one step to undo. The arrows, Home and End move through the list, and no key changes the row while it's open.
 - **The hunt.** After your first find in a show, each word on its cards says how many trios with that word you can still find. One with none left is dimmed, but can be picked.
-- **The lobby** gives each show's finds, and marks a full house. "Other shows" lists every show outside the season in which you've made a move, ten to a page, with the latest move first. Opening a show isn't a move.
+- **The lobby** gives each show's finds, and marks a full house. "Other shows" lists every show outside the season in which you've made a move, unless you've removed it since. There are ten to a page, with the latest move first. Opening a show isn't a move.
 - **Saving.** Finds outlast Undo, clearing and a reload, and tabs keep each other's. A damaged find costs only itself, and a saved row that the show wouldn't accept never counts. Saves from before there were repertoires keep their stars and reveals, and their other shows come last. A row in one that still earns stars is found once its show is opened.
 
 ### Removing a show
@@ -89,20 +89,26 @@ Each line of "Other shows" has a Remove button, which asks nothing. The season's
 - The lobby's count and its full house agree with the show's own, though the lobby doesn't stage the show.
 - Saving a move puts its show last in what's saved, and keeps the others in order. Counting an earlier version's row moves none. Making "Other shows" from that order is only tested.
 
+**Removing a show**
+
+- Removing a show takes it off "Other shows", and leaves the rest in their order. Nothing changes under another show's code.
+- A removed show isn't listed, and stays removed until a move is saved under its own code. That the page saves a move only when you make one, and that the show is then listed first, are only tested.
+- Its saved row is left empty, with no word picked. It loses no stars, finds or reveal, and gains only what the row that was cleared had earned.
+
 **The page's state**
 
 - The row in play has the open show's stands, even if it was loaded from what's saved. For Undo and Redo this is checked on every call instead, since no claim can name the steps inside extra/undo.
 - A refused move leaves the row, the picks and the steps to undo as they were. Any other takes effect. Moving or removing a glass, putting a word back, clearing and revealing are never refused, and nor is a tile or a typed letter while a stand is free.
 - No handler builds the revealed row unless the player has said yes to a question. That the yes is "Reveal", and what the question says, are only tested.
 - No move, Undo, Redo or save forgets a reveal. Once one is saved, saving the theater's trio leaves that show's stars as they were, even from a tab that hasn't heard of it.
-- Saving keeps the draft, any reveal, and the better of its stars and those that were saved. No show's stars go down, and nothing changes under another show's code. The compiler checks that only `progress.save`, `progress.count_saved_row` and the mute button write to storage.
+- Saving keeps the draft, any reveal, and the better of its stars and those that were saved. No show's stars go down, and nothing changes under another show's code. The compiler checks that only `progress.save`, `progress.count_saved_row`, `progress.remove` and the mute button write to storage.
 
 ### Where the proofs stop
 
 - Nearly all are about the functions in site/src/rules. They say nothing of a call that panics or never ends. Tests stage every subject for every lamp.
 - They take as given which lamps a tint blocks (`Tint.blocks`), how a subject's listing is split into words (`Subject.answers`), and the key by which finds are listed (`rank`). All three are tested.
 - They don't say what a view draws, or that a control makes the right move. That `Play.draft_after` passes each move to the right function is only tested too.
-- They end at the value that's saved. Reading it back, and that `progress.save` records on top of the newest one, are only tested. Stars and finds can still be lost if the browser's storage is erased or full, if what's saved is no longer JSON with a table of shows, if the browser is killed within a minute of a save, or if two tabs save within a few milliseconds. A reveal can be forgotten in the same ways. A tab that still runs an earlier version of the page drops what it doesn't know when it saves, which is every show's finds, and for the oldest versions their reveals too.
+- They end at the value that's saved. Reading it back, and that a move or a removal is made on top of the newest one, are only tested. Stars and finds can still be lost if the browser's storage is erased or full, if what's saved is no longer JSON with a table of shows, if the browser is killed within a minute of a save, or if two tabs save within a few milliseconds. A reveal or a removal can be forgotten in the same ways. A tab that still runs an earlier version of the page drops what it doesn't know when it saves, which is every removal, for older versions every show's finds, and for the oldest their reveals too. The removed shows are then listed again, with clear stages.
 
 ### Only tested
 
@@ -113,8 +119,9 @@ Each line of "Other shows" has a Remove button, which asks nothing. The season's
 - The row in play is the one that's saved, whichever tab saved it. That's checked after every event of every page test.
 - A double click, a double tap or a held Enter on Hint only asks, even in a window so low that Reveal comes up under the pointer. It's Stet that drops the second press, if it comes within half a second. Declining changes nothing, and no key changes the row meanwhile.
 - A saved reveal reaches every tab, and outlasts a reload. A draft that an earlier version saved as revealed counts as one.
-- Damage to a saved row, its stars, its mark of a reveal or one of its finds costs only that part.
+- Damage to a saved row, its stars, its mark of a reveal or a removal, or one of its finds costs only that part.
 - Every move is saved with its find, and a show counts its saved row when it's opened. Finds read back as they were written, and reach every tab. A repertoire is compared with a plain list of the rows that earned stars.
+- A removal reaches every tab, outlasts a reload, and works on an earlier version's save. "Other shows" is compared with a plain list of the moves and removals. The Remove buttons' names, the page and the focus are right afterward, and a double click, a double tap or a held Enter removes only one.
 - The words of the verdict and of the reveal's warning, the counts on the cards, and what the list and the lobby draw. The list is tried with 985 finds, the most that any show has room for, and the lobby with 5,000 shows. Their speed was only measured by hand.
 - Glass that blocks all three lamps is read from the canvas, for all 26 letters. On a phone held sideways, the stage and the advice stay in sight of each card's tiles.
 - Undo and Redo bring back the right drafts, as compared with a plain list.
@@ -134,15 +141,18 @@ Each line of "Other shows" has a Remove button, which asks nothing. The season's
 - The question warns of the full house only if this reveal is what rules it out, so not a second time.
 - The lobby's 36 stars are the season's alone. Other shows with the same subjects are told apart by the order of those, and by their spare stands, which are how many they have beyond the fewest.
 - Two tabs on the same show play one row, and each can undo the other's moves. A tab that has missed a save catches up at its next press, and that press does nothing else.
+- Removing a show isn't a fresh start: it keeps its stars, finds and reveal, so it frees little of the browser's storage.
+- A tab that has a show open takes its removal as it would another tab's clearing. So Undo there brings the row back, and that's a move, which lists the show again.
+- Remove acts on the show that it names, even in a lobby that has missed a save.
 
 ## The code
 
 | In site/src | What it has |
 |-|-|
 | rules/ | The row, the merge, the lists, the shows, the moves, the repertoire, what's saved and the advice, with no vars or views |
-| rules/proofs/ | The lemmas behind the claims about merging, lining up, pressing tiles and the lobby's tally |
+| rules/proofs/ | The lemmas behind the claims about merging, lining up, pressing tiles, the lobby's tally and removing a show |
 | picture/ | The canvas. wall.stet adds up the light of three lamps, so the shadows' colors come out by themselves |
 | game.stet, progress.stet | The vars that hold the open show and what's saved |
 | app.stet and the rest | The views, each with its styles beside it |
 
-The page uses Stet's look, icons, dialog, toasts, tooltips, shortcuts, list_keys, the pagination of extra/data_table, extra/undo and extra/sortable, whose handles lie over the painted glass. It leaves out widgets/tabs, which might have held the cards on a phone, since the puzzle is to compare the lists side by side. It also leaves out the table of extra/data_table, since each line of the repertoire and of "Other shows" is one button or link, in a fixed order, with no columns to sort or filter.
+The page uses Stet's look, icons, dialog, toasts, tooltips, shortcuts, list_keys, the pagination of extra/data_table, extra/undo and extra/sortable, whose handles lie over the painted glass. It leaves out widgets/tabs, which might have held the cards on a phone, since the puzzle is to compare the lists side by side. It also leaves out the table of extra/data_table, since each line of the repertoire is one button, and each of "Other shows" a link and its Remove button, in a fixed order, with no columns to sort or filter.
