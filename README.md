@@ -63,52 +63,57 @@ Each line of "Other shows" has a Remove button, which asks nothing. The season's
 - Each lamp's list is that of its subject on the bill.
 - Every show has enough stands for a trio that the game has merged itself, and the row that it reveals is accepted.
 - A row is accepted if, and only if, it fits the stands and each shadow is on its lamp's list. It needn't be the game's own trio.
-- No row casts three words with less glass than their merge, however long they are. No accepted row is shorter than the show's own, so "no row is shorter" is true of any row with three stars.
-- Each further stand costs one star. After a reveal, the theater's trio earns none in any order of glass, and any other earns what it did.
-- The most stars that another trio can earn is exact: some row of one earns that many, and none earns more.
-- The number of stands that a verdict names is the fewest of any row that would still earn more, and there's none only if no row would.
+- The game merges any three words into the shortest row that can cast them. No accepted row is shorter than the show's own, so "no row is shorter" is true of any row with three stars.
+- A shortest row earns three stars, and each further stand costs one. After a reveal, the theater's trio earns none in any order of glass, and any other earns what it did.
+- The game works out exactly the most stars that another trio can earn, and the fewest stands that would earn more than your row, if any would. That Hint's question and the verdict quote those numbers is only tested.
 - A hint is one of the theater's own words that isn't picked yet.
-- The count of trios that fit tries every trio, by its shortest row.
+- To count the trios that fit, the game tries the shortest row of every trio on the lists.
 
 **The cards**
 
-- A pressed or gold tile stands for a glass with its letter, and those glasses are in the word's order. No other way to line them up has more tiles pressed, or as many pressed and more gold.
+- Each pressed or gold tile has a glass with its letter, and those glasses are in the word's order. As many tiles as possible show as pressed, and then as many as possible are gold.
 - Picking a new word empties its lamp's shadow, unless that already spells it. If no glass is left, the word is laid out whole, or refused if it's longer than the stands. Putting a word back empties its shadow.
-- A gold tile tints its glass. A dashed one puts a new glass between its neighbors', and is refused only when every stand is taken. From an empty shadow, each such press lights one more tile, and the word is spelled once all are lit. Which tile lights is only tested.
-- A typed letter presses the first tile that lacks it, or else joins the end of the row.
+- A gold tile tints its glass. A dashed one adds a glass at its place in the word, and is refused only when every stand is taken. Starting from an empty shadow, each press adds one pressed tile, and the word is spelled once all are pressed. That it's the tile you chose is only tested.
+- A typed letter presses the first gold or dashed tile with that letter, or else joins the end of the row.
 - Pressing a bead or a tile, picking a word or putting one back never changes the other two shadows.
 
 **The repertoire**
 
-- It has one row for each trio that an accepted saved row casts: the shortest, and the earlier on a tie. A saved row that the show wouldn't accept never counts, and hides no other.
+- It has one row for each trio that you've found: the shortest that's saved, and the earlier on a tie. A saved row that the show wouldn't accept never counts, and hides no other.
 - Saving a row that earns stars makes it its trio's find, unless that has one as short, and changes no other trio's. Saving one that earns nothing changes no find. So once a reveal is saved, the theater's trio is never added or improved, even from a tab that hasn't heard of it. The same goes for counting a row that an earlier version saved.
 - No save drops or changes a saved find, so no trio leaves a repertoire, and its row never gets longer.
 - A row is new if its trio has no find, and shorter than before if it has fewer stands than that find. A full house has a find for every trio that fits.
 - The list has every find and no other, by stands and then by words. Staging an accepted row is never refused, and gives its letters and tints in order, with its three words picked.
-- The trios that are left to find are exactly those that fit and aren't found, less the theater's after a reveal. They're withheld only until the first find. Counting them for each word is only tested.
-- The lobby's count and its full house agree with the show's own, though the lobby doesn't stage the show.
-- Saving a move puts its show last in what's saved, and keeps the others in order. Counting an earlier version's row moves none. Making "Other shows" from that order is only tested.
+- The trios that are left to find are exactly those that fit and aren't found, less the theater's after a reveal. They're hidden only until your first find. Counting them for each word is only tested.
+- The lobby works out the same count and full house as the show does.
+- Shows are saved in the order of their latest moves, and counting an earlier version's row doesn't change that order. That "Other shows" lists them all, with the latest first, is only tested.
 
 **Removing a show**
 
-- Removing a show takes it off "Other shows", and leaves the rest in their order. Nothing changes under another show's code.
-- A removed show isn't listed, and stays removed until a move is saved under its own code. That the page saves a move only when you make one, and that the show is then listed first, are only tested.
+- Removing a show takes it off "Other shows", and leaves the rest in their order. No other show changes.
+- A removed show isn't listed, and stays removed until a move is saved in it. That the page saves a move only when you make one is only tested.
 - Its saved row is left empty, with no word picked. It loses no stars, finds or reveal, and gains only what the row that was cleared had earned.
 
 **The page's state**
 
-- The row in play has the open show's stands, even if it was loaded from what's saved. For Undo and Redo this is checked on every call instead, since no claim can name the steps inside extra/undo.
-- A refused move leaves the row, the picks and the steps to undo as they were. Any other takes effect. Moving or removing a glass, putting a word back, clearing and revealing are never refused, and nor is a tile or a typed letter while a stand is free.
-- No handler builds the revealed row unless the player has said yes to a question. That the yes is "Reveal", and what the question says, are only tested.
+- The row in play has the open show's number of stands, even if it was loaded from what's saved. For Undo and Redo this isn't proved, but is checked on every call.
+- A refused move leaves the row, the picks and the steps to undo as they were. That any other move takes effect is only tested. Moving or removing a glass, putting a word back, clearing and revealing are never refused, and nor is a tile or a typed letter while a stand is free.
+- A reveal happens only after you've said yes to a question. That the yes is "Reveal", and what the question says, are only tested.
 - No move, Undo, Redo or save forgets a reveal. Once one is saved, saving the theater's trio leaves that show's stars as they were, even from a tab that hasn't heard of it.
-- Saving keeps the draft, any reveal, and the better of its stars and those that were saved. No show's stars go down, and nothing changes under another show's code. The compiler checks that only `progress.save`, `progress.count_saved_row`, `progress.remove` and the mute button write to storage.
+- Saving a move keeps its row and picks, any reveal, and the show's best stars. No show's stars go down, and no other show changes.
+- Only four things write to storage: saving a move, counting an earlier version's row, removing a show and the mute button.
 
 ### Where the proofs stop
 
 - Nearly all are about the functions in site/src/rules. They say nothing of a call that panics or never ends. Tests stage every subject for every lamp.
-- They take as given which lamps a tint blocks (`Tint.blocks`), how a subject's listing is split into words (`Subject.answers`), and the key by which finds are listed (`rank`). All three are tested.
-- They don't say what a view draws, or that a control makes the right move. That `Play.draft_after` passes each move to the right function is only tested too.
-- They end at the value that's saved. Reading it back, and that a move or a removal is made on top of the newest one, are only tested. Stars and finds can still be lost if the browser's storage is erased or full, if what's saved is no longer JSON with a table of shows, if the browser is killed within a minute of a save, or if two tabs save within a few milliseconds. A reveal or a removal can be forgotten in the same ways. A tab that still runs an earlier version of the page drops what it doesn't know when it saves, which is every removal, for older versions every show's finds, and for the oldest their reveals too. The removed shows are then listed again, with clear stages.
+- They take as given which lamps a tint blocks (`Tint.blocks`), how a subject's listing is split into words (`Subject.answers`), the key by which finds are listed (`rank`), and that no two shows are saved under one code, such as `dog-gem-city-1` (`code_of`). All four are tested.
+- They say what each move does, but not what the page draws, or that a press leads to the right move and to only one. That's only tested.
+- Where they speak of saving, they cover what the page asks the browser to keep. That it's kept and read back, and that each save builds on the newest one, are only tested. So stars, finds, reveals and removals can still be lost:
+  - if the browser's storage is erased or full, or what's saved is too damaged to read;
+  - if the browser is killed within a minute of a save;
+  - if two tabs save within about a tenth of a second;
+  - if one tab's save fails and another tab then saves. The first saves nothing more until it's reloaded, and gives no new warning (bug 2 in REVIEWS.md);
+  - if an earlier version of the page saves. It drops every removal, so those shows are listed again, with clear stages. Older versions also drop every show's finds, and the oldest their reveals too.
 
 ### Only tested
 
@@ -121,7 +126,7 @@ Each line of "Other shows" has a Remove button, which asks nothing. The season's
 - A saved reveal reaches every tab, and outlasts a reload. A draft that an earlier version saved as revealed counts as one.
 - Damage to a saved row, its stars, its mark of a reveal or a removal, or one of its finds costs only that part.
 - Every move is saved with its find, and a show counts its saved row when it's opened. Finds read back as they were written, and reach every tab. A repertoire is compared with a plain list of the rows that earned stars.
-- A removal reaches every tab, outlasts a reload, and works on an earlier version's save. "Other shows" is compared with a plain list of the moves and removals. The Remove buttons' names, the page and the focus are right afterward, and a double click, a double tap or a held Enter removes only one.
+- A removal reaches every tab, outlasts a reload, and works on an earlier version's save. "Other shows" is compared with a plain list of the moves and removals. The Remove buttons' names, the page and the focus are right afterward, and a double click, a double tap or a held Enter removes only one. On a slow phone, though, a double tap can remove two (bug 1 in REVIEWS.md).
 - The words of the verdict and of the reveal's warning, the counts on the cards, and what the list and the lobby draw. The list is tried with 985 finds, the most that any show has room for, and the lobby with 5,000 shows. Their speed was only measured by hand.
 - Glass that blocks all three lamps is read from the canvas, for all 26 letters. On a phone held sideways, the stage and the advice stay in sight of each card's tiles.
 - Undo and Redo bring back the right drafts, as compared with a plain list.
