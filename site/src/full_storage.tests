@@ -1,7 +1,14 @@
 // What a tab saves after its storage has been full.
+import json
+import random
 import test_tabs { BrowserTab, open_tab }
 import ./player { cast, finds_in_lobby, found, open_show, opening_night, other_shows, shadows }
 import ./player { stars_in_lobby }
+import ./rules/drafts { Draft }
+import ./rules/program { code_of, season }
+import ./rules/records { read_progress }
+import ./rules/shows { Show }
+import ./rules/spelling { spell }
 
 with test_tabs
 
@@ -62,4 +69,87 @@ test "stars and a find from while storage was full are saved, though their row h
 
   expect shadows(tab)[0] == "nothing" and shadows(other)[0] == "X"
   expect found(tab) == "1 of 135" and stars_in_lobby(tab) == "3 of 36 stars"
+}
+
+// In this model, a row is the theater's own with a tail of one letter or none. It earns three stars
+// when the tail is taken off, unless it has been revealed.
+data Record { tail: Text = "X", has_earned: Bool = false, is_revealed: Bool = false }
+
+// A tab, with the place of its show and all that it knows of that, saved or not.
+data Seat { tab: BrowserTab, place: Int, known: Record = Record {} }
+
+// A stage that's still is painted much less often.
+fn take_seat(place: Int) -> Seat {
+  tab = open_show(code_of(season[place].bill))
+  tab.set_reduced_motion(true)
+  Seat { tab, place }
+}
+
+fn save_rows_with_tails(tab: BrowserTab, shows: [Show]) {
+  entries = shows.map(show => {
+    var draft = Draft.revealed(show)
+    draft.type_letter('X')
+    "{json.quote(code_of(show.bill))}:" + json.fill(`{"draft":?,"stars":0}`, draft)
+  })
+
+  tab.store(:local, "progress", `{"shows":{` + entries.join(",") + "}}")
+}
+
+fn Seat.move(edit self, letter: Str, wants_reveal: Bool) {
+  if wants_reveal and not @known.is_revealed {
+    for label in ["Hint", "Reveal"] { @tab.click(label) }
+
+    @known = Record { ..@known, tail: "", is_revealed: true }
+  } else if @known.tail == "" {
+    @tab.press(letter.lower_ascii())
+    @known.tail = letter
+  } else {
+    @tab.press("backspace")
+    @known = Record { ..@known, tail: "", has_earned: @known.has_earned or not @known.is_revealed }
+  }
+}
+
+fn Seat.hear_of_save(edit self, before: Record, after: Record) {
+  if after.tail != before.tail { @known.tail = after.tail }
+  if after.has_earned { @known.has_earned = true }
+  if after.is_revealed { @known.is_revealed = true }
+}
+
+test "whenever there's room, a move saves all that its tab has earned, and every tab follows" {
+  set_time_limit(120s)
+  var rng = random.new(each(0..6))
+  shows = [0, 1].map(place => Show(season[place].bill))
+  var seats = [0, 0, 1].map(place => take_seat(place))
+  save_rows_with_tails(seats[0].tab, shows)
+  var saved = [Record {}, Record {}]
+  for step in 0..14 {
+    is_full = step < 2 or rng.below(2) == 0
+    mover = rng.below(seats.size)
+    seats[mover].tab.set_storage_full(is_full)
+    seats[mover].move("XYZ"[mover..mover + 1], wants_reveal: rng.below(5) == 0)
+    if not is_full {
+      Seat { place, known, .. } = copy seats[mover]
+      for edit seat in seats {
+        if seat.place == place { seat.hear_of_save(saved[place], known) }
+      }
+
+      saved[place] = known
+    }
+
+    red_words = shows.map(show => spell(Draft.revealed(show).row.shadow(:red)))
+    for seat in seats {
+      expect shadows(seat.tab)[0] == red_words[seat.place] + seat.known.tail
+      expect found(seat.tab).starts_with(if seat.known.has_earned { "1 of" } else { "0 of" })
+    }
+
+    stored = read_progress(seats[0].tab.stored(:local, "progress") else "") else panic("it's saved")
+    for place, record in saved {
+      bill = shows[place].bill
+      expect stored.draft(bill).map(it => spell(it.row.shadow(:red)))
+        == red_words[place] + record.tail
+      expect (stored.stars(bill), stored.finds(bill).size)
+        == if record.has_earned { (3, 1) } else { (0, 0) }
+      expect stored.is_revealed(bill) == record.is_revealed
+    }
+  }
 }
