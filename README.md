@@ -47,6 +47,13 @@ Each line of "Other shows" has a Remove button, which asks nothing. The season's
 - **What stays.** Its stars, its finds and any reveal are kept, and are there when you open it again. If an earlier version's row still earns stars, it's counted as a find before it's cleared.
 - **The list** closes up. You stay on your page, or go to the one before if yours is now empty. The focus goes to the Remove button that takes this one's place, or else to the last on the page, or to "Surprise me" if no show is left. A double click or a held Enter removes only one.
 
+### When storage is full
+
+A notice says that your changes couldn't be saved, and you can play on. The tab keeps them, and goes on following the other tabs. Once there's room, your next move in it saves them all, whichever shows they're in. So does a press that only catches up, is refused or changes nothing, and so does removing a show.
+
+- **Stars, finds and reveals** are added to those that other tabs have saved. If you found the theater's trio before another tab revealed it, it keeps its row and stars.
+- **Rows.** If another tab has meanwhile saved a different row in the same show, or revealed or removed it, that wins. Undo brings yours back, if the show is open.
+
 ## The rules, and how they're kept
 
 ### Proved
@@ -80,7 +87,7 @@ Each line of "Other shows" has a Remove button, which asks nothing. The season's
 **The repertoire**
 
 - It has one row for each trio that you've found: the shortest that's saved, and the earlier on a tie. A saved row that the show wouldn't accept never counts, and hides no other.
-- Saving a row that earns stars makes it its trio's find, unless that has one as short, and changes no other trio's. Saving one that earns nothing changes no find. So once a reveal is saved, the theater's trio is never added or improved, even from a tab that hasn't heard of it. The same goes for counting a row that an earlier version saved.
+- Saving a row that earns stars makes it its trio's find, unless that has one as short, and changes no other trio's. Saving one that earns nothing changes no find. So once a reveal is saved, the theater's trio is never added or improved, even from a tab that hasn't heard of it. The same goes for counting a row that an earlier version saved. Only a find that was made before the reveal, while storage was full, can be saved after it.
 - No save drops or changes a saved find, so no trio leaves a repertoire, and its row never gets longer.
 - A row is new if its trio has no find, and shorter than before if it has fewer stands than that find. A full house has a find for every trio that fits.
 - The list has every find and no other, by stands and then by words. Staging an accepted row is never refused, and gives its letters and tints in order, with its three words picked.
@@ -101,7 +108,8 @@ Each line of "Other shows" has a Remove button, which asks nothing. The season's
 - A reveal happens only after you've said yes to a question. That the yes is "Reveal", and what the question says, are only tested.
 - No move, Undo, Redo or save forgets a reveal. Once one is saved, saving the theater's trio leaves that show's stars as they were, even from a tab that hasn't heard of it.
 - Saving a move keeps its row and picks, any reveal, and the show's best stars. No show's stars go down, and no other show changes.
-- Only four things write to storage: saving a move, counting an earlier version's row, removing a show and the mute button.
+- When what a tab couldn't save is joined to what's saved, each show has the better stars of the two, a reveal if either has one, and exactly the finds of both. Its row and any removal are the saved ones if those have changed meanwhile, and otherwise the tab's. That the page joins the right two, and the order of the shows afterward, are only tested.
+- Only five things write to storage: saving a move, trying a failed save again, counting an earlier version's row, removing a show and the mute button.
 
 ### Where the proofs stop
 
@@ -109,10 +117,10 @@ Each line of "Other shows" has a Remove button, which asks nothing. The season's
 - They take as given which lamps a tint blocks (`Tint.blocks`), how a subject's listing is split into words (`Subject.answers`), the key by which finds are listed (`rank`), and that no two shows are saved under one code, such as `dog-gem-city-1` (`code_of`). All four are tested.
 - They say what each move does, but not what the page draws, or that a press leads to the right move and to only one. That's only tested.
 - Where they speak of saving, they cover what the page asks the browser to keep. That it's kept and read back, and that each save builds on the newest one, are only tested. So stars, finds, reveals and removals can still be lost:
-  - if the browser's storage is erased or full, or what's saved is too damaged to read;
+  - if the browser's storage is erased, or what's saved is too damaged to read;
+  - if storage is full, and the tab is closed or reloaded before you've made a move in it with room;
   - if the browser is killed within a minute of a save;
   - if two tabs save within about a tenth of a second;
-  - if one tab's save fails and another tab then saves. The first saves nothing more until it's reloaded, and gives no new warning (bug 2 in REVIEWS.md);
   - if an earlier version of the page saves. It drops every removal, so those shows are listed again, with clear stages. Older versions also drop every show's finds, and the oldest their reveals too.
 
 ### Only tested
@@ -124,6 +132,7 @@ Each line of "Other shows" has a Remove button, which asks nothing. The season's
 - The row in play is the one that's saved, whichever tab saved it. That's checked after every event of every page test.
 - A double click, a double tap or a held Enter on Hint only asks, even in a window so low that Reveal comes up under the pointer. It's Stet that drops the second press, if it comes within half a second. Declining changes nothing, and no key changes the row meanwhile.
 - A saved reveal reaches every tab, and outlasts a reload. A draft that an earlier version saved as revealed counts as one.
+- Once there's room, a move saves all that its tab couldn't, and loses nothing of another tab's. Three tabs are compared with a model, while storage fills and empties at random.
 - Damage to a saved row, its stars, its mark of a reveal or a removal, or one of its finds costs only that part.
 - Every move is saved with its find, and a show counts its saved row when it's opened. Finds read back as they were written, and reach every tab. A repertoire is compared with a plain list of the rows that earned stars.
 - A removal reaches every tab, outlasts a reload, and works on an earlier version's save. "Other shows" is compared with a plain list of the moves and removals. The Remove buttons' names, the page and the focus are right afterward, and a double click, a double tap or a held Enter removes only one. On a slow phone, though, a double tap can remove two (bug 1 in REVIEWS.md).

@@ -15,6 +15,7 @@ import ./rules/program { code_of, parse_code }
 // No handler goes around the rules that saved stars never go down, and that no find is lost.
 claim never uses Storage.set except [
   progress.save,
+  progress.retry_failed_save,
   progress.count_saved_row,
   progress.remove,
   chimes.toggle,

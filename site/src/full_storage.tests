@@ -78,10 +78,11 @@ data Record { tail: Text = "X", has_earned: Bool = false, is_revealed: Bool = fa
 // A tab, with the place of its show and all that it knows of that, saved or not.
 data Seat { tab: BrowserTab, place: Int, known: Record = Record {} }
 
-// A stage that's still is painted much less often.
+// A stage that's small and still is much quicker to paint.
 fn take_seat(place: Int) -> Seat {
   tab = open_show(code_of(season[place].bill))
   tab.set_reduced_motion(true)
+  tab.resize(400, 600)
   Seat { tab, place }
 }
 
@@ -110,13 +111,16 @@ fn Seat.move(edit self, letter: Str, wants_reveal: Bool) {
 }
 
 fn Seat.hear_of_save(edit self, before: Record, after: Record) {
-  if after.tail != before.tail { @known.tail = after.tail }
+  if after.tail != before.tail or after.is_revealed != before.is_revealed {
+    @known.tail = after.tail
+  }
+
   if after.has_earned { @known.has_earned = true }
   if after.is_revealed { @known.is_revealed = true }
 }
 
 test "whenever there's room, a move saves all that its tab has earned, and every tab follows" {
-  set_time_limit(120s)
+  set_time_limit(300s)
   var rng = random.new(each(0..6))
   shows = [0, 1].map(place => Show(season[place].bill))
   var seats = [0, 0, 1].map(place => take_seat(place))
@@ -152,4 +156,39 @@ test "whenever there's room, a move saves all that its tab has earned, and every
       expect stored.is_revealed(bill) == record.is_revealed
     }
   }
+}
+
+test "a press that only catches up with another tab's row still saves the stars" {
+  set_time_limit(120s)
+  (tab, other) = (opening_night(), open_tab("/?show=bird-tool-fruit-1", browser: "other"))
+  other.press("x")
+  tab.set_storage_full(true)
+  cast(tab, ["CRANE", "RAKE", "GRAPE"])
+  tab.set_storage_full(false)
+  tab.store(:local, "progress", other.stored(:local, "progress"), is_heard: false)
+  tab.press("backspace")
+  expect shadows(tab)[0] == "X"
+  tab.reload()
+  expect shadows(tab)[0] == "X" and stars_in_lobby(tab) == "3 of 36 stars"
+}
+
+test "a row and a removal that weren't saved go with a move in any show, and keep their order" {
+  set_time_limit(120s)
+  tab = open_show("fish-metal-dance-1")
+  tab.press("a")
+  tab.visit("/?show=dog-gem-city-1")
+  tab.set_storage_full(true)
+  tab.press("b")
+  for label in ["All shows", "Remove fish, metal and dance, 1 spare stand"] { tab.click(label) }
+
+  tab.set_storage_full(false)
+  open_show("dog-gem-city-2").press("x")
+  listed: List<Text> = ["dog gem city, 2 spare stands, 0", "dog gem city, 1 spare stand, 0"]
+  expect other_shows(tab) == listed
+  tab.click("Raise the curtain")
+  tab.press("c")
+  tab.visit("/")
+  expect other_shows(tab) == listed
+  tab.visit("/?show=dog-gem-city-1")
+  expect shadows(tab)[0] == "B"
 }

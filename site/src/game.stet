@@ -154,6 +154,7 @@ pub fn step_forward() { change(it => it.step_forward()) }
 fn finds_a_missed_row() -> Bool {
   before = copy @draft
   progress.read_again()
+  progress.retry_failed_save()
   catch_up()
   @draft != before
 }
