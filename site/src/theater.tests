@@ -1,5 +1,6 @@
 import test_tabs { css, open_tab, wait }
 import ./audience { layout_of, lights_at, read_band, read_glass, read_wall }
+import ./player { opening_night }
 
 with test_tabs
 
@@ -66,4 +67,20 @@ test "the wall can be read on a phone, upright or on its side, and on a large sc
   tab.resize(width, height, pixel_ratio: pixel_ratio)
   wait(1s)
   expect read_wall(tab, 9) == ["WRENZ....", "....Z....", "....Z...."]
+}
+
+test "after a moment in a very low window, the stage shows the row" {
+  set_time_limit(120s)
+  tab = opening_night()
+  for key in ["a", "b", "c"] { tab.press(key) }
+
+  for (width, height) in [(1280, 90), (640, 116), (1, 1), (1280, 800)] {
+    tab.resize(width, height)
+    wait(1s)
+  }
+
+  tab.press("d")
+  wait(4s)
+  expect not tab.has_text(css("body"), "Something went wrong")
+  expect read_wall(tab, 9) == ["ABCD.....", "ABCD.....", "ABCD....."]
 }
