@@ -84,3 +84,20 @@ test "after a moment in a very low window, the stage shows the row" {
   expect not tab.has_text(css("body"), "Something went wrong")
   expect read_wall(tab, 9) == ["ABCD.....", "ABCD.....", "ABCD....."]
 }
+
+test "whatever sizes the window has been, the stage shows the row once there's room" {
+  set_time_limit(120s)
+  width = each(1, 320, 640, 1280)
+  tab = opening_night()
+  tab.set_reduced_motion(true)
+  tab.press("a")
+  for height in 1..200 by 11 {
+    tab.resize(width, height)
+    wait(250ms)
+  }
+
+  tab.resize(1280, 800)
+  tab.press("b")
+  wait(1s)
+  expect read_band(tab, 9, :green) == "AB......." and read_glass(tab, 9) == "AB......."
+}

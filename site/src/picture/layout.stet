@@ -16,6 +16,8 @@ pub fn Layout.curtain_width(self) -> F64 {
 
 // The distance from one stand to the next.
 pub fn Layout.pitch(self) -> F64 {
+  claim result > 0.0
+
   min(@width * (if @is_narrow() { 0.93 } else { 0.71 }) / F64(@stands), 110.0)
 }
 
@@ -24,13 +26,21 @@ pub fn Layout.x_of(self, place: F64) -> F64 {
   @width / 2.0 + (place - F64(@stands - 1) / 2.0) * @pitch()
 }
 
+// A canvas refuses a radius that's below zero.
 pub fn Layout.letter_scale(self) -> F64 {
+  claim result > 0.0
+
   min(@pitch() / 88.0, (@stand_top() - @wall_top()) / 510.0)
 }
 
 pub fn Layout.wall_top(self) -> F64 { @height * 0.06 }
 pub fn Layout.wall_bottom(self) -> F64 { (@glass_top() - @height * 0.02).round() }
-pub fn Layout.band_height(self) -> F64 { (@wall_bottom() - @wall_top()) / 3.1 }
+
+pub fn Layout.band_height(self) -> F64 {
+  claim result > 0.0
+
+  (@wall_bottom() - @wall_top()) / 3.1
+}
 
 pub fn Layout.glass_height(self) -> F64 { 104.0 * @letter_scale() }
 pub fn Layout.glass_top(self) -> F64 { @stand_top() - @glass_height() }
