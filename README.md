@@ -111,6 +111,10 @@ A notice says that your changes couldn't be saved, and you can play on. The tab 
 - When what a tab couldn't save is joined to what's saved, each show has the better stars of the two, a reveal if either has one, and exactly the finds of both. Its row and any removal are the saved ones if those have changed meanwhile, and otherwise the tab's. That the page joins the right two, and the order of the shows afterward, are only tested.
 - Only five things write to storage: saving a move, trying a failed save again, counting an earlier version's row, removing a show and the mute button.
 
+**The stage**
+
+- On any stage that's drawn, the letters, the gaps between stands and the bands of light have a size above zero. A stage under 32 pixels high isn't drawn. That it's drawn again once there's room, and that no size causes an error, are only tested.
+
 ### Where the proofs stop
 
 - Nearly all are about the functions in site/src/rules. They say nothing of a call that panics or never ends. Tests stage every subject for every lamp.

@@ -5,7 +5,18 @@ import ../rules/light { Lamp }
 // A stand has a row for each lamp's bead, and one for the button that removes its glass.
 const control_rows = 4.0
 
-pub data Layout { width: F64, height: F64, stands: Int }
+pub data Layout { width: F64, height: F64, stands: Int } where has_room(width, height, stands)
+
+// Returns none if the stage is too small to draw.
+pub fn layout_within(width: F64, height: F64, stands: Int) -> Layout? {
+  if has_room(width, height, stands) { Layout { width, height, stands } } else { none }
+}
+
+// On a stage that's much lower than this, the stands reach the top of the wall. No browser has a
+// size near 1e9, which is only there to rule out infinity.
+fn has_room(width: F64, height: F64, stands: Int) -> Bool {
+  1.0 <= width <= 1e9 and 32.0 <= height <= 1e9 and stands >= 1
+}
 
 // A narrow stage gives all of its width to the letters.
 pub fn Layout.is_narrow(self) -> Bool { @width < 600.0 }
