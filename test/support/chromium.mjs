@@ -1,0 +1,161 @@
+// Drives the built page in Chromium, for what a page test can't set: the speed of the processor,
+// forced colors and the browser's font. Run a script by `stet test --scripts`.
+import { spawn } from "node:child_process"
+import { mkdtempSync, readFileSync, rmSync } from "node:fs"
+import { createServer } from "node:http"
+import { tmpdir } from "node:os"
+import { extname, join } from "node:path"
+
+const types = { ".html": "text/html", ".js": "text/javascript", ".svg": "image/svg+xml" }
+
+function serveSite() {
+  const server = createServer((request, response) => {
+    const { pathname } = new URL(request.url, "http://site")
+    const file = join(process.env.SITE, pathname === "/" ? "index.html" : pathname)
+    try {
+      const body = readFileSync(file)
+      response.writeHead(200, { "content-type": types[extname(file)] ?? "text/plain" }).end(body)
+    } catch {
+      response.writeHead(404).end()
+    }
+  })
+  return new Promise(resolve => server.listen(0, "127.0.0.1", () => resolve(server)))
+}
+
+// Returns a function that sends a command of the DevTools protocol, and waits for its result.
+function connect(chromium) {
+  const waiting = new Map()
+  let lastId = 0, unread = ""
+  chromium.stdio[4].setEncoding("utf8").on("data", data => {
+    const messages = (unread + data).split("\0")
+    unread = messages.pop()
+    for (const message of messages.map(text => JSON.parse(text))) waiting.get(message.id)?.(message)
+  })
+  return async (method, params, sessionId) => {
+    const id = ++lastId
+    chromium.stdio[3].write(JSON.stringify({ id, method, params, sessionId }) + "\0")
+    const { result, error } = await new Promise(resolve => waiting.set(id, resolve))
+    waiting.delete(id)
+    if (error) throw new Error(`${method}: ${error.message}`)
+    return result
+  }
+}
+
+export const sleep = ms => new Promise(resolve => setTimeout(resolve, ms))
+
+class Tab {
+  constructor(send, origin) { Object.assign(this, { send, origin }) }
+
+  // Calls a function in the page, and returns its result.
+  async run(code, ...args) {
+    const { result, exceptionDetails } = await this.send("Runtime.evaluate", {
+      expression: `(${code})(...${JSON.stringify(args)})`, awaitPromise: true, returnByValue: true,
+    })
+    if (exceptionDetails) throw new Error(exceptionDetails.exception.description)
+    return result.value
+  }
+
+  // Waits until the page has been drawn, and its styles have stopped moving.
+  settle() {
+    return this.run(async () => {
+      for (let calm = 0; calm < 3; calm = document.getAnimations().length ? 0 : calm + 1) {
+        await new Promise(requestAnimationFrame)
+      }
+    })
+  }
+
+  async visit(query) {
+    await this.send("Page.navigate", { url: `${this.origin}/${query}` })
+    while (!await this.run(() => !!document.querySelector(".over-stands"))) await sleep(20)
+    await this.settle()
+  }
+
+  // The stage is kept still, since painting it takes most of a script's time.
+  emulateMedia(features = {}) {
+    const all = Object.entries({ "prefers-reduced-motion": "reduce", ...features })
+    return this.send("Emulation.setEmulatedMedia", {
+      features: all.map(([name, value]) => ({ name, value })),
+    })
+  }
+
+  async resize(width, height, mobile = false) {
+    await this.send("Emulation.setDeviceMetricsOverride", {
+      width, height, mobile, deviceScaleFactor: 1,
+    })
+    await this.settle()
+  }
+
+  async type(letters) {
+    for (const key of letters) {
+      for (const type of ["keyDown", "keyUp"]) await this.send("Input.dispatchKeyEvent", { type, key })
+    }
+    await this.settle()
+  }
+
+  // Presses controls from inside the page, with no pointer.
+  async press(...selectors) {
+    for (const selector of selectors) {
+      await this.run(selector => document.querySelector(selector).click(), selector)
+      await this.settle()
+    }
+  }
+
+  // Scrolls an element to the window's "center", "start" or "end", and returns its middle.
+  async scrollTo(selector, block = "center") {
+    await this.run((it, block) => document.querySelector(it).scrollIntoView({ block }), selector, block)
+    await this.settle()
+    const { x, y, width, height } = await this.box(selector)
+    return { x: x + width / 2, y: y + height / 2 }
+  }
+
+  box(selector) {
+    return this.run(it => document.querySelector(it).getBoundingClientRect().toJSON(), selector)
+  }
+
+  // The red lamp's shadow, from the canvas's description.
+  shadow() {
+    return this.run(() => document.querySelector("canvas").ariaLabel.match(/casts (\w+)/)[1])
+  }
+
+  // Makes a move in each show, so that the lobby lists them from the last to the first.
+  async playIn(codes) {
+    for (const code of codes) {
+      await this.visit(`?show=${code}`)
+      await this.type("a")
+    }
+  }
+}
+
+// Runs each test in a tab of its own, with nothing saved, and fails the script if any throws.
+export async function runTests(tests) {
+  const profile = mkdtempSync(join(tmpdir(), "shadows-"))
+  const chromium = spawn(
+    process.env.CHROME_PATH ?? process.env.CHROME ?? "chromium",
+    // Chromium has no sandbox for root, and it loads nothing but this page.
+    ["--headless", "--no-sandbox", "--remote-debugging-pipe", `--user-data-dir=${profile}`],
+    { stdio: ["ignore", "ignore", "ignore", "pipe", "pipe"] },
+  )
+  const send = connect(chromium), server = await serveSite()
+  for (const [title, test] of Object.entries(tests)) {
+    const context = await send("Target.createBrowserContext")
+    const target = await send("Target.createTarget", { url: "about:blank", ...context })
+    const { sessionId } = await send("Target.attachToTarget", { ...target, flatten: true })
+    const tab = new Tab(
+      (method, params) => send(method, params, sessionId),
+      `http://127.0.0.1:${server.address().port}`,
+    )
+    try {
+      await tab.emulateMedia()
+      await test(tab)
+      console.log(`passed: ${title}`)
+    } catch (error) {
+      console.log(`FAILED: ${title}\n${error.message}`)
+      process.exitCode = 1
+    }
+    await send("Target.disposeBrowserContext", context)
+  }
+
+  server.close()
+  chromium.on("exit", () => rmSync(profile, { recursive: true, force: true, maxRetries: 5 }))
+  await send("Browser.close")
+}
