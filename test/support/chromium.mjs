@@ -85,6 +85,18 @@ class Tab {
     await this.settle()
   }
 
+  async holdPhone() {
+    await this.send("Emulation.setTouchEmulationEnabled", { enabled: true })
+    await this.resize(390, 844, true)
+  }
+
+  // The time is when the finger came down, however much later the page hears of it.
+  tap(point, time) {
+    const touch = (type, touchPoints, ms) =>
+      this.send("Input.dispatchTouchEvent", { type, touchPoints, timestamp: ms / 1000 })
+    return Promise.all([touch("touchStart", [point], time), touch("touchEnd", [], time + 40)])
+  }
+
   async type(letters) {
     for (const key of letters) {
       for (const type of ["keyDown", "keyUp"]) await this.send("Input.dispatchKeyEvent", { type, key })
