@@ -12,7 +12,7 @@ There's a season of twelve shows that get harder, a show for each night, and sur
 It's written in Stet, whose pages are experimental, and has been tried only in Chromium.
 
     stet run --watch    # serves the page, and prints its address
-    stet test           # needs Node 22.15 or later, and Chromium
+    stet test --scripts # needs Node 22.15 or later, and Chromium
     stet prove
 
 ## How to play
@@ -134,12 +134,13 @@ A notice says that your changes couldn't be saved, and you can play on. The tab 
 - The three words always differ, since no word is on two lists. Every list is checked.
 - No two shows share a code, and so none shares another's stars. Every show is checked.
 - The row in play is the one that's saved, whichever tab saved it. That's checked after every event of every page test.
-- A double click, a double tap or a held Enter on Hint only asks, even in a window so low that Reveal comes up under the pointer. It's Stet that drops the second press, if it comes within half a second. Declining changes nothing, and no key changes the row meanwhile.
+- A double click, a double tap or a held Enter on Hint only asks, even in a window so low that Reveal comes up under the pointer. The second press is dropped if it comes within half a second. Declining changes nothing, and no key changes the row meanwhile.
 - A saved reveal reaches every tab, and outlasts a reload. A draft that an earlier version saved as revealed counts as one.
 - Once there's room, a move saves all that its tab couldn't, and loses nothing of another tab's. Three tabs are compared with a model, while storage fills and empties at random.
 - Damage to a saved row, its stars, its mark of a reveal or a removal, or one of its finds costs only that part.
 - Every move is saved with its find, and a show counts its saved row when it's opened. Finds read back as they were written, and reach every tab. A repertoire is compared with a plain list of the rows that earned stars.
-- A removal reaches every tab, outlasts a reload, and works on an earlier version's save. "Other shows" is compared with a plain list of the moves and removals. The Remove buttons' names, the page and the focus are right afterward, and a double click, a double tap or a held Enter removes only one. On a slow phone, though, a double tap can remove two (bug 1 in REVIEWS.md).
+- A removal reaches every tab, outlasts a reload, and works on an earlier version's save. "Other shows" is compared with a plain list of the moves and removals. The Remove buttons' names, the page and the focus are right afterward, and a double click, a double tap or a held Enter removes only one.
+- A second tap within half a second presses nothing that has taken the first control's place, and doesn't move the focus or the lamps. Quick taps on one control, or on its neighbors, all count. It's the time of each tap that matters, however late the page hears of it. That's tried with the processor slowed ten and twenty times, and with taps that are held back.
 - The words of the verdict and of the reveal's warning, the counts on the cards, and what the list and the lobby draw. The list is tried with 985 finds, the most that any show has room for, and the lobby with 5,000 shows. Their speed was only measured by hand.
 - Glass that blocks all three lamps is read from the canvas, for all 26 letters. On a phone held sideways, the stage and the advice stay in sight of each card's tiles.
 - Undo and Redo bring back the right drafts, as compared with a plain list.
@@ -171,6 +172,9 @@ A notice says that your changes couldn't be saved, and you can play on. The tab 
 | rules/proofs/ | The lemmas behind the claims about merging, lining up, pressing tiles, the lobby's tally and removing a show |
 | picture/ | The canvas. wall.stet adds up the light of three lamps, so the shadows' colors come out by themselves |
 | game.stet, progress.stet | The vars that hold the open show and what's saved |
+| taps.stet | What drops the second half of a double tap |
 | app.stet and the rest | The views, each with its styles beside it |
+
+The scripts in test/ drive the built page in Chromium, for what a page test can't set.
 
 The page uses Stet's look, icons, dialog, toasts, tooltips, shortcuts, list_keys, the pagination of extra/data_table, extra/undo and extra/sortable, whose handles lie over the painted glass. It leaves out widgets/tabs, which might have held the cards on a phone, since the puzzle is to compare the lists side by side. It also leaves out the table of extra/data_table, since each line of the repertoire is one button, and each of "Other shows" a link and its Remove button, in a fixed order, with no columns to sort or filter.

@@ -11,6 +11,7 @@ import ./performance { Performance }
 import ./progress
 import ./rules/drafts { Draft }
 import ./rules/program { code_of, parse_code }
+import ./taps
 
 // No handler goes around the rules that saved stars never go down, and that no find is lost.
 claim never uses Storage.set except [
@@ -38,6 +39,7 @@ task follow_the_address {
 view Page() {
   <div
     class="dark"
+    on.mount={taps.guard_page()}
     on.keydown={if @is_playing { commands.hear(event) }}
     on.mousedown={lobby.keep_focus_after_removal(event)}
   >

@@ -1,7 +1,9 @@
+import browser
 import icons { Icon }
 import ./chimes
 import ./commands
 import ./game
+import ./taps
 
 pub view Toolbar() {
   <div class="toolbar">
@@ -15,6 +17,7 @@ pub view Toolbar() {
         data-tip="Bring the lamps together, or part them"
         value={game.spread_percent}
         on.input={game.spread_lamps(value)}
+        on.mount={taps.guard_slider(element)}
       />
     </label>
     <Tool label="Undo" id="undo" disabled={not game.can_undo} on.click={game.step_back()}>
