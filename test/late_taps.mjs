@@ -2,10 +2,7 @@
 // However late the page hears of a tap, what counts is when it was made. Here each tap is held back
 // until well over half a second after the page has answered the one before.
 import assert from "node:assert/strict"
-import { runTests, sleep } from "./support/chromium.mjs"
-
-const openingNight = "?show=bird-tool-fruit-1"
-const named = label => `[aria-label="${label}"]`
+import { named, openingNight, runTests, sleep } from "./support/chromium.mjs"
 
 async function tapLate(tab, point, time) {
   await sleep(600)

@@ -1,7 +1,7 @@
 #!/usr/bin/env node
 // Double taps on a phone that takes longer to answer a tap than the player does to tap again.
 import assert from "node:assert/strict"
-import { runTests, sleep } from "./support/chromium.mjs"
+import { openingNight, runTests, sleep } from "./support/chromium.mjs"
 
 const shows = [
   "dog-gem-city-1", "fish-metal-dance-1", "dog-gem-city-2", "instrument-vegetable-weather-2",
@@ -43,7 +43,7 @@ await runTests({
 
   async "slowed twenty times, a double tap removes one glass"(tab) {
     await tab.holdPhone()
-    await tab.visit("?show=bird-tool-fruit-1")
+    await tab.visit(openingNight)
     await tab.type("abcd")
     await doubleTapSlowed(tab, await tab.scrollTo(".rack .remove"), 20)
     assert.equal(await tab.shadow(), "BCD")

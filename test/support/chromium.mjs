@@ -43,6 +43,9 @@ function connect(chromium) {
 
 export const sleep = ms => new Promise(resolve => setTimeout(resolve, ms))
 
+export const openingNight = "?show=bird-tool-fruit-1"
+export const named = label => `[aria-label="${label}"]`
+
 class Tab {
   constructor(send, origin) { Object.assign(this, { send, origin }) }
 
@@ -110,6 +113,16 @@ class Tab {
       await this.run(selector => document.querySelector(selector).click(), selector)
       await this.settle()
     }
+  }
+
+  // Types a row such as "Hrg Er Ob" onto a clear stage, and tints it with the beads.
+  async build(notation) {
+    const parts = notation.split(" ")
+    await this.type(parts.map(part => part[0]))
+    await this.press(...parts.flatMap((part, stand) =>
+      ["red", "green", "blue"]
+        .filter(lamp => !part.includes(lamp[0]))
+        .map(lamp => named(`${part[0]} on stand ${stand + 1} blocks ${lamp}`))))
   }
 
   // Scrolls an element to the window's "center", "start" or "end", and returns its middle.
