@@ -31,17 +31,6 @@ async function withHints(tab, count) {
   await tab.press(...Array(count).fill(".hint"))
 }
 
-async function withOtherShows(tab, count) {
-  await tab.visit("")
-  await tab.run(count => {
-    const reds = ["dog", "fish", "bird", "tool"]
-    const codes = reds.flatMap(red => [0, 1, 2].map(spare => `${red}-gem-city-${spare}`))
-    const entries = codes.slice(0, count).map(code => [code, { stars: 1 }])
-    localStorage.progress = JSON.stringify({ shows: Object.fromEntries(entries) })
-  }, count)
-  await tab.visit("")
-}
-
 // Each of these is gone, covered or elsewhere once it has been pressed.
 const controls = {
   "a glass's ×": [withRow, ".rack .remove"],
@@ -50,9 +39,9 @@ const controls = {
   "the repertoire's count": [withRow, ".count"],
   "the last Hint": [tab => withHints(tab, 3), ".hint"],
   "the question's answer": [tab => withHints(tab, 4), "dialog button"],
-  "the first Remove": [tab => withOtherShows(tab, 4), ".others .remove"],
-  "a page's last Remove": [tab => withOtherShows(tab, 11), ".others li:last-child .remove"],
-  "the only Remove": [tab => withOtherShows(tab, 1), ".others .remove"],
+  "the first Remove": [tab => tab.saveOtherShows(4), ".others .remove"],
+  "a page's last Remove": [tab => tab.saveOtherShows(11), ".others li:last-child .remove"],
+  "the only Remove": [tab => tab.saveOtherShows(1), ".others .remove"],
   "a show in the lobby": [tab => tab.visit(""), "li:nth-child(9) a"],
 }
 

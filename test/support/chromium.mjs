@@ -109,10 +109,10 @@ class Tab {
 
   // Presses controls from inside the page, with no pointer.
   async press(...selectors) {
-    for (const selector of selectors) {
-      await this.run(selector => document.querySelector(selector).click(), selector)
-      await this.settle()
-    }
+    await this.run(async selectors => {
+      for (const selector of selectors) await document.querySelector(selector).click()
+    }, selectors)
+    await this.settle()
   }
 
   // Types a row such as "Hrg Er Ob" onto a clear stage, and tints it with the beads.
@@ -140,6 +140,16 @@ class Tab {
   // The red lamp's shadow, from the canvas's description.
   shadow() {
     return this.run(() => document.querySelector("canvas").ariaLabel.match(/casts (\w+)/)[1])
+  }
+
+  // Saves up to twelve shows in place of all that's saved, and goes to the lobby.
+  async saveOtherShows(count) {
+    const codes = ["instrument", "fish", "bird", "tool"]
+      .flatMap(red => [0, 1, 2].map(spare => `${red}-vegetable-weather-${spare}`))
+    const shows = Object.fromEntries(codes.slice(0, count).map(code => [code, { stars: 1 }]))
+    await this.visit("")
+    await this.run(shows => { localStorage.progress = JSON.stringify({ shows }) }, shows)
+    await this.visit("")
   }
 
   // Makes a move in each show, so that the lobby lists them from the last to the first.
