@@ -143,6 +143,7 @@ A notice says that your changes couldn't be saved, and you can play on. The tab 
 - A second tap within half a second presses nothing that has taken the first control's place, and doesn't move the focus or the lamps. Quick taps on one control, or on its neighbors, all count. It's the time of each tap that matters, however late the page hears of it. That's tried with the processor slowed ten and twenty times, and with taps that are held back.
 - The words of the verdict and of the reveal's warning, the counts on the cards, and what the list and the lobby draw. The list is tried with 985 finds, the most that any show has room for, and the lobby with 5,000 shows. Their speed was only measured by hand.
 - Glass that blocks all three lamps is read from the canvas, for all 26 letters. On a phone held sideways, the stage and the advice stay in sight of each card's tiles.
+- In a high-contrast theme, light or dark, an unearned star is hollow, and a pressed tile or a picked word is filled. Pictures of each screen show that every mark makes a difference, and that each word and icon can be read. The colors are only Chromium's emulated ones.
 - Undo and Redo bring back the right drafts, as compared with a plain list.
 - Confetti falls only on a row that earns stars, as read from the canvas.
 - The controls, focus, advice, hints, saving and links work, and the page and the prompter's lines fit windows from 320 pixels wide, in the fonts that the tests have. Nothing checks how the chimes sound.

@@ -62,6 +62,12 @@ const marks = [
   [".bead[aria-pressed=true]", "aria-pressed", "true"],
 ]
 
+// The page's own styles give these their colors, or else what's behind them.
+const focusable = [
+  ".rack li > button", ".bead[aria-pressed=false]", ".rack .remove", ".cast",
+  ".answer[aria-pressed=true]",
+]
+
 // Whether a change alters the brightness of at least a fiftieth of an element's pixels by half.
 async function shows(tab, selector, change, ...args) {
   await tab.run(selector => document.querySelector(selector).toggleAttribute("data-watched"), selector)
@@ -82,7 +88,8 @@ function unmark(attribute, word) {
 // All the words and icons within a scope, but for those that are dimmed on purpose or hidden.
 async function expectAllReadable(tab, scope) {
   await tab.run(scope => {
-    const dimmed = ":disabled, [aria-disabled=true], .spent[aria-pressed=false], .rack li > button"
+    const dimmed = `:disabled, [aria-disabled=true], .spent[aria-pressed=false], .rack li > button,
+      .rating > :not(.earned)`
     for (const element of document.querySelectorAll(`${scope} *`)) {
       const hasWords = [...element.childNodes].some(node => node.data?.trim())
       const isShown = element.getBoundingClientRect().width > 1 && !element.closest(dimmed)
@@ -118,7 +125,7 @@ const inEachTheme = {
     assert.deepEqual(unlikeTheLast.map(word => word.text), ["CRANE", "RAKE"])
   },
 
-  async "every mark shows, and so does the focus on the stage"(tab) {
+  async "every mark shows, and so does the focus"(tab) {
     await tab.visit(openingNight)
     await tab.build(twoStarRow)
     const unseen = []
@@ -129,7 +136,7 @@ const inEachTheme = {
       }
       if (!await shows(tab, selector, unmark, ...mark)) unseen.push(selector)
     }
-    for (const selector of [".rack li > button", ".bead[aria-pressed=false]", ".rack .remove"]) {
+    for (const selector of focusable) {
       const focus = () => document.querySelector("[data-watched]").focus({ focusVisible: true })
       if (!await shows(tab, selector, focus)) unseen.push(`${selector}:focus`)
     }
@@ -150,6 +157,7 @@ const inEachTheme = {
     await tab.press(".spent")
     await expectAllReadable(tab, "main")
     await tab.press(named("How to play"))
+    await tab.resize(1280, 1500)
     await expectAllReadable(tab, "dialog")
   },
 }

@@ -85,3 +85,17 @@ h2::first-letter { text-transform: uppercase; }
   h2 { font-size: 1.125rem; }
   .answer { min-height: 2rem; font-size: 0.8125rem; letter-spacing: 0.03em; }
 }
+
+/* A forced theme has only its highlight to fill things with. */
+@media (forced-colors: active) {
+  .answer[aria-pressed="true"], .tile.cast {
+    forced-color-adjust: none;
+    border-color: Highlight;
+    outline-color: CanvasText;
+    background: Highlight;
+    box-shadow: none;
+    color: HighlightText;
+  }
+
+  .answer[aria-pressed="true"] > * { color: inherit; text-shadow: none; opacity: 1; }
+}

@@ -57,3 +57,9 @@
 .remove { color: var(--faint); }
 .remove:hover { color: white; }
 .remove :global(svg) { box-sizing: content-box; padding: 1px; border-radius: 50%; background: var(--night); }
+
+/* The stage stays dark in a forced theme, even in a light one. */
+@media (forced-colors: active) {
+  .remove :global(svg) { background: ButtonFace; color: ButtonText; }
+  .rack :global(button:focus-visible) { forced-color-adjust: none; outline-color: white; }
+}
