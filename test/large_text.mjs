@@ -40,4 +40,91 @@ for (const font of [20, 24]) {
   }
 }
 
+// Runs in the page, and lists all that doesn't fit, or can't be reached by scrolling down.
+function misfits() {
+  const faults = new Set(), scope = document.querySelector("dialog") ?? document.body
+  const all = selector => [...scope.querySelectorAll(selector)].filter(it => it.checkVisibility())
+  const name = it => it.ariaLabel || it.classList.value || it.localName
+  const boxes = `h1, h2, p, li a, dialog > *, .answers, .answer, .tiles, .tile, .prompter, .glass`
+  for (const it of [document.documentElement, scope, ...all(boxes)]) {
+    if (it.scrollWidth > it.clientWidth + 1) faults.add(`${name(it)} overflows`)
+  }
+
+  for (const part of all(".prompter > :not(:empty)")) {
+    const box = part.getBoundingClientRect(), room = part.parentElement.getBoundingClientRect()
+    if (box.top < room.top - 1 || box.bottom > room.bottom + 1) faults.add("the prompter overflows")
+  }
+
+  for (const control of all("a, button, input")) {
+    const isReached = ["nearest", "end", "center"].some(block => {
+      control.scrollIntoView({ block })
+      const { left, right, top, bottom } = control.getBoundingClientRect()
+      const met = document.elementFromPoint((left + right) / 2, (top + bottom) / 2)
+      return left >= 0 && right <= document.documentElement.clientWidth && control.contains(met)
+    })
+    if (!isReached) faults.add(`${name(control)} is out of reach`)
+
+    // A tile, or a control on a stand, has just its share of a row.
+    const leastWidth = control.matches("input") ? 44 : control.matches(".tile, .rack *") ? 0 : 24
+    if (control.offsetWidth < leastWidth) faults.add(`${name(control)} is too narrow`)
+  }
+
+  return [...faults]
+}
+
+const screens = {
+  async "the lobby"(tab) {
+    await tab.saveOtherShows(11)
+    await tab.visit("?show=flower-tree-bird-0")
+    await tab.build("Arg Srg Pg Trb Ergb Rrb Ngb")
+    await tab.press(named("All shows"))
+  },
+
+  async "a show with its longest words picked"(tab) {
+    await tab.visit(longestWords)
+    await tab.run(() => {
+      for (const list of document.querySelectorAll(".answers")) {
+        [...list.children].sort((a, b) => b.ariaLabel.length - a.ariaLabel.length)[0].click()
+      }
+    })
+  },
+
+  async "the longest advice"(tab) {
+    await tab.visit("?show=vegetable-dance-insect-2")
+    await tab.type("w".repeat(14))
+  },
+
+  async "a verdict"(tab) {
+    await tab.visit(openingNight)
+    await tab.build("Cr Gb Rrgb Argb Nr Kg Pb Erg Eb")
+  },
+
+  "the repertoire": tab => tab.press(".count"),
+  "the help": tab => tab.press(named("Close"), named("How to play")),
+  "the question": tab => tab.press("dialog .primary", ...Array(4).fill(".hint")),
+}
+
+// A layout has least room at the width where it begins.
+function tightestWindows(font) {
+  const upright = [15, 16, 18, 20, 22.5, 30, 40, 46, 60].map(rem => [rem * font, 38 * font])
+  const sideways = [35, 42, 60].map(rem => [rem * font, 320])
+  return [[320, 568], [568, 320], ...upright, ...sideways].filter(([width]) => width >= 320)
+}
+
+for (const font of [16, 24]) {
+  tests[`with a font of ${font}, every screen fits, and every control is in reach`] = async tab => {
+    await setFont(tab, font)
+    const faults = []
+    for (const [screen, show] of Object.entries(screens)) {
+      await show(tab)
+      for (const [width, height] of tightestWindows(font)) {
+        await tab.resize(width, height)
+        const found = await tab.run(misfits)
+        if (found.length) faults.push(`${screen}, at ${width} × ${height}: ${found.join(", ")}`)
+      }
+    }
+    assert(faults.length === 0, faults.join("\n"))
+  }
+}
+
 await runTests(tests)
