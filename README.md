@@ -146,6 +146,7 @@ A notice says that your changes couldn't be saved, and you can play on. The tab 
 - In a high-contrast theme, light or dark, an unearned star is hollow, and a pressed tile or a picked word is filled. Pictures of each screen show that every mark makes a difference, and that each word and icon can be read. The colors are only Chromium's emulated ones.
 - Undo and Redo bring back the right drafts, as compared with a plain list.
 - Confetti falls only on a row that earns stars, as read from the canvas.
+- With the browser's font at up to 24 pixels, in windows from 320 wide, no screen scrolls sideways, every control is in reach, and the Lamps slider is at least 44 pixels wide. That's tried in fonts of 16 and 24 at the narrowest width of each layout, and in one of 20 on three phones.
 - The controls, focus, advice, hints, saving and links work, and the page and the prompter's lines fit windows from 320 pixels wide, in the fonts that the tests have. Nothing checks how the chimes sound.
 
 ## Choices that the brief left open

@@ -44,3 +44,8 @@ dialog { background: var(--panel); color: var(--cream); }
 @media (width < 60rem) {
   .house { display: flex; flex-direction: column; gap: 0.5rem; height: auto; padding: 0.5rem; }
 }
+
+/* Large text makes a phone this narrow. */
+@media (width < 20rem) {
+  dialog { padding: 0.75rem; }
+}

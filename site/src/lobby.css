@@ -73,10 +73,18 @@ li :global(.rating) { font-size: 0.6875rem; text-align: center; }
   main.house { padding-top: 0.5rem; }
   .playbill { padding: 1rem 0.25rem; }
   .doors > .primary { flex-basis: 100%; }
-  ol { grid-template-columns: repeat(auto-fill, minmax(13rem, 1fr)); }
+  ol { grid-template-columns: repeat(auto-fill, minmax(min(13rem, 100%), 1fr)); }
   li a { padding-block: 0.375rem; }
 }
 
 @media (width < 22.5rem) {
   .playbill :global(nav button) { min-width: 1.75rem; padding-inline: 0.25rem; }
+}
+
+/* Large text makes a phone this narrow. Each Remove button goes below its show. */
+@media (width < 20rem) {
+  .others li { grid-template-columns: minmax(0, 1fr); gap: 0.125rem; margin-bottom: 0.375rem; }
+  .others .remove { justify-self: end; min-height: 2rem; }
+  .others a { grid-template-columns: 2rem 1fr; }
+  .others .finds { grid-column: 2; text-align: start; }
 }

@@ -30,6 +30,16 @@ hgroup p { margin: 0; color: var(--cream); font: italic 1.2rem var(--font-headin
   .cards :global(button) { scroll-margin-top: max(26rem, 45svh + 6rem); }
 }
 
+/* Large text makes a phone this narrow. */
+@media (width < 20rem) {
+  header { flex-wrap: wrap; justify-content: space-between; }
+  hgroup { flex-basis: 100%; order: 1; }
+}
+
+@media (width < 20rem) and (height >= 38rem) {
+  .cards :global(button) { scroll-margin-top: calc(max(320px, 45svh) + 10.5rem); }
+}
+
 /* On a phone that's held sideways, all else scrolls beside the stage and the prompter. The toolbar
    and the prompter have the same query. */
 @media (35rem <= width < 60rem) and (height < 38rem) and (orientation: landscape), (width >= 60rem) and (height < 30rem) {

@@ -25,3 +25,16 @@ button, .button { flex: none; }
 @media (width < 22.5rem), (35rem <= width < 42rem) and (height < 38rem) and (orientation: landscape) {
   .prompter { height: 5.75rem; }
 }
+
+/* Large text makes a phone this narrow. A verdict's stars and buttons go below its words. */
+@media (width < 20rem) {
+  .prompter { justify-content: end; row-gap: 0.25rem; height: 8rem; }
+  .prompter > :global(.rating) { display: block; margin-inline-end: auto; }
+  p { min-width: 0; overflow-wrap: anywhere; }
+  .primary { padding-inline: 0.5rem; }
+  .solved p { flex-basis: 100%; order: -1; text-align: center; }
+}
+
+@media (width < 16rem) {
+  .prompter { height: 9.5rem; }
+}

@@ -56,7 +56,7 @@
 
 .remove { color: var(--faint); }
 .remove:hover { color: white; }
-.remove :global(svg) { box-sizing: content-box; padding: 1px; border-radius: 50%; background: var(--night); }
+.remove :global(svg) { box-sizing: content-box; max-width: calc(var(--pitch) - 2px); padding: 1px; border-radius: 50%; background: var(--night); }
 
 /* The stage stays dark in a forced theme, even in a light one. */
 @media (forced-colors: active) {

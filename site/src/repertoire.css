@@ -35,3 +35,11 @@ li { margin: 0; padding: 0.25rem; content-visibility: auto; contain-intrinsic-bl
   h2 { font-size: 1.25rem; }
   .glass { font-size: 1rem; }
 }
+
+/* Large text makes a phone this narrow. */
+@media (width < 20rem) {
+  header { flex-wrap: wrap; justify-content: space-between; gap: 0 0.5rem; }
+  header p { flex-basis: 100%; order: 1; }
+  .find { grid-template-columns: minmax(0, 1fr); }
+  .glass { font-size: 0.875rem; }
+}

@@ -11,5 +11,5 @@ canvas { position: absolute; inset: 0; width: 100%; height: 100%; }
 .over-stands { position: absolute; }
 
 @media (width < 60rem) {
-  .stage { height: clamp(20rem, min(90vw, 45svh), 32rem); }
+  .stage { height: clamp(320px, min(90vw, 45svh), 32rem); }
 }
