@@ -14,7 +14,6 @@ async function doubleTapSlowed(tab, point, rate) {
   await Promise.all([first, tab.tap(point, time + 200)])
   await tab.settle()
   await tab.send("Emulation.setCPUThrottlingRate", { rate: 1 })
-  return time
 }
 
 function listed(tab) {
@@ -26,11 +25,11 @@ async function removesOneShow(tab, rate) {
   await tab.playIn(shows)
   await tab.visit("")
   const point = await tab.scrollTo(".others .remove", "end")
-  const time = await doubleTapSlowed(tab, point, rate)
+  await doubleTapSlowed(tab, point, rate)
   assert.deepEqual(await listed(tab), [shows[2], shows[1], shows[0]])
 
-  await sleep(time + 2200 - Date.now())
-  await tab.tap(point, time + 2200)
+  await sleep(2000)
+  await tab.tap(point, Date.now())
   await tab.settle()
   assert.deepEqual(await listed(tab), [shows[1], shows[0]])
 }

@@ -19,6 +19,9 @@ function serveSite() {
       response.writeHead(404).end()
     }
   })
+
+  // If Chromium dies, the server doesn't keep the script waiting.
+  server.unref()
   return new Promise(resolve => server.listen(0, "127.0.0.1", () => resolve(server)))
 }
 
