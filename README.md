@@ -49,7 +49,7 @@ Each line of "Other shows" has a Remove button, which asks nothing. The season's
 
 ### When storage is full
 
-A notice says that your changes couldn't be saved, and you can play on. The tab keeps them, and goes on following the other tabs. Once there's room, your next move in it saves them all, whichever shows they're in. So does a press that only catches up, is refused or changes nothing, and so does removing a show.
+A notice says that your changes couldn't be saved, and you can play on. The tab keeps them, and goes on following the other tabs. Once there's room, your next move in it saves them all, whichever shows they're in. So does one that only catches up, is refused or changes nothing, and so does removing a show.
 
 - **Stars, finds and reveals** are added to those that other tabs have saved. If you found the theater's trio before another tab revealed it, it keeps its row and stars.
 - **Rows.** If another tab has meanwhile saved a different row in the same show, or revealed or removed it, that wins. Undo brings yours back, if the show is open.
@@ -118,7 +118,7 @@ A notice says that your changes couldn't be saved, and you can play on. The tab 
 ### Where the proofs stop
 
 - Nearly all are about the functions in site/src/rules. They say nothing of a call that panics or never ends. Tests stage every subject for every lamp.
-- They take as given which lamps a tint blocks (`Tint.blocks`), how a subject's listing is split into words (`Subject.answers`), the key by which finds are listed (`rank`), and that no two shows are saved under one code, such as `dog-gem-city-1` (`code_of`). All four are tested.
+- They take as given which lamps a tint blocks (`Tint.blocks`), how a subject's listing is split into words (`Subject.answers`), the key by which finds are listed (`rank`), what counts as another tab's change to a show (`Progress.has_changed`), and that no two shows are saved under one code, such as `dog-gem-city-1` (`code_of`). All five are tested.
 - They say what each move does, but not what the page draws, or that a press leads to the right move and to only one. That's only tested.
 - Where they speak of saving, they cover what the page asks the browser to keep. That it's kept and read back, and that each save builds on the newest one, are only tested. So stars, finds, reveals and removals can still be lost:
   - if the browser's storage is erased, or what's saved is too damaged to read;
@@ -148,6 +148,14 @@ A notice says that your changes couldn't be saved, and you can play on. The tab 
 - Confetti falls only on a row that earns stars, as read from the canvas.
 - With the browser's font at up to 24 pixels, in windows from 320 wide, no screen scrolls sideways, every control is in reach, and the Lamps slider is at least 44 pixels wide. That's tried in fonts of 16 and 24 at the narrowest width of each layout, and in one of 20 on three phones.
 - The controls, focus, advice, hints, saving and links work, and the page and the prompter's lines fit windows from 320 pixels wide, in the fonts that the tests have. Nothing checks how the chimes sound.
+
+## Known limits
+
+These are besides the ways of losing a save that are listed above. REVIEWS.md has the steps for each.
+
+- If the browser's graphics process restarts, the stage is black until a move repaints it.
+- If Ctrl+Z undoes the first move while its glass has the focus, nothing has the focus afterward, since Undo is disabled by then.
+- After the device has slept past midnight, "Tonight's show" can lead to yesterday's for up to ten minutes.
 
 ## Choices that the brief left open
 
