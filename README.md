@@ -151,11 +151,12 @@ A notice says that your changes couldn't be saved, and you can play on. The tab 
 
 ## Known limits
 
-These are besides the ways of losing a save that are listed above. REVIEWS.md has the steps for each.
+These are besides the ways of losing a save that are listed above.
 
 - If the browser's graphics process restarts, the stage is black until a move repaints it.
 - If Ctrl+Z undoes the first move while its glass has the focus, nothing has the focus afterward, since Undo is disabled by then.
 - After the device has slept past midnight, "Tonight's show" can lead to yesterday's for up to ten minutes.
+- After a failed save of Mute, a tab doesn't follow another tab's Mute.
 
 ## Choices that the brief left open
 
