@@ -1,12 +1,11 @@
-import test_tabs { css, open_tab, wait }
+import test_tabs { css, wait }
 import ./audience { read_glass, read_wall }
-import ./player { cast, give_up, opening_night, tile }
+import ./player { cast, give_up, open_lobby, open_page, open_show, opening_night, tile }
 
 with test_tabs
 
 test "on a phone nothing spills sideways, and the stage stays in sight" {
-  tab = open_tab("/")
-  tab.set_frame_rate(4)
+  tab = open_lobby()
   tab.resize(360, 700)
   expect not tab.overflows_horizontally(css("html"))
   tab.click("Raise the curtain")
@@ -40,7 +39,7 @@ test "on a phone held sideways, the wall, the row and the advice are in sight of
 }
 
 test "the longest words fit their cards at any width" {
-  tab = open_tab("/?show=spice-dog-insect-2")
+  tab = open_show("spice-dog-insect-2")
   for width in [320, 375, 740, 820, 960] {
     tab.resize(width, 900)
     expect not tab.overflows_horizontally(css("html, .answers, .tiles"))
@@ -63,8 +62,7 @@ test "random play never breaks the page" {
 // The controls on the stands are left out, since each is as wide as its stand.
 test "no control is squeezed too small to press, at any width" {
   set_time_limit(120s)
-  tab = open_tab(each("/", "/?show=spice-dog-insect-2"))
-  tab.set_frame_rate(4)
+  tab = open_page(each("/", "/?show=spice-dog-insect-2"))
   if tab.is_visible("Hint") {
     for _ in 0..3 { tab.click("Hint") }
   }

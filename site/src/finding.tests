@@ -1,13 +1,13 @@
 import json
-import test_tabs { css, open_tab }
+import test_tabs { css }
+import ./player {
+  build, cast, finds_in_lobby, found, hint_until_asked, news, open_lobby, open_show, opening_night,
+  rating, read_list, stars_in_lobby,
+}
 import ./rules/drafts { Draft }
 import ./rules/notation { row_of }
 import ./rules/program { season }
 import ./rules/shows { Show }
-import ./player {
-  build, news, cast, finds_in_lobby, found, hint_until_asked, open_show, opening_night, rating,
-  read_list, stars_in_lobby,
-}
 
 with test_tabs
 
@@ -67,8 +67,7 @@ test "two tabs fill one repertoire, and a full house outlasts a reveal" {
   cast(other, ["ANISE", "HANOI", "CANOE"])
   expect news(other) == "A new trio: 2 of 2. Full house!"
   expect news(tab) == "Already found: 2 of 2. Full house!"
-  lobby = open_tab("/")
-  lobby.set_frame_rate(4)
+  lobby = open_lobby()
   expect finds_in_lobby(lobby, 12) == "2 found · Full house"
   hint_until_asked(tab)
   tab.click("Reveal")
@@ -98,8 +97,7 @@ fn earlier_save(opening_stands: Size) -> Text {
 
 test "a row from an earlier version is found once its show is opened, if it still earns stars" {
   set_time_limit(120s)
-  tab = open_tab("/")
-  tab.set_frame_rate(4)
+  tab = open_lobby()
   tab.store(:local, "progress", earlier_save(9))
   for label in [css("li a", showing: "Opening Night"), "Clear the stage"] { tab.click(label) }
 

@@ -1,9 +1,11 @@
 // What a tab saves after its storage has been full.
 import json
 import random
-import test_tabs { BrowserTab, open_tab }
-import ./player { cast, finds_in_lobby, found, open_show, opening_night, other_shows, shadows }
-import ./player { stars_in_lobby }
+import test_tabs { BrowserTab }
+import ./player {
+  cast, finds_in_lobby, found, open_lobby, open_show, opening_night, other_shows, shadows,
+  stars_in_lobby, type_in,
+}
 import ./rules/drafts { Draft }
 import ./rules/program { code_of, season }
 import ./rules/records { read_progress }
@@ -11,10 +13,6 @@ import ./rules/shows { Show }
 import ./rules/spelling { spell }
 
 with test_tabs
-
-fn type_in(tab: BrowserTab, letters: Str) {
-  for letter in letters.chars { tab.press("{letter}") }
-}
 
 test "once there's room the next move is saved, though another tab has saved first" {
   set_time_limit(120s)
@@ -38,8 +36,7 @@ test "after another tab has made room by removing shows, stars are saved and the
   tab.visit("/?show=fish-metal-dance-1")
   type_in(tab, "abcdefgh")
   tab.visit("/?show=bird-tool-fruit-1")
-  lobby = open_tab("/")
-  lobby.set_frame_rate(4)
+  lobby = open_lobby()
   tab.set_storage_full(true)
   tab.press("a")
   tab.click("Dismiss")
@@ -160,7 +157,7 @@ test "whenever there's room, a move saves all that its tab has earned, and every
 
 test "a press that only catches up with another tab's row still saves the stars" {
   set_time_limit(120s)
-  (tab, other) = (opening_night(), open_tab("/?show=bird-tool-fruit-1", browser: "other"))
+  (tab, other) = (opening_night(), opening_night(browser: "other"))
   other.press("x")
   tab.set_storage_full(true)
   cast(tab, ["CRANE", "RAKE", "GRAPE"])

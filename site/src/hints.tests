@@ -1,5 +1,5 @@
 import test_tabs { BrowserTab, css, wait }
-import ./player { open_show, opening_night, rating, shadows }
+import ./player { double_tap, hold_enter, open_show, opening_night, rating, shadows, type_in }
 
 with test_tabs
 
@@ -14,8 +14,7 @@ test "a double click on the third hint doesn't show the answer" {
 
   expect tab.texts(css(".answer[aria-pressed=true]")) == ["CRANE", "RAKE", "DATE"]
   expect shadows(tab) == ["CRANE", "nothing", "nothing"]
-  for letter in "rakedate".chars { tab.press("{letter}") }
-
+  type_in(tab, "rakedate")
   expect rating(tab) == "3 of 3 stars"
 }
 
@@ -70,24 +69,8 @@ type Slip = double_click | double_tap | held_enter
 fn slip_on_hint(tab: BrowserTab, slip: Slip) {
   match slip {
     :double_click => tab.double_click("Hint")
-    :double_tap => {
-      hint = tab.bounding_box("Hint")
-      tab.tap("Hint")
-      box = tab.bounding_box(css("dialog"))
-      tab.finger_down(
-        css("dialog"),
-        hint.x + hint.width / 2.0 - box.x,
-        hint.y + hint.height / 2.0 - box.y,
-      )
-      tab.finger_up()
-    }
-    :held_enter => {
-      tab.focus("Hint")
-      tab.key_down("enter")
-      for _ in 0..5 { tab.key_repeat("enter") }
-
-      tab.key_up("enter")
-    }
+    :double_tap => double_tap(tab, "Hint")
+    :held_enter => hold_enter(tab, "Hint")
   }
 }
 

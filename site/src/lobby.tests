@@ -1,6 +1,6 @@
 import json
-import test_tabs { css, open_tab, wait }
-import ./player { build, news, open_show, other_shows }
+import test_tabs { css, wait }
+import ./player { build, news, open_lobby, open_show, other_shows }
 import ./rules/drafts { Draft }
 import ./rules/notation { row_of }
 import ./rules/program { place_in_season }
@@ -8,7 +8,7 @@ import ./rules/program { place_in_season }
 with test_tabs
 
 test "the curtain rises on a bird, a tool and a fruit, with nine stands" {
-  tab = open_tab("/")
+  tab = open_lobby()
   tab.click("Raise the curtain")
   expect tab.texts(css("hgroup > *"))
     == ["Opening Night", "Cast a bird, a tool and a fruit with 9 stands."]
@@ -17,7 +17,7 @@ test "the curtain rises on a bird, a tool and a fruit, with nine stands" {
 }
 
 test "any show of the season can be opened, and left" {
-  tab = open_tab("/")
+  tab = open_lobby()
   tab.click(css("li a", showing: "The Tempest"))
   expect tab.texts(css("hgroup > *"))
     == ["The Tempest", "Cast a boat, a fish and some weather with 8 stands."]
@@ -27,7 +27,7 @@ test "any show of the season can be opened, and left" {
 
 test "tonight's show is the same for everyone, and a surprise differs each time" {
   set_time_limit(120s)
-  (tab, friend) = (open_tab("/"), open_tab("/", browser: "friend"))
+  (tab, friend) = (open_lobby(), open_lobby(browser: "friend"))
   tab.click("Tonight’s show")
   friend.click("Tonight’s show")
   expect tab.address() == friend.address() and tab.texts(css("h1")) == ["Tonight’s Show"]
@@ -42,7 +42,7 @@ test "tonight's show is the same for everyone, and a surprise differs each time"
 
 test "a tab that's left open overnight offers the new night's show" {
   set_time_limit(120s)
-  tab = open_tab("/")
+  tab = open_lobby()
   yesterday = tab.attribute("Tonight’s show", "href")
   tab.hide()
   wait(24h)
@@ -51,7 +51,7 @@ test "a tab that's left open overnight offers the new night's show" {
 }
 
 test "a damaged link leads to the lobby" {
-  expect open_tab("/?show=bird-bird-pie").is_visible("Raise the curtain")
+  expect open_show("bird-bird-pie").is_visible("Raise the curtain")
 }
 
 test "other shows are listed by their latest move, and opening one isn't a move" {
@@ -76,7 +76,7 @@ test "other shows are listed by their latest move, and opening one isn't a move"
 }
 
 test "a lobby in another tab follows a move that only changes the order" {
-  tab = open_tab("/")
+  tab = open_lobby()
   (dog, fish) =
     (`"dog-gem-city-1":{"draft":7,"stars":1}`, `"fish-metal-dance-1":{"draft":7,"stars":1}`)
   for (entries, latest) in [([dog, fish], "fish"), ([fish, dog], "dog")] {
@@ -113,8 +113,7 @@ test "of 5,000 other shows, ten are shown, and the pages lead to the rest" {
   bills = List.filled_by(12_000, surprise).filter(bill => place_in_season(bill) is none)
   codes = Set.of(bills.map(code_of)).keys()[..5000]
   entry = json.fill(`{"draft":?,"stars":1,"finds":["Ar Brg"]}`, Draft(9))
-  tab = open_tab("/")
-  tab.set_frame_rate(4)
+  tab = open_lobby()
   tab.store(
     :local,
     "progress",

@@ -1,15 +1,55 @@
 // Helpers that play a show through its controls.
 import json
-import test_tabs { BrowserTab, css, open_tab }
+import test_tabs { BrowserTab, css, open_tab, wait }
 import ./rules/drafts { Draft }
 import ./rules/light { Lamp }
 
-pub fn opening_night() -> BrowserTab { open_show("bird-tool-fruit-1") }
-
-pub fn open_show(code: Str) -> BrowserTab {
-  tab = open_tab("/?show={code}")
+// Tabs share their storage unless they name different browsers. Few frames make a test quicker.
+pub fn open_page(address: Str, browser: Str = "tab") -> BrowserTab {
+  tab = open_tab(address, browser: browser)
   tab.set_frame_rate(4)
   tab
+}
+
+pub fn open_lobby(browser: Str = "tab") -> BrowserTab { open_page("/", browser: browser) }
+
+pub fn open_show(code: Str, browser: Str = "tab") -> BrowserTab {
+  open_page("/?show={code}", browser: browser)
+}
+
+pub fn opening_night(browser: Str = "tab") -> BrowserTab {
+  open_show("bird-tool-fruit-1", browser: browser)
+}
+
+pub fn type_in(tab: BrowserTab, letters: Str) {
+  for letter in letters.lower_ascii().chars { tab.press("{letter}") }
+}
+
+// Holds a key down until it has repeated five times, this far apart.
+pub fn hold_key(tab: BrowserTab, key: Str, gap: Duration = 0s) {
+  tab.key_down(key)
+  for _ in 0..5 {
+    wait(gap)
+    tab.key_repeat(key)
+  }
+
+  tab.key_up(key)
+}
+
+pub fn hold_enter(tab: BrowserTab, target: Str, gap: Duration = 0s) {
+  tab.focus(target)
+  hold_key(tab, "enter", gap: gap)
+}
+
+// The second tap lands on the same spot, whatever has come under it.
+pub fn double_tap(tab: BrowserTab, target: Str) {
+  tab.focus(target)
+  spot = tab.bounding_box(target)
+  tab.tap(target)
+  front = css(if tab.count(css("dialog")) > 0 { "dialog" } else { ".dark" })
+  box = tab.bounding_box(front)
+  tab.finger_down(front, spot.x + spot.width / 2.0 - box.x, spot.y + spot.height / 2.0 - box.y)
+  tab.finger_up()
 }
 
 // Picks each word, and presses its tiles from left to right.
@@ -24,7 +64,7 @@ pub fn cast(tab: BrowserTab, words: [Str]) {
 // first, or a shorter row might earn stars on the way.
 pub fn build(tab: BrowserTab, notation: Str) {
   parts = notation.split(' ').list()
-  for part in parts { tab.press(part[..1].lower_ascii()) }
+  for part in parts { type_in(tab, part[..1]) }
 
   for stand, part in parts {
     for lamp in Lamp.all.filter(lamp => not part.has(lamp.name[0])) {

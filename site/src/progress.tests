@@ -1,5 +1,5 @@
-import test_tabs { css, open_tab }
-import ./player { cast, give_up, opening_night, shadows }
+import test_tabs { css }
+import ./player { cast, give_up, open_lobby, open_show, opening_night, rating, shadows, type_in }
 
 with test_tabs
 
@@ -38,7 +38,7 @@ test "a longer row doesn't lower stars that this tab hasn't yet heard of" {
   tab = opening_night()
   tab.store(:local, "progress", three_stars_and_one, is_heard: false)
   cast(tab, ["WREN", "WRENCH", "LEMON"])
-  expect tab.name_of(css(".rating")) == "2 of 3 stars"
+  expect rating(tab) == "2 of 3 stars"
   tab.visit("/")
   expect tab.texts(css("h2")) == ["The season 4 of 36 stars"]
 }
@@ -60,7 +60,7 @@ test "a revealed row earns nothing, even after a reload and a change back and fo
   tab.reload()
   for _ in 0..2 { tab.click("C on stand 1 blocks blue") }
 
-  expect tab.name_of(css(".rating")) == "0 of 3 stars"
+  expect rating(tab) == "0 of 3 stars"
   tab.click("All shows")
   expect tab.texts(css("h2")) == ["The season 0 of 36 stars"]
 }
@@ -105,7 +105,7 @@ test "a tab that missed a save catches up in place of its next step, and can und
 }
 
 test "a tab that's in the lobby or at another show is left as it is" {
-  (tab, lobby, other) = (opening_night(), open_tab("/"), open_tab("/?show=gem-metal-weather-2"))
+  (tab, lobby, other) = (opening_night(), open_lobby(), open_show("gem-metal-weather-2"))
   other.press("a")
   tab.press("b")
   expect shadows(tab)[0] == "B" and shadows(other)[0] == "A"
@@ -117,8 +117,7 @@ test "a row that couldn't be saved isn't replaced by the last one that was" {
   tab = opening_night()
   tab.press("a")
   tab.set_storage_full(true)
-  for key in ["b", "c"] { tab.press(key) }
-
+  type_in(tab, "bc")
   expect tab.has_text(css("body"), "couldn't be saved")
   tab.set_storage_full(false)
   tab.press("d")
@@ -127,7 +126,7 @@ test "a row that couldn't be saved isn't replaced by the last one that was" {
 }
 
 test "one damaged row doesn't cost the season its stars" {
-  tab = open_tab("/")
+  tab = open_lobby()
   damaged = three_stars_and_one.replace(`[]}},"stars":1`, `[7]}},"stars":1`)
   expect damaged != three_stars_and_one
   tab.store(:local, "progress", damaged)
@@ -144,7 +143,7 @@ const loss_notice = "Your saved progress couldn’t be read, so the season start
 
 test "the lobby says when what's saved can't be read, until a new move is saved" {
   set_time_limit(120s)
-  tab = open_tab("/")
+  tab = open_lobby()
   expect not tab.is_visible(loss_notice)
   tab.store(:local, "progress", "oops")
   tab.reload()

@@ -1,6 +1,8 @@
-import test_tabs { BrowserTab, css, open_tab, wait }
+import test_tabs { BrowserTab, css, wait }
 import ./audience { read_band, read_wall, sees_confetti }
-import ./player { news, cast, give_up, open_show, opening_night, prompt, save_finds, shadows }
+import ./player {
+  cast, give_up, news, open_show, opening_night, prompt, rating, save_finds, shadows, type_in,
+}
 import ./rules/finds { Find }
 import ./rules/merging { merge }
 import ./rules/program { season }
@@ -13,7 +15,7 @@ test "a trio that isn't the theater's own wins, and can be shared" {
   cast(tab, ["CRANE", "RAKE", "GRAPE"])
   expect prompt(tab)
     == "Bravo! 14 letters from 8 stands, and no row is shorter. Just 135 of 1,728 trios can fit."
-  expect tab.name_of(css(".rating")) == "3 of 3 stars"
+  expect rating(tab) == "3 of 3 stars"
 
   tab.click("Share")
   riddle = tab.copied() else ""
@@ -30,14 +32,14 @@ test "a longer row earns less, and is told what's possible" {
   tab = opening_night()
   cast(tab, ["WREN", "WRENCH", "LEMON"])
   expect prompt(tab) == "Well cast! That’s 15 letters from 9 stands. It can be done with 8."
-  expect tab.name_of(css(".rating")) == "2 of 3 stars"
+  expect rating(tab) == "2 of 3 stars"
 }
 
 test "at the curtain call the lamps close and part, and the words draw together" {
   set_time_limit(120s)
   tab = opening_night()
   give_up(tab)
-  expect tab.name_of(css(".rating")) == "0 of 3 stars"
+  expect rating(tab) == "0 of 3 stars"
   wait(1s)
   expect tab.value("Lamps") == "0"
   wait(8s)
@@ -109,7 +111,7 @@ test "at any width, each verdict fits the room that the prompter keeps" {
     else => give_up(tab)
   }
 
-  expect tab.name_of(css(".rating")) == "{stars} of 3 stars"
+  expect rating(tab) == "{stars} of 3 stars"
   expect overflowing_widths(tab) == []
 }
 
@@ -127,11 +129,9 @@ test "at any width, the longest news of the repertoire fits beside its verdict" 
 
 test "at any width, the longest advice fits the room that the prompter keeps" {
   set_time_limit(120s)
-  tab = open_tab("/?show=dance-vegetable-insect-2")
-  tab.set_frame_rate(4)
+  tab = open_show("dance-vegetable-insect-2")
   tab.click("PARSNIP")
-  for _ in 0..7 { tab.press("w") }
-
+  type_in(tab, "w".repeat(7))
   expect prompt(tab).starts_with("Every stand is taken. The green lamp casts PARSNIPWWWWWW, not")
   expect overflowing_widths(tab) == []
 }
@@ -139,8 +139,7 @@ test "at any width, the longest advice fits the room that the prompter keeps" {
 test "the advice names a shadow that isn't on its list" {
   set_time_limit(120s)
   tab = opening_night()
-  for letter in "abcdefghi".chars { tab.press("{letter}") }
-
+  type_in(tab, "abcdefghi")
   expected =
     "The red lamp casts ABCDEFGHI, which isn’t on its list. Change its letters, or pick a bird."
   expect prompt(tab) == expected
@@ -151,8 +150,7 @@ test "the advice names a shadow that isn't on its list" {
 test "at any width, the advice on the widest unlisted shadow fits the prompter" {
   set_time_limit(120s)
   tab = open_show("vegetable-dance-insect-2")
-  for _ in 0..14 { tab.press("w") }
-
+  type_in(tab, "w".repeat(14))
   expect prompt(tab).starts_with("Every stand is taken. The red lamp casts WWWWWWWWWWWWW, which")
   expect overflowing_widths(tab) == []
 }

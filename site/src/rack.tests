@@ -1,6 +1,6 @@
 import test_tabs { BrowserTab, css, role, wait }
 import ./audience { layout_of, read_band, read_wall }
-import ./player { cast, give_up, opening_night, prompt, shadows }
+import ./player { cast, give_up, opening_night, prompt, shadows, type_in }
 
 with test_tabs
 
@@ -113,8 +113,7 @@ test "whichever key removes a glass, the focus moves only if it was on that glas
     ("Hint", "backspace", "Hint"),
   )
   tab = opening_night()
-  for letter in ["a", "b", "c"] { tab.press(letter) }
-
+  type_in(tab, "abc")
   tab.press_in(control, key)
   expect shadows(tab)[0].size == 2 and tab.is_focused(heir)
 }

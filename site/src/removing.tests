@@ -1,7 +1,10 @@
 // Removing a show from "Other shows".
 import json
-import test_tabs { BrowserTab, css, open_tab, role, wait }
-import ./player { answer, build, found, give_up, open_show, other_shows, picks, rating, shadows }
+import test_tabs { BrowserTab, css, role, wait }
+import ./player {
+  answer, build, double_tap, found, give_up, hold_enter, open_lobby, open_show, other_shows, picks,
+  rating, shadows, type_in,
+}
 import ./rules/drafts { Draft }
 import ./rules/notation { row_of }
 import ./rules/program { code_of, surprise }
@@ -61,8 +64,7 @@ test "a removed show opens with a clear stage, and only a move lists it again" {
 
 test "Tonight's show comes back clear in the tab that played it, with nothing to undo" {
   set_time_limit(120s)
-  tab = open_tab("/")
-  tab.set_frame_rate(4)
+  tab = open_lobby()
   tab.click("Tonight’s show")
   tab.press("a")
   for target in ["All shows", css(".others button"), "Tonight’s show"] { tab.click(target) }
@@ -88,9 +90,8 @@ test "like shows have buttons with different names, and removing one leaves the 
 test "a removal reaches every tab, and so does the next move" {
   set_time_limit(120s)
   tab = open_show("dog-gem-city-1")
-  for key in ["a", "b"] { tab.press(key) }
-
-  (second, third) = (open_tab("/"), open_tab("/"))
+  type_in(tab, "ab")
+  (second, third) = (open_lobby(), open_lobby())
   expect other_shows(third) == [dog]
   second.click(remove_dog)
   expect other_shows(second) == [] and other_shows(third) == [] and shadows(tab) == clear_stage
@@ -101,7 +102,7 @@ test "a removal reaches every tab, and so does the next move" {
 
 test "in a tab that had the show open, Undo brings the row back, and is a move" {
   set_time_limit(120s)
-  (tab, lobby) = (open_show("dog-gem-city-1"), open_tab("/"))
+  (tab, lobby) = (open_show("dog-gem-city-1"), open_lobby())
   tab.press("a")
   lobby.click(remove_dog)
   tab.click("Undo")
@@ -112,7 +113,7 @@ test "a tab that missed the removal catches up at its next press, which doesn't 
   set_time_limit(120s)
   elsewhere = lobby_after_typing_in(["dog-gem-city-1"])
   elsewhere.click(remove_dog)
-  frozen = open_tab("/?show=dog-gem-city-1", browser: "frozen")
+  frozen = open_show("dog-gem-city-1", browser: "frozen")
   frozen.press("a")
   frozen.store(:local, "progress", elsewhere.stored(:local, "progress"), is_heard: false)
   frozen.press("b")
@@ -158,7 +159,7 @@ test "removing a show doesn't undo its reveal" {
 
 test "an earlier version's show can be removed, and its row still counts as a find" {
   set_time_limit(120s)
-  tab = open_tab("/")
+  tab = open_lobby()
   saved = json.fill(
     `{"shows":{"flower-tree-bird-0":{"draft":?,"stars":3},"dog-gem-city-1":{"draft":?,"stars":0}}}`,
     Draft { row: row_of(7, "Arg Srg Pg Trb Ergb Rrb Ngb") },
@@ -221,8 +222,7 @@ test "the list closes up, and an emptied page gives way to the one before, for g
 
 test "by keyboard, the page stays, and the focus goes to the next button or else the last" {
   set_time_limit(120s)
-  (tab, codes) = (open_tab("/"), surprises(21))
-  tab.set_frame_rate(4)
+  (tab, codes) = (open_lobby(), surprises(21))
   save_shows(tab, codes)
   tab.click("Page 2")
   tab.focus(css(".others li:last-child a"))
@@ -235,32 +235,20 @@ test "by keyboard, the page stays, and the focus goes to the next button or else
   expect listed_codes(tab) == [codes[10]] + codes[12..19] and tab.is_focused(button_on_line(2))
 }
 
-fn hold_enter(tab: BrowserTab, target: Str) {
-  tab.focus(target)
-  tab.key_down("enter")
-  for _ in 0..5 {
-    wait(250ms)
-    tab.key_repeat("enter")
-  }
-
-  tab.key_up("enter")
-}
-
 test "a double click or a held Enter removes only one" {
   set_time_limit(120s)
   codes = surprises(4)
   tab = lobby_after_typing_in(codes.reversed())
   tab.double_click(button_on_line(1))
   expect listed_codes(tab) == codes[1..] and tab.is_focused(button_on_line(1))
-  hold_enter(tab, button_on_line(1))
+  hold_enter(tab, button_on_line(1), gap: 250ms)
   expect listed_codes(tab) == codes[2..] and tab.is_focused(button_on_line(1))
 }
 
 test "a held Enter on the last show doesn't go on to open a surprise" {
-  tab = open_tab("/")
-  tab.set_frame_rate(4)
+  tab = open_lobby()
   save_shows(tab, surprises(1))
-  hold_enter(tab, button_on_line(1))
+  hold_enter(tab, button_on_line(1), gap: 250ms)
   expect listed_codes(tab) == [] and tab.is_focused("Surprise me")
 }
 
@@ -269,8 +257,7 @@ test "a double click or tap removes one and keeps the focus, whatever comes unde
   set_time_limit(120s)
   (width, height) = each((1280, 1400), (1280, 700), (320, 640))
   is_touch = each(false, true)
-  (tab, codes) = (open_tab("/"), surprises(11))
-  tab.set_frame_rate(4)
+  (tab, codes) = (open_lobby(), surprises(11))
   tab.resize(width, height)
   for (count, line) in [(4, 1), (10, 10), (11, 10), (1, 1)] {
     save_shows(tab, codes[..count])
@@ -287,17 +274,4 @@ test "a double click or tap removes one and keeps the focus, whatever comes unde
       if left.is_empty() { "Surprise me" } else { button_on_line(min(line, left.size)) }
     )
   }
-}
-
-fn double_tap(tab: BrowserTab, target: Str) {
-  tab.focus(target)
-  spot = tab.bounding_box(target)
-  tab.tap(target)
-  box = tab.bounding_box(css(".dark"))
-  tab.finger_down(
-    css(".dark"),
-    spot.x + spot.width / 2.0 - box.x,
-    spot.y + spot.height / 2.0 - box.y,
-  )
-  tab.finger_up()
 }

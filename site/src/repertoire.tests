@@ -1,7 +1,7 @@
 import test_tabs { BrowserTab, css, wait }
 import ./player {
-  cast, finds_in_lobby, found, open_list, open_show, opening_night, picks, read_list, save_finds,
-  shadows, stars_in_lobby,
+  cast, finds_in_lobby, found, hold_enter, open_list, open_show, opening_night, picks, read_list,
+  save_finds, shadows, stars_in_lobby,
 }
 import ./rules/merging { merge }
 import ./rules/program { parse_code }
@@ -93,11 +93,7 @@ test "no key changes the row while the list is open" {
 
 test "a held Enter on the button only opens the list" {
   tab = with_two_finds()
-  tab.focus(css(".count"))
-  tab.key_down("enter")
-  for _ in 0..5 { tab.key_repeat("enter") }
-
-  tab.key_up("enter")
+  hold_enter(tab, css(".count"))
   expect tab.count(css("dialog")) == 1 and shadows(tab)[0] == "nothing"
 }
 

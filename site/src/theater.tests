@@ -1,14 +1,13 @@
-import test_tabs { css, open_tab, wait }
+import test_tabs { css, wait }
 import ./audience { layout_of, lights_at, read_band, read_glass, read_wall }
-import ./player { opening_night }
+import ./player { open_lobby, open_show, opening_night, type_in }
 
 with test_tabs
 
 // The lobby's row is T S H A R E D E S.
 test "once the lamps part, each band has the letters that block its lamp" {
   set_time_limit(120s)
-  tab = open_tab("/")
-  tab.set_frame_rate(4)
+  tab = open_lobby()
   wait(5s)
   expect read_wall(tab, 9) == ["T.H.RE.E.", ".SHARED..", ".SHA..DES"]
   expect tab.name_of(css("canvas"))
@@ -20,17 +19,14 @@ test "every letter can be read on the wall, and in glass that blocks all three l
   letters = each("ABCDEFGHIJKLM", "NOPQRSTUVWXYZ")
 
   // No show has more stands than this one's thirteen.
-  tab = open_tab("/?show=dance-vegetable-insect-2")
-  tab.set_frame_rate(4)
-  for letter in letters.lower_ascii().chars { tab.press("{letter}") }
-
+  tab = open_show("dance-vegetable-insect-2")
+  type_in(tab, letters)
   wait(4s)
   expect read_band(tab, 13, :green) == letters and read_glass(tab, 13) == letters
 }
 
 test "with the lamps together, a glass and its shadow have the color that it lets through" {
-  tab = open_tab("/")
-  tab.set_frame_rate(4)
+  tab = open_lobby()
   wait(1500ms)
   stage = layout_of(tab, 9)
   (wall, glass) = (stage.band_y(:green, 0.0), stage.stand_top() - stage.glass_height() / 2.0)
@@ -45,8 +41,7 @@ test "with the lamps together, a glass and its shadow have the color that it let
 }
 
 test "the stage has as many stands as the show allows" {
-  tab = open_tab("/?show=boat-fish-weather-0")
-  tab.set_frame_rate(4)
+  tab = open_show("boat-fish-weather-0")
   wait(1s)
   stage = layout_of(tab, 8)
 
@@ -59,8 +54,7 @@ test "the stage has as many stands as the show allows" {
 test "the wall can be read on a phone, upright or on its side, and on a large screen" {
   set_time_limit(120s)
   (width, height, pixel_ratio) = each((320, 640, 3.0), (740, 420, 2.0), (1920, 1080, 1.0))
-  tab = open_tab("/?show=bird-tool-fruit-1")
-  tab.set_frame_rate(4)
+  tab = opening_night()
   tab.set_reduced_motion(true)
   tab.click("WREN")
   tab.press("z")
@@ -72,8 +66,7 @@ test "the wall can be read on a phone, upright or on its side, and on a large sc
 test "after a moment in a very low window, the stage shows the row" {
   set_time_limit(120s)
   tab = opening_night()
-  for key in ["a", "b", "c"] { tab.press(key) }
-
+  type_in(tab, "abc")
   for (width, height) in [(1280, 90), (640, 116), (1, 1), (1280, 800)] {
     tab.resize(width, height)
     wait(1s)

@@ -1,6 +1,6 @@
 import test_tabs { css, wait }
 import ./audience { layout_of, lights_at }
-import ./player { cast, give_up, opening_night, shadows }
+import ./player { cast, give_up, opening_night, shadows, type_in }
 
 with test_tabs
 
@@ -31,13 +31,11 @@ test "going back and forth between two shows gives each its own row and stands" 
   give_up(tab)
   tab.click("All shows")
   tab.click(css("li a", showing: "The Tempest"))
-  for letter in "abcdefghi".chars { tab.press("{letter}") }
-
+  type_in(tab, "abcdefghi")
   expect shadows(tab)[0] == "ABCDEFGH"
   for _ in 0..2 { tab.back() }
 
-  for letter in ["x", "y"] { tab.press(letter) }
-
+  type_in(tab, "xy")
   expect shadows(tab) == ["CRANEX", "RAKEX", "DATEX"]
   for _ in 0..2 { tab.forward() }
 
