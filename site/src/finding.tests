@@ -1,4 +1,3 @@
-import json
 import test_tabs { css }
 import ./player {
   build, cast, finds_in_lobby, found, hint_until_asked, news, open_lobby, open_show, opening_night,
@@ -8,6 +7,7 @@ import ./rules/drafts { Draft }
 import ./rules/notation { row_of }
 import ./rules/program { season }
 import ./rules/shows { Show }
+import ./saves { SavedShow, season_before_repertoires, store_save, store_shows, stored_save }
 
 with test_tabs
 
@@ -80,25 +80,16 @@ test "two tabs fill one repertoire, and a full house outlasts a reveal" {
 test "a tab that was frozen keeps the finds that it hadn't heard of" {
   set_time_limit(120s)
   tab = opening_night()
-  unheard = `{"shows":{"bird-tool-fruit-1":{"draft":7,"stars":3,"finds":["Cr Gb Rrgb Argb Nr Kg Pb Ergb"]}}}`
-  tab.store(:local, "progress", unheard, is_heard: false)
+  finds: List<Text> = ["Cr Gb Rrgb Argb Nr Kg Pb Ergb"]
+  store_shows(tab, [SavedShow { code: "bird-tool-fruit-1", stars: 3, finds }], is_heard: false)
   cast(tab, ["WREN", "WRENCH", "LEMON"])
   expect news(tab) == "A new trio: 2 of 135."
-}
-
-// This is how the page saved two shows before it had repertoires.
-fn earlier_save(opening_stands: Size) -> Text {
-  json.fill(
-    `{"shows":{"bird-tool-fruit-1":{"draft":?,"stars":3,"is_revealed":false},"spice-city-boat-0":{"draft":?,"stars":3,"is_revealed":true}}}`,
-    Draft { row: row_of(opening_stands, "Lb Wrg Rrg Ergb Mb Ob Nrgb Cg Hg") },
-    Draft.revealed(Show(season[11].bill)),
-  )
 }
 
 test "a row from an earlier version is found once its show is opened, if it still earns stars" {
   set_time_limit(120s)
   tab = open_lobby()
-  tab.store(:local, "progress", earlier_save(9))
+  store_save(tab, season_before_repertoires(9))
   for label in [css("li a", showing: "Opening Night"), "Clear the stage"] { tab.click(label) }
 
   tab.reload()
@@ -111,7 +102,7 @@ test "a row from an earlier version is found once its show is opened, if it stil
 test "a row that an earlier version saves while the show is open is found too" {
   set_time_limit(120s)
   tab = opening_night()
-  tab.store(:local, "progress", earlier_save(9), is_heard: each(true, false))
+  store_save(tab, season_before_repertoires(9), is_heard: each(true, false))
   for _ in 0..2 { tab.click("Clear the stage") }
 
   expect found(tab) == "1 of 135" and news(tab) == ""
@@ -119,7 +110,7 @@ test "a row that an earlier version saves while the show is open is found too" {
 
 test "a saved draft that's set aside finds nothing, and opening its show writes nothing" {
   tab = opening_night()
-  tab.store(:local, "progress", earlier_save(10))
+  store_save(tab, season_before_repertoires(10))
   tab.reload()
-  expect found(tab) == "0 of 135" and tab.stored(:local, "progress") == earlier_save(10)
+  expect found(tab) == "0 of 135" and stored_save(tab) == season_before_repertoires(10)
 }

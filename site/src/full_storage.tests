@@ -1,5 +1,4 @@
 // What a tab saves after its storage has been full.
-import json
 import random
 import test_tabs { BrowserTab }
 import ./player {
@@ -11,6 +10,7 @@ import ./rules/program { code_of, season }
 import ./rules/records { read_progress }
 import ./rules/shows { Show }
 import ./rules/spelling { spell }
+import ./saves { SavedShow, store_save, store_shows, stored_save }
 
 with test_tabs
 
@@ -83,14 +83,10 @@ fn take_seat(place: Int) -> Seat {
   Seat { tab, place }
 }
 
-fn save_rows_with_tails(tab: BrowserTab, shows: [Show]) {
-  entries = shows.map(show => {
-    var draft = Draft.revealed(show)
-    draft.type_letter('X')
-    "{json.quote(code_of(show.bill))}:" + json.fill(`{"draft":?,"stars":0}`, draft)
-  })
-
-  tab.store(:local, "progress", `{"shows":{` + entries.join(",") + "}}")
+fn with_a_tail(show: Show) -> SavedShow {
+  var draft = Draft.revealed(show)
+  draft.type_letter('X')
+  SavedShow { code: code_of(show.bill), draft }
 }
 
 fn Seat.move(edit self, letter: Str, wants_reveal: Bool) {
@@ -121,7 +117,7 @@ test "whenever there's room, a move saves all that its tab has earned, and every
   var rng = random.new(each(0..6))
   shows = [0, 1].map(place => Show(season[place].bill))
   var seats = [0, 0, 1].map(place => take_seat(place))
-  save_rows_with_tails(seats[0].tab, shows)
+  store_shows(seats[0].tab, shows.map(with_a_tail))
   var saved = [Record {}, Record {}]
   for step in 0..14 {
     is_full = step < 2 or rng.below(2) == 0
@@ -143,7 +139,7 @@ test "whenever there's room, a move saves all that its tab has earned, and every
       expect found(seat.tab).starts_with(if seat.known.has_earned { "1 of" } else { "0 of" })
     }
 
-    stored = read_progress(seats[0].tab.stored(:local, "progress") else "") else panic("it's saved")
+    stored = read_progress(stored_save(seats[0].tab) else "") else panic("it's saved")
     for place, record in saved {
       bill = shows[place].bill
       expect stored.draft(bill).map(it => spell(it.row.shadow(:red)))
@@ -162,7 +158,7 @@ test "a press that only catches up with another tab's row still saves the stars"
   tab.set_storage_full(true)
   cast(tab, ["CRANE", "RAKE", "GRAPE"])
   tab.set_storage_full(false)
-  tab.store(:local, "progress", other.stored(:local, "progress"), is_heard: false)
+  store_save(tab, stored_save(other), is_heard: false)
   tab.press("backspace")
   expect shadows(tab)[0] == "X"
   tab.reload()

@@ -1,5 +1,7 @@
 import test_tabs { BrowserTab, css, wait }
 import ./player { double_tap, hold_enter, open_show, opening_night, rating, shadows, type_in }
+import ./rules/drafts { Draft }
+import ./saves { SavedShow, store_shows, stored_save }
 
 with test_tabs
 
@@ -38,7 +40,7 @@ fn out_of_hints() -> BrowserTab {
 test "no key changes the row while the question is open, and declining changes nothing" {
   set_time_limit(120s)
   tab = out_of_hints()
-  before = (tab.screen(), tab.stored(:local, "progress"))
+  before = (tab.screen(), stored_save(tab))
   for answer in ["escape", "enter"] {
     tab.click("Hint")
     expect tab.texts(css("dialog button")) == ["Keep trying", "Reveal"]
@@ -50,7 +52,7 @@ test "no key changes the row while the question is open, and declining changes n
     }
 
     tab.press(answer)
-    expect (tab.screen(), tab.stored(:local, "progress")) == before and tab.is_focused("Hint")
+    expect (tab.screen(), stored_save(tab)) == before and tab.is_focused("Hint")
   }
 }
 
@@ -102,8 +104,7 @@ test "leaving the show takes its question away, and reveals nothing" {
 test "a tab that missed a save catches up in place of asking" {
   set_time_limit(120s)
   tab = out_of_hints()
-  cleared = `{"shows":{"bird-tool-fruit-1":{"draft":{"row":{"stands":9,"glasses":[]}},"stars":0}}}`
-  tab.store(:local, "progress", cleared, is_heard: false)
+  store_shows(tab, [SavedShow { code: "bird-tool-fruit-1", draft: Draft(9) }], is_heard: false)
   tab.click("Hint")
   expect tab.count(css("dialog")) == 0 and shadows(tab)[0] == "nothing"
 }

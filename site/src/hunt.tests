@@ -1,7 +1,6 @@
 import test_tabs { BrowserTab, css }
-import ./player {
-  answer, cast, found, hint_until_asked, news, open_show, opening_night, picks, save_finds,
-}
+import ./player { answer, cast, found, hint_until_asked, news, open_show, opening_night, picks }
+import ./saves { store_finds }
 
 with test_tabs
 
@@ -48,9 +47,9 @@ test "the counts move no button, at any width" {
   tab = opening_night()
   for width in [320, 740, 1280] {
     tab.resize(width, 800)
-    save_finds(tab, "bird-tool-fruit-1", [])
+    store_finds(tab, "bird-tool-fruit-1", [])
     before = tab.bounding_boxes(css(".answer"))
-    save_finds(tab, "bird-tool-fruit-1", ["Cr Gb Rrgb Argb Nr Kg Pb Ergb"])
+    store_finds(tab, "bird-tool-fruit-1", ["Cr Gb Rrgb Argb Nr Kg Pb Ergb"])
     expect tab.count(css(".answer small")) == 36
     expect tab.bounding_boxes(css(".answer")) == before
   }

@@ -1,9 +1,8 @@
-import json
 import test_tabs { css, wait }
 import ./player { build, news, open_lobby, open_show, other_shows }
 import ./rules/drafts { Draft }
-import ./rules/notation { row_of }
 import ./rules/program { place_in_season }
+import ./saves { SavedShow, other_shows_before_repertoires, store_save, store_shows }
 
 with test_tabs
 
@@ -77,10 +76,9 @@ test "other shows are listed by their latest move, and opening one isn't a move"
 
 test "a lobby in another tab follows a move that only changes the order" {
   tab = open_lobby()
-  (dog, fish) =
-    (`"dog-gem-city-1":{"draft":7,"stars":1}`, `"fish-metal-dance-1":{"draft":7,"stars":1}`)
-  for (entries, latest) in [([dog, fish], "fish"), ([fish, dog], "dog")] {
-    tab.store(:local, "progress", `{"shows":{` + entries.join(",") + "}}")
+  (dog, fish) = ("dog-gem-city-1", "fish-metal-dance-1")
+  for (codes, latest) in [([dog, fish], "fish"), ([fish, dog], "dog")] {
+    store_shows(tab, codes.map(code => SavedShow { code, stars: 1 }))
     expect other_shows(tab)[0].starts_with(latest)
   }
 }
@@ -88,12 +86,7 @@ test "a lobby in another tab follows a move that only changes the order" {
 test "counting an earlier version's row doesn't move its show, and like shows differ" {
   set_time_limit(120s)
   tab = open_show("flower-tree-bird-2")
-  saved = json.fill(
-    `{"shows":{"flower-tree-bird-0":{"draft":?,"stars":3},"flower-tree-bird-1":{"draft":?,"stars":0}}}`,
-    Draft { row: row_of(7, "Arg Srg Pg Trb Ergb Rrb Ngb") },
-    Draft(8),
-  )
-  tab.store(:local, "progress", saved)
+  store_save(tab, other_shows_before_repertoires())
   for code in ["tree-flower-bird-0", "flower-tree-bird-2"] {
     tab.visit("/?show={code}")
     tab.press("a")
@@ -112,13 +105,9 @@ test "of 5,000 other shows, ten are shown, and the pages lead to the rest" {
   set_time_limit(120s)
   bills = List.filled_by(12_000, surprise).filter(bill => place_in_season(bill) is none)
   codes = Set.of(bills.map(code_of)).keys()[..5000]
-  entry = json.fill(`{"draft":?,"stars":1,"finds":["Ar Brg"]}`, Draft(9))
   tab = open_lobby()
-  tab.store(
-    :local,
-    "progress",
-    `{"shows":{` + codes.map(code => "\"{code}\":{entry}").join(",") + "}}",
-  )
+  shows = codes.map(code => SavedShow { code, draft: Draft(9), stars: 1, finds: ["Ar Brg"] })
+  store_shows(tab, shows)
   tab.resize(320, 640)
   for (label, latest) in [("Page 1", 4999), ("Next page", 4989), ("Page 500", 9)] {
     tab.click(label)
@@ -126,6 +115,6 @@ test "of 5,000 other shows, ten are shown, and the pages lead to the rest" {
     expect tab.attribute(css(".others li:first-child a"), "href") == "?show={codes[latest]}"
   }
 
-  tab.store(:local, "progress", `{"shows":{"dog-gem-city-1":{"draft":7,"stars":1}}}`)
+  store_shows(tab, [SavedShow { code: "dog-gem-city-1", stars: 1 }])
   expect other_shows(tab) == ["dog gem city, 1 spare stand, 1"]
 }

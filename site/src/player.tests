@@ -1,7 +1,5 @@
 // Helpers that play a show through its controls.
-import json
 import test_tabs { BrowserTab, css, open_tab, wait }
-import ./rules/drafts { Draft }
 import ./rules/light { Lamp }
 
 // Tabs share their storage unless they name different browsers. Few frames make a test quicker.
@@ -128,12 +126,6 @@ pub fn read_list(tab: BrowserTab) -> List<Text> {
 
   tab.click("Close")
   lines
-}
-
-// Saves rows such as "Cr Gb Rrgb" as a show's finds, in place of all that's saved.
-pub fn save_finds(tab: BrowserTab, code: Str, rows: List<Text>) {
-  entry = json.fill(`{"draft":?,"stars":3,"finds":?}`, Draft(0), rows)
-  tab.store(:local, "progress", `{"shows":{` + "{json.quote(code)}:{entry}}}")
 }
 
 pub fn hint_until_asked(tab: BrowserTab) {

@@ -1,5 +1,6 @@
 import test_tabs { css }
 import ./player { cast, give_up, open_lobby, open_show, opening_night, rating, shadows, type_in }
+import ./saves { stars_before_lasting_reveals, store_save, stored_save }
 
 with test_tabs
 
@@ -27,16 +28,9 @@ test "the best stars are kept, whatever another tab does to the same show" {
   expect tab.texts(css("h1")) == ["The Gold Rush"]
 }
 
-// This is written out, as browsers have it from earlier versions of the page.
-const three_stars_and_one = """
-  \{"shows":\{
-    "bird-tool-fruit-1":\{"draft":\{"row":\{"stands":9,"glasses":[]}},"stars":3},
-    "gem-metal-weather-2":\{"draft":\{"row":\{"stands":9,"glasses":[]}},"stars":1}}}
-  """
-
 test "a longer row doesn't lower stars that this tab hasn't yet heard of" {
   tab = opening_night()
-  tab.store(:local, "progress", three_stars_and_one, is_heard: false)
+  store_save(tab, stars_before_lasting_reveals, is_heard: false)
   cast(tab, ["WREN", "WRENCH", "LEMON"])
   expect rating(tab) == "2 of 3 stars"
   tab.visit("/")
@@ -47,11 +41,11 @@ test "a refused move leaves what's saved as it was, even if another tab saved it
   (tab, other) = (opening_night(), opening_night())
   tab.click("WREN")
   other.click("RAKE")
-  before = tab.stored(:local, "progress")
+  before = stored_save(tab)
   tab.click("W on stand 1 blocks red")
-  expect tab.stored(:local, "progress") == before
+  expect stored_save(tab) == before
   tab.click("W on stand 1 blocks blue")
-  expect tab.stored(:local, "progress") != before
+  expect stored_save(tab) != before
 }
 
 test "a revealed row earns nothing, even after a reload and a change back and forth" {
@@ -69,8 +63,8 @@ test "a saved row with the wrong number of stands is set aside" {
   stands = each(2, 20)
   tab = opening_night()
   tab.click("WREN")
-  text = tab.stored(:local, "progress") else ""
-  tab.store(:local, "progress", text.replace(`"stands":9`, `"stands":` + "{stands}"))
+  text = stored_save(tab) else ""
+  store_save(tab, text.replace(`"stands":9`, `"stands":` + "{stands}"))
   tab.reload()
   expect shadows(tab)[0] == "nothing"
 }
@@ -96,9 +90,9 @@ test "a tab that missed a save catches up in place of its next step, and can und
   control = each("Remove N on stand 4", "CROW", "Undo")
   tab = opening_night()
   tab.click("WREN")
-  tab.store(:local, "progress", three_stars_and_one, is_heard: false)
+  store_save(tab, stars_before_lasting_reveals, is_heard: false)
   tab.click(control)
-  expect tab.stored(:local, "progress") == three_stars_and_one
+  expect stored_save(tab) == stars_before_lasting_reveals
   expect shadows(tab)[0] == "nothing"
   tab.click("Undo")
   expect shadows(tab)[0] == "WREN"
@@ -127,9 +121,9 @@ test "a row that couldn't be saved isn't replaced by the last one that was" {
 
 test "one damaged row doesn't cost the season its stars" {
   tab = open_lobby()
-  damaged = three_stars_and_one.replace(`[]}},"stars":1`, `[7]}},"stars":1`)
-  expect damaged != three_stars_and_one
-  tab.store(:local, "progress", damaged)
+  damaged = stars_before_lasting_reveals.replace(`[]}},"stars":1`, `[7]}},"stars":1`)
+  expect damaged != stars_before_lasting_reveals
+  store_save(tab, damaged)
   tab.reload()
   expect not tab.is_visible(loss_notice)
   tab.click("Tonight’s show")
@@ -145,7 +139,7 @@ test "the lobby says when what's saved can't be read, until a new move is saved"
   set_time_limit(120s)
   tab = open_lobby()
   expect not tab.is_visible(loss_notice)
-  tab.store(:local, "progress", "oops")
+  store_save(tab, "oops")
   tab.reload()
   expect tab.is_visible(loss_notice)
 
@@ -170,7 +164,7 @@ test "the player is told once of a total loss, whatever it is and however it's f
     ("[7]", Discovery.at_a_move),
   )
   tab = opening_night()
-  tab.store(:local, "progress", junk, is_heard: discovery == :on_hearing)
+  store_save(tab, junk, is_heard: discovery == :on_hearing)
   if discovery == :on_loading { tab.reload() }
   expect tab.is_visible(loss_notice) == (discovery != :at_a_move)
   tab.press("a")

@@ -1,12 +1,11 @@
 import test_tabs { BrowserTab, css, wait }
 import ./audience { read_band, read_wall, sees_confetti }
-import ./player {
-  cast, give_up, news, open_show, opening_night, prompt, rating, save_finds, shadows, type_in,
-}
+import ./player { cast, give_up, news, open_show, opening_night, prompt, rating, shadows, type_in }
 import ./rules/finds { Find }
 import ./rules/merging { merge }
 import ./rules/program { season }
 import ./rules/shows { Show }
+import ./saves { store_finds }
 
 with test_tabs
 
@@ -121,7 +120,7 @@ test "at any width, the longest news of the repertoire fits beside its verdict" 
   rows = show.fitting_trios.map(words => Find(merge(words)).text())
   tab = opening_night()
   others = rows.filter(row => row != Find(show.house_row).text())
-  save_finds(tab, "bird-tool-fruit-1", others + ["Cr Db Rrg Argb Kg Nr Tb Erg Eb"])
+  store_finds(tab, "bird-tool-fruit-1", others + ["Cr Db Rrg Argb Kg Nr Tb Erg Eb"])
   cast(tab, ["CRANE", "RAKE", "DATE"])
   expect news(tab) == "Shorter than before: 135 of 135. Full house!"
   expect overflowing_widths(tab) == []

@@ -1,5 +1,4 @@
 // Removing a show from "Other shows".
-import json
 import test_tabs { BrowserTab, css, role, wait }
 import ./player {
   answer, build, double_tap, found, give_up, hold_enter, open_lobby, open_show, other_shows, picks,
@@ -8,6 +7,7 @@ import ./player {
 import ./rules/drafts { Draft }
 import ./rules/notation { row_of }
 import ./rules/program { code_of, surprise }
+import ./saves { SavedShow, other_shows_before_repertoires, store_save, store_shows, stored_save }
 
 with test_tabs
 
@@ -115,7 +115,7 @@ test "a tab that missed the removal catches up at its next press, which doesn't 
   elsewhere.click(remove_dog)
   frozen = open_show("dog-gem-city-1", browser: "frozen")
   frozen.press("a")
-  frozen.store(:local, "progress", elsewhere.stored(:local, "progress"), is_heard: false)
+  store_save(frozen, stored_save(elsewhere), is_heard: false)
   frozen.press("b")
   expect shadows(frozen) == clear_stage
   frozen.click("All shows")
@@ -125,9 +125,9 @@ test "a tab that missed the removal catches up at its next press, which doesn't 
 test "a lobby that missed a save removes its show, and keeps the other's move" {
   set_time_limit(120s)
   tab = lobby_after_typing_in(["dog-gem-city-1", "fish-metal-dance-1"])
-  newer = tab.stored(:local, "progress")
-  tab.store(:local, "progress", `{"shows":{"dog-gem-city-1":{"draft":7,"stars":1}}}`)
-  tab.store(:local, "progress", newer, is_heard: false)
+  newer = stored_save(tab)
+  store_shows(tab, [SavedShow { code: "dog-gem-city-1", stars: 1 }])
+  store_save(tab, newer, is_heard: false)
   tab.click(remove_dog)
   expect other_shows(tab) == [fish]
 }
@@ -160,14 +160,9 @@ test "removing a show doesn't undo its reveal" {
 test "an earlier version's show can be removed, and its row still counts as a find" {
   set_time_limit(120s)
   tab = open_lobby()
-  saved = json.fill(
-    `{"shows":{"flower-tree-bird-0":{"draft":?,"stars":3},"dog-gem-city-1":{"draft":?,"stars":0}}}`,
-    Draft { row: row_of(7, "Arg Srg Pg Trb Ergb Rrb Ngb") },
-    Draft(9),
-  )
-  tab.store(:local, "progress", saved)
+  store_save(tab, other_shows_before_repertoires())
   tab.click(remove_flower)
-  expect other_shows(tab) == [dog]
+  expect other_shows(tab) == ["flower tree bird, 1 spare stand, 0"]
   tab.visit("/?show=flower-tree-bird-0")
   expect shadows(tab) == clear_stage and found(tab) == "1 of 1"
 }
@@ -188,11 +183,9 @@ test "only other shows have a button, and on a phone it's clear of its line's wo
 
 fn surprises(count: Size) -> List<Text> { List.filled_by(count, seed => code_of(surprise(seed))) }
 
-// Saves shows in place of all that's saved, so that the lobby lists them in this order.
-fn save_shows(tab: BrowserTab, codes: [Text]) {
-  entry = json.fill(`{"draft":?,"stars":0}`, Draft(9))
-  entries = codes.reversed().map(code => "{json.quote(code)}:{entry}")
-  tab.store(:local, "progress", `{"shows":{` + entries.join(",") + "}}")
+// The lobby then lists just these shows, in this order.
+fn store_listed(tab: BrowserTab, codes: [Text]) {
+  store_shows(tab, codes.reversed().map(code => SavedShow { code, draft: Draft(9) }))
 }
 
 fn listed_codes(tab: BrowserTab) -> List<Text> {
@@ -223,7 +216,7 @@ test "the list closes up, and an emptied page gives way to the one before, for g
 test "by keyboard, the page stays, and the focus goes to the next button or else the last" {
   set_time_limit(120s)
   (tab, codes) = (open_lobby(), surprises(21))
-  save_shows(tab, codes)
+  store_listed(tab, codes)
   tab.click("Page 2")
   tab.focus(css(".others li:last-child a"))
   for key in ["tab", "enter"] { tab.press(key) }
@@ -247,7 +240,7 @@ test "a double click or a held Enter removes only one" {
 
 test "a held Enter on the last show doesn't go on to open a surprise" {
   tab = open_lobby()
-  save_shows(tab, surprises(1))
+  store_listed(tab, surprises(1))
   hold_enter(tab, button_on_line(1), gap: 250ms)
   expect listed_codes(tab) == [] and tab.is_focused("Surprise me")
 }
@@ -260,7 +253,7 @@ test "a double click or tap removes one and keeps the focus, whatever comes unde
   (tab, codes) = (open_lobby(), surprises(11))
   tab.resize(width, height)
   for (count, line) in [(4, 1), (10, 10), (11, 10), (1, 1)] {
-    save_shows(tab, codes[..count])
+    store_listed(tab, codes[..count])
     wait(1s)
     if is_touch {
       double_tap(tab, button_on_line(line))

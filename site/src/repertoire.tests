@@ -1,11 +1,12 @@
 import test_tabs { BrowserTab, css, wait }
 import ./player {
   cast, finds_in_lobby, found, hold_enter, open_list, open_show, opening_night, picks, read_list,
-  save_finds, shadows, stars_in_lobby,
+  shadows, stars_in_lobby,
 }
 import ./rules/merging { merge }
 import ./rules/program { parse_code }
 import ./rules/shows { Show }
+import ./saves { store_finds, stored_save }
 
 with test_tabs
 
@@ -52,7 +53,7 @@ test "finds outlast clearing and a reload, and choosing one is a step to undo" {
 
 fn with_two_finds() -> BrowserTab {
   tab = opening_night()
-  save_finds(tab, "bird-tool-fruit-1", [lemon, grape])
+  store_finds(tab, "bird-tool-fruit-1", [lemon, grape])
   tab
 }
 
@@ -77,7 +78,7 @@ test "no key changes the row while the list is open" {
   tab.press("a")
   is_held = each(false, true)
   if is_held { tab.press_in("Move A", "space") }
-  before = tab.stored(:local, "progress")
+  before = stored_save(tab)
   open_list(tab)
   for _ in 0..4 {
     for key in ["backspace", "ctrl+z", "z", "?", "right", "tab"] { tab.press(key) }
@@ -85,7 +86,7 @@ test "no key changes the row while the list is open" {
 
   expect tab.count(css("dialog")) == 1
   tab.press("escape")
-  expect tab.stored(:local, "progress") == before
+  expect stored_save(tab) == before
 
   // A glass that was held is put back as the list opens, and keeps the focus.
   expect tab.is_focused(if is_held { "Move A" } else { css(".count") })
@@ -124,7 +125,7 @@ test "the fullest list works by keyboard, and on a phone" {
   show = Show(parse_code(code) else panic("it's a code"))
   tab = open_show(code)
   tab.set_reduced_motion(true)
-  save_finds(tab, code, show.fitting_trios.map(words => Find(merge(words)).text()))
+  store_finds(tab, code, show.fitting_trios.map(words => Find(merge(words)).text()))
   expect found(tab) == "985 of 985"
   tab.press_in(css(".count"), "enter")
   expect tab.is_focused(css("li:first-child .find"))
@@ -149,7 +150,7 @@ test "the fullest list works by keyboard, and on a phone" {
 test "a damaged find, or one that the show wouldn't accept, costs only itself" {
   tab = opening_night()
   too_long = "Cr Db Rrg Argb Kg Nr Tb Er Eg Eb"
-  save_finds(tab, "bird-tool-fruit-1", ["C? junk", lemon, too_long, "Cr Ar Tr", grape, lemon])
+  store_finds(tab, "bird-tool-fruit-1", ["C? junk", lemon, too_long, "Cr Ar Tr", grape, lemon])
   tab.press("a")
   tab.reload()
   expect found(tab) == "2 of 135"

@@ -1,4 +1,3 @@
-import json
 import test_tabs { css }
 import ./player {
   build, cast, give_up, news, open_show, opening_night, prompt, rating, stars_in_lobby,
@@ -6,6 +5,9 @@ import ./player {
 import ./rules/drafts { Draft }
 import ./rules/program { season }
 import ./rules/shows { Show }
+import ./saves {
+  SavedShow, store_save, store_shows, stored_save, theaters_row_before_lasting_reveals,
+}
 
 with test_tabs
 
@@ -39,22 +41,10 @@ test "a trio that one tab has revealed earns nothing in another" {
   expect rating(other) == "0 of 3 stars" and stars_in_lobby(other) == "0 of 36 stars"
 }
 
-// Opening Night with the theater's row on its stage, as an earlier version of the page saved it.
-fn earlier_save(has_peeked: Bool, stars: Int) -> Text {
-  draft = Draft.revealed(Show(season[0].bill))
-  json.fill(
-    `{"shows":{"bird-tool-fruit-1":{"draft":{"row":?,"picks":?,"has_peeked":?},"stars":?}}}`,
-    draft.row,
-    draft.picks,
-    has_peeked,
-    stars,
-  )
-}
-
 test "a reveal that an earlier version saved outlasts a move in another show, and clearing" {
   set_time_limit(120s)
   tab = open_show("gem-metal-weather-2")
-  tab.store(:local, "progress", earlier_save(has_peeked: true, stars: 0))
+  store_save(tab, theaters_row_before_lasting_reveals(has_peeked: true, stars: 0))
   tab.press("a")
   for label in ["All shows", "Raise the curtain", "Clear the stage"] { tab.click(label) }
 
@@ -64,7 +54,7 @@ test "a reveal that an earlier version saved outlasts a move in another show, an
 
 test "a reveal is saved even if the theater's row was already on the stage" {
   tab = opening_night()
-  tab.store(:local, "progress", earlier_save(has_peeked: false, stars: 3))
+  store_save(tab, theaters_row_before_lasting_reveals(has_peeked: false, stars: 3))
   expect rating(tab) == "3 of 3 stars"
   for label in ["Hint", "Reveal"] { tab.click(label) }
 
@@ -75,8 +65,7 @@ test "a reveal is saved even if the theater's row was already on the stage" {
 test "a reveal counts in a tab that was frozen when it was saved" {
   set_time_limit(120s)
   tab = opening_night()
-  revealed = `{"shows":{"bird-tool-fruit-1":{"draft":7,"stars":0,"is_revealed":true}}}`
-  tab.store(:local, "progress", revealed, is_heard: false)
+  store_shows(tab, [SavedShow { code: "bird-tool-fruit-1", is_revealed: true }], is_heard: false)
   cast(tab, ["CRANE", "RAKE", "DATE"])
   expect rating(tab) == "0 of 3 stars" and stars_in_lobby(tab) == "0 of 36 stars"
 }
@@ -103,7 +92,7 @@ test "where no other trio fits, the verdict suggests none, and earlier stars are
   expect tab.has_text(css("dialog"), "No other trio fits.")
   tab.click("Reveal")
   expect prompt(tab) == "That’s the theater’s answer. It’s been revealed, so it earns no stars."
-  expect (tab.stored(:local, "progress") else "").contains(`"stars":3,"is_revealed":true`)
+  expect (stored_save(tab) else "").contains(`"stars":3,"is_revealed":true`)
 }
 
 test "another trio earns what the question said that it could" {
