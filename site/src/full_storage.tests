@@ -1,9 +1,9 @@
-// What a tab saves after its storage has been full.
+// Playing while storage is full, and what a tab saves once there's room.
 import random
-import test_tabs { BrowserTab }
+import test_tabs { BrowserTab, css }
 import ./player {
-  cast, finds_in_lobby, found, open_lobby, open_show, opening_night, other_shows, shadows,
-  stars_in_lobby, type_in,
+  cast, finds_in_lobby, found, give_up, open_lobby, open_show, opening_night, other_shows, rating,
+  shadows, stars_in_lobby, type_in,
 }
 import ./rules/drafts { Draft }
 import ./rules/program { code_of, season }
@@ -13,6 +13,38 @@ import ./rules/spelling { spell }
 import ./saves { SavedShow, store_save, store_shows, stored_save }
 
 with test_tabs
+
+test "the game goes on when nothing can be saved" {
+  tab = opening_night()
+  tab.set_storage_full(true)
+  cast(tab, ["CRANE", "RAKE"])
+  expect shadows(tab) == ["CRANE", "RAKE", "nothing"]
+}
+
+test "a row that couldn't be saved isn't replaced by the last one that was" {
+  tab = opening_night()
+  tab.press("a")
+  tab.set_storage_full(true)
+  type_in(tab, "bc")
+  expect tab.has_text(css("body"), "couldn't be saved")
+  tab.set_storage_full(false)
+  tab.press("d")
+  tab.reload()
+  expect shadows(tab)[0] == "ABCD"
+}
+
+test "a reveal that couldn't be saved outlasts the lobby, and is saved once there's room" {
+  set_time_limit(120s)
+  tab = opening_night()
+  tab.set_storage_full(true)
+  give_up(tab)
+  for label in ["All shows", "Raise the curtain", "Clear the stage"] { tab.click(label) }
+
+  tab.set_storage_full(false)
+  tab.click("Undo")
+  tab.reload()
+  expect rating(tab) == "0 of 3 stars" and stars_in_lobby(tab) == "0 of 36 stars"
+}
 
 test "once there's room the next move is saved, though another tab has saved first" {
   set_time_limit(120s)

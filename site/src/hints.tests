@@ -1,3 +1,4 @@
+// Hint, and the question that it asks before a reveal.
 import test_tabs { BrowserTab, css, wait }
 import ./player { double_tap, hold_enter, open_show, opening_night, rating, shadows, type_in }
 import ./rules/drafts { Draft }

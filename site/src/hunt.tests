@@ -1,3 +1,4 @@
+// The counts on the cards, of the trios that are left to find.
 import test_tabs { BrowserTab, css }
 import ./player { answer, cast, found, hint_until_asked, news, open_show, opening_night, picks }
 import ./saves { store_finds }

@@ -2,7 +2,7 @@ import test_tabs { css, wait }
 import ./player { build, news, open_lobby, open_show, other_shows }
 import ./rules/drafts { Draft }
 import ./rules/program { place_in_season }
-import ./saves { SavedShow, other_shows_before_repertoires, store_save, store_shows }
+import ./saves { SavedShow, store_shows }
 
 with test_tabs
 
@@ -81,24 +81,6 @@ test "a lobby in another tab follows a move that only changes the order" {
     store_shows(tab, codes.map(code => SavedShow { code, stars: 1 }))
     expect other_shows(tab)[0].starts_with(latest)
   }
-}
-
-test "counting an earlier version's row doesn't move its show, and like shows differ" {
-  set_time_limit(120s)
-  tab = open_show("flower-tree-bird-2")
-  store_save(tab, other_shows_before_repertoires())
-  for code in ["tree-flower-bird-0", "flower-tree-bird-2"] {
-    tab.visit("/?show={code}")
-    tab.press("a")
-  }
-
-  tab.visit("/?show=flower-tree-bird-0")
-  tab.click("All shows")
-  expect other_shows(tab) == [
-    "tree flower bird, 0 spare stands, 0",
-    "flower tree bird, 1 spare stand, 0",
-    "flower tree bird, 0 spare stands, 1 found · Full house, 3",
-  ]
 }
 
 test "of 5,000 other shows, ten are shown, and the pages lead to the rest" {

@@ -6,7 +6,7 @@ import ./game
 import ./help { Help }
 import ./prompter { Prompter }
 import ./rack { PlayableStage }
-import ./repertoire { RepertoireButton, RepertoireList }
+import ./repertoire_list { RepertoireButton, RepertoireList }
 import ./rules/light { Lamp }
 import ./rules/program { request_of }
 import ./toolbar { Toolbar }

@@ -1,5 +1,6 @@
+// Saving across reloads and tabs, and saves that are damaged.
 import test_tabs { css }
-import ./player { cast, give_up, open_lobby, open_show, opening_night, rating, shadows, type_in }
+import ./player { cast, give_up, open_lobby, open_show, opening_night, rating, shadows }
 import ./saves { stars_before_lasting_reveals, store_save, stored_save }
 
 with test_tabs
@@ -69,13 +70,6 @@ test "a saved row with the wrong number of stands is set aside" {
   expect shadows(tab)[0] == "nothing"
 }
 
-test "the game goes on when nothing can be saved" {
-  tab = opening_night()
-  tab.set_storage_full(true)
-  cast(tab, ["CRANE", "RAKE"])
-  expect shadows(tab) == ["CRANE", "RAKE", "nothing"]
-}
-
 test "a move in a tab that was left open doesn't erase the row that another has built" {
   set_time_limit(120s)
   (tab, forgotten) = (opening_night(), opening_night())
@@ -105,18 +99,6 @@ test "a tab that's in the lobby or at another show is left as it is" {
   expect shadows(tab)[0] == "B" and shadows(other)[0] == "A"
   lobby.click("Raise the curtain")
   expect shadows(lobby)[0] == "B"
-}
-
-test "a row that couldn't be saved isn't replaced by the last one that was" {
-  tab = opening_night()
-  tab.press("a")
-  tab.set_storage_full(true)
-  type_in(tab, "bc")
-  expect tab.has_text(css("body"), "couldn't be saved")
-  tab.set_storage_full(false)
-  tab.press("d")
-  tab.reload()
-  expect shadows(tab)[0] == "ABCD"
 }
 
 test "one damaged row doesn't cost the season its stars" {

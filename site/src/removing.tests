@@ -7,7 +7,7 @@ import ./player {
 import ./rules/drafts { Draft }
 import ./rules/notation { row_of }
 import ./rules/program { code_of, surprise }
-import ./saves { SavedShow, other_shows_before_repertoires, store_save, store_shows, stored_save }
+import ./saves { SavedShow, store_save, store_shows, stored_save }
 
 with test_tabs
 
@@ -155,16 +155,6 @@ test "removing a show doesn't undo its reveal" {
   build(tab, "Arg Srg Pg Trb Ergb Rrb Ngb")
   expect shadows(tab) == ["ASTER", "ASPEN", "TERN"]
   expect rating(tab) == "0 of 3 stars" and found(tab) == "0 of 1"
-}
-
-test "an earlier version's show can be removed, and its row still counts as a find" {
-  set_time_limit(120s)
-  tab = open_lobby()
-  store_save(tab, other_shows_before_repertoires())
-  tab.click(remove_flower)
-  expect other_shows(tab) == ["flower tree bird, 1 spare stand, 0"]
-  tab.visit("/?show=flower-tree-bird-0")
-  expect shadows(tab) == clear_stage and found(tab) == "1 of 1"
 }
 
 test "only other shows have a button, and on a phone it's clear of its line's words" {

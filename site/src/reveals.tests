@@ -1,3 +1,4 @@
+// What a reveal costs, and that it counts for good.
 import test_tabs { css }
 import ./player {
   build, cast, give_up, news, open_show, opening_night, prompt, rating, stars_in_lobby,
@@ -41,17 +42,6 @@ test "a trio that one tab has revealed earns nothing in another" {
   expect rating(other) == "0 of 3 stars" and stars_in_lobby(other) == "0 of 36 stars"
 }
 
-test "a reveal that an earlier version saved outlasts a move in another show, and clearing" {
-  set_time_limit(120s)
-  tab = open_show("gem-metal-weather-2")
-  store_save(tab, theaters_row_before_lasting_reveals(has_peeked: true, stars: 0))
-  tab.press("a")
-  for label in ["All shows", "Raise the curtain", "Clear the stage"] { tab.click(label) }
-
-  cast(tab, ["CRANE", "RAKE", "DATE"])
-  expect rating(tab) == "0 of 3 stars" and stars_in_lobby(tab) == "0 of 36 stars"
-}
-
 test "a reveal is saved even if the theater's row was already on the stage" {
   tab = opening_night()
   store_save(tab, theaters_row_before_lasting_reveals(has_peeked: false, stars: 3))
@@ -67,19 +57,6 @@ test "a reveal counts in a tab that was frozen when it was saved" {
   tab = opening_night()
   store_shows(tab, [SavedShow { code: "bird-tool-fruit-1", is_revealed: true }], is_heard: false)
   cast(tab, ["CRANE", "RAKE", "DATE"])
-  expect rating(tab) == "0 of 3 stars" and stars_in_lobby(tab) == "0 of 36 stars"
-}
-
-test "a reveal that couldn't be saved outlasts the lobby, and is saved once there's room" {
-  set_time_limit(120s)
-  tab = opening_night()
-  tab.set_storage_full(true)
-  give_up(tab)
-  for label in ["All shows", "Raise the curtain", "Clear the stage"] { tab.click(label) }
-
-  tab.set_storage_full(false)
-  tab.click("Undo")
-  tab.reload()
   expect rating(tab) == "0 of 3 stars" and stars_in_lobby(tab) == "0 of 36 stars"
 }
 

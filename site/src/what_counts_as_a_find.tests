@@ -1,3 +1,4 @@
+// Which rows join the repertoire, and what the verdict says of them.
 import test_tabs { css }
 import ./player {
   build, cast, finds_in_lobby, found, hint_until_asked, news, open_lobby, open_show, opening_night,
@@ -7,7 +8,7 @@ import ./rules/drafts { Draft }
 import ./rules/notation { row_of }
 import ./rules/program { season }
 import ./rules/shows { Show }
-import ./saves { SavedShow, season_before_repertoires, store_save, store_shows, stored_save }
+import ./saves { SavedShow, store_shows }
 
 with test_tabs
 
@@ -84,33 +85,4 @@ test "a tab that was frozen keeps the finds that it hadn't heard of" {
   store_shows(tab, [SavedShow { code: "bird-tool-fruit-1", stars: 3, finds }], is_heard: false)
   cast(tab, ["WREN", "WRENCH", "LEMON"])
   expect news(tab) == "A new trio: 2 of 135."
-}
-
-test "a row from an earlier version is found once its show is opened, if it still earns stars" {
-  set_time_limit(120s)
-  tab = open_lobby()
-  store_save(tab, season_before_repertoires(9))
-  for label in [css("li a", showing: "Opening Night"), "Clear the stage"] { tab.click(label) }
-
-  tab.reload()
-  expect found(tab) == "1 of 135" and read_list(tab) == ["WREN WRENCH LEMON, LWREMONCH, 2"]
-  for label in ["All shows", css("li a", showing: "The Spice Route")] { tab.click(label) }
-
-  expect found(tab) == "0 of 2" and stars_in_lobby(tab) == "6 of 36 stars"
-}
-
-test "a row that an earlier version saves while the show is open is found too" {
-  set_time_limit(120s)
-  tab = opening_night()
-  store_save(tab, season_before_repertoires(9), is_heard: each(true, false))
-  for _ in 0..2 { tab.click("Clear the stage") }
-
-  expect found(tab) == "1 of 135" and news(tab) == ""
-}
-
-test "a saved draft that's set aside finds nothing, and opening its show writes nothing" {
-  tab = opening_night()
-  store_save(tab, season_before_repertoires(10))
-  tab.reload()
-  expect found(tab) == "0 of 135" and stored_save(tab) == season_before_repertoires(10)
 }

@@ -1,3 +1,4 @@
+// The repertoire's button, and the list that it opens.
 import test_tabs { BrowserTab, css, wait }
 import ./player {
   cast, finds_in_lobby, found, hold_enter, open_list, open_show, opening_night, picks, read_list,
