@@ -1,9 +1,10 @@
 #!/usr/bin/env node
-// However late the page hears of a tap, what counts is when it was made. Here each tap is held back
-// until well over half a second after the page has answered the one before.
+// Which quick taps count, on each kind of control. However late the page hears of a tap, what counts
+// is when it was made.
 import assert from "node:assert/strict"
 import { named, openingNight, runTests, sleep } from "./support/chromium.mjs"
 
+// Holds a tap back until well over half a second after the page has answered the one before.
 async function tapLate(tab, point, time) {
   await sleep(600)
   await tab.tap(point, time)
@@ -71,6 +72,20 @@ async function rowAfter(tab, selectors, gap) {
   return tab.shadow()
 }
 
+// Taps one spot three times, 200 ms apart, and the page hears each as it's made.
+async function tapThrice(tab, selector) {
+  const point = await tab.scrollTo(selector), time = Date.now()
+  for (const delay of [0, 200, 400]) {
+    await sleep(time + delay - Date.now())
+    await tab.tap(point, time + delay)
+  }
+  await tab.settle()
+}
+
+function texts(tab, selector) {
+  return tab.run(it => [...document.querySelectorAll(it)].map(found => found.textContent), selector)
+}
+
 await runTests({
   ...tests,
 
@@ -90,6 +105,21 @@ await runTests({
 
   async "quick taps on one control all count"(tab) {
     assert.equal(await rowAfter(tab, Array(3).fill("#undo"), 150), "A")
+  },
+
+  async "three quick taps on Hint pick three words, and ask nothing"(tab) {
+    await tab.holdPhone()
+    await tab.visit(openingNight)
+    await tapThrice(tab, ".hint")
+    assert.deepEqual(await texts(tab, ".answer[aria-pressed=true]"), ["CRANE", "RAKE", "DATE"])
+    assert.deepEqual(await texts(tab, "dialog"), [])
+  },
+
+  async "three quick taps on Next page turn three pages"(tab) {
+    await tab.holdPhone()
+    await tab.saveOtherShows(60)
+    await tapThrice(tab, named("Next page"))
+    assert.deepEqual(await texts(tab, "[aria-current=page]"), ["4"])
   },
 
   async "quick taps on controls that are side by side all count"(tab) {

@@ -1,5 +1,5 @@
 import test_tabs { css }
-import ./player { opening_night, shadows }
+import ./player { hold_key, opening_night, shadows }
 
 with test_tabs
 
@@ -13,6 +13,17 @@ test "a typed letter presses its tile or joins the end, and Backspace removes th
   expect shadows(tab) == ["WRENZ", "WHZ", "Z"]
   tab.press("backspace")
   expect shadows(tab) == ["WREN", "WH", "nothing"]
+}
+
+test "a held letter is typed once, and a move after Undo leaves nothing to redo" {
+  tab = opening_night()
+  hold_key(tab, "a")
+  expect shadows(tab)[0] == "A"
+  for key in ["b", "ctrl+z", "ctrl+z", "ctrl+shift+z"] { tab.press(key) }
+
+  expect shadows(tab)[0] == "A" and tab.is_enabled("Redo")
+  tab.press("c")
+  expect shadows(tab)[0] == "AC" and tab.is_disabled("Redo")
 }
 
 test "the row takes no keys while the help is open" {

@@ -100,6 +100,48 @@ test "stars and a find from while storage was full are saved, though their row h
   expect found(tab) == "1 of 135" and stars_in_lobby(tab) == "3 of 36 stars"
 }
 
+test "another tab's row wins over one that wasn't saved, and Undo brings that back" {
+  set_time_limit(120s)
+  (tab, other) = (opening_night(), opening_night())
+  tab.press("a")
+  tab.set_storage_full(true)
+  tab.press("b")
+  tab.set_storage_full(false)
+  other.press("x")
+  expect shadows(tab)[0] == "AX"
+  tab.click("Undo")
+  expect shadows(tab)[0] == "AB" and shadows(other)[0] == "AB"
+  tab.reload()
+  expect shadows(tab)[0] == "AB"
+}
+
+test "another tab's removal wins over a row that wasn't saved, and Undo lists the show again" {
+  set_time_limit(120s)
+  (tab, lobby) = (open_show("dog-gem-city-1"), open_lobby())
+  tab.press("a")
+  tab.set_storage_full(true)
+  tab.press("b")
+  tab.set_storage_full(false)
+  lobby.click("Remove dog, gem and city, 1 spare stand")
+  expect shadows(tab) == ["nothing", "nothing", "nothing"] and other_shows(lobby) == []
+  tab.click("Undo")
+  expect shadows(tab)[0] == "AB" and other_shows(lobby) == ["dog gem city, 1 spare stand, 0"]
+}
+
+test "a find that wasn't saved keeps its stars, though another tab has since revealed its trio" {
+  set_time_limit(120s)
+  (tab, other) = (opening_night(), opening_night())
+  tab.set_storage_full(true)
+  cast(tab, ["CRANE", "RAKE", "DATE"])
+  expect rating(tab) == "3 of 3 stars"
+  tab.set_storage_full(false)
+  give_up(other)
+  expect rating(tab) == "0 of 3 stars"
+  tab.click("Clear the stage")
+  other.reload()
+  expect found(other) == "1 of 135" and stars_in_lobby(other) == "3 of 36 stars"
+}
+
 // In this model, a row is the theater's own with a tail of one letter or none. It earns three stars
 // when the tail is taken off, unless it has been revealed.
 data Record { tail: Text = "X", has_earned: Bool = false, is_revealed: Bool = false }

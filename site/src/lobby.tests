@@ -1,7 +1,7 @@
 import test_tabs { css, wait }
 import ./player { build, news, open_lobby, open_show, other_shows }
 import ./rules/drafts { Draft }
-import ./rules/program { place_in_season }
+import ./rules/program { place_in_season, season }
 import ./saves { SavedShow, store_shows }
 
 with test_tabs
@@ -22,6 +22,23 @@ test "any show of the season can be opened, and left" {
     == ["The Tempest", "Cast a boat, a fish and some weather with 8 stands."]
   tab.click("All shows")
   expect tab.count(css("li")) == 12
+}
+
+test "Play on leads to the first show with no star, or else back to Opening Night" {
+  set_time_limit(120s)
+  tab = open_lobby()
+  for (played, total) in [(season[1..2], "1 of 36 stars"), (season[..], "12 of 36 stars")] {
+    store_shows(tab, played.map(it => SavedShow {
+      code: code_of(it.bill),
+      draft: Draft(0),
+      stars: 1,
+    }))
+
+    expect tab.is_visible(total)
+    tab.click("Play on")
+    expect tab.texts(css("h1")) == ["Opening Night"]
+    tab.click("All shows")
+  }
 }
 
 test "tonight's show is the same for everyone, and a surprise differs each time" {

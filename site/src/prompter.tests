@@ -27,6 +27,15 @@ test "a trio that isn't the theater's own wins, and can be shared" {
   expect tab.value("Lamps") == "100"
 }
 
+test "the season's last show ends with Encore, which opens a surprise" {
+  set_time_limit(120s)
+  tab = open_show("spice-city-boat-0")
+  cast(tab, ["ANISE", "CAIRO", "CANOE"])
+  expect tab.is_visible("Encore") and not tab.is_visible("Next show")
+  tab.click("Encore")
+  expect tab.address().ends_with("-1") and shadows(tab) == ["nothing", "nothing", "nothing"]
+}
+
 test "a longer row earns less, and is told what's possible" {
   tab = opening_night()
   cast(tab, ["WREN", "WRENCH", "LEMON"])

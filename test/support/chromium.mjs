@@ -1,5 +1,6 @@
 // Drives the built page in Chromium, for what a page test can't set: the speed of the processor,
-// forced colors and the browser's font. Run a script by `stet test --scripts`.
+// the time of a tap, forced colors, the browser's font and a refusal of the clipboard. Run a script
+// by `stet test --scripts`.
 import { spawn } from "node:child_process"
 import { mkdtempSync, readFileSync, rmSync } from "node:fs"
 import { createServer } from "node:http"
@@ -91,6 +92,12 @@ class Tab {
     await this.settle()
   }
 
+  // Denies the page a permission, such as "clipboard-write".
+  async refuse(name) {
+    const { browserContextId } = (await this.send("Target.getTargetInfo")).targetInfo
+    await this.send("Browser.setPermission", { permission: { name }, setting: "denied", browserContextId })
+  }
+
   async holdPhone() {
     await this.send("Emulation.setTouchEmulationEnabled", { enabled: true })
     await this.resize(390, 844, true)
@@ -145,10 +152,11 @@ class Tab {
     return this.run(() => document.querySelector("canvas").ariaLabel.match(/casts (\w+)/)[1])
   }
 
-  // Saves up to twelve shows in place of all that's saved, and goes to the lobby.
+  // Saves up to sixty shows in place of all that's saved, and goes to the lobby.
   async saveOtherShows(count) {
-    const codes = ["instrument", "fish", "bird", "tool"]
-      .flatMap(red => [0, 1, 2].map(spare => `${red}-vegetable-weather-${spare}`))
+    const codes = ["weather", "gem", "city", "boat", "dog"].flatMap(blue =>
+      ["instrument", "fish", "bird", "tool"].flatMap(red =>
+        [0, 1, 2].map(spare => `${red}-vegetable-${blue}-${spare}`)))
     const shows = Object.fromEntries(codes.slice(0, count).map(code => [code, { stars: 1 }]))
     await this.visit("")
     await this.run(shows => { localStorage.progress = JSON.stringify({ shows }) }, shows)
