@@ -31,7 +31,7 @@ dialog { background: var(--panel); color: var(--cream); }
 .lamp-blue { --lamp: #7ca0ff; }
 
 /* Both screens have the stage on the left, and a column beside it. */
-.house {
+.screen {
   display: grid;
   grid-template-columns: minmax(0, 1fr) 26rem;
   gap: 0.75rem 1.25rem;
@@ -42,7 +42,7 @@ dialog { background: var(--panel); color: var(--cream); }
 }
 
 @media (width < 60rem) {
-  .house { display: flex; flex-direction: column; gap: 0.5rem; height: auto; padding: 0.5rem; }
+  .screen { display: flex; flex-direction: column; gap: 0.5rem; height: auto; padding: 0.5rem; }
 }
 
 /* Large text makes a phone this narrow. */

@@ -1,6 +1,6 @@
 import test_tabs { css, wait }
 import ./audience { read_glass, read_wall }
-import ./player { cast, give_up, open_lobby, open_page, open_show, opening_night, tile }
+import ./player { cast, open_lobby, open_page, open_show, opening_night, reveal_row, tile }
 
 with test_tabs
 
@@ -49,7 +49,7 @@ test "the longest words fit their cards at any width" {
 test "with reduced motion, the lamps stay still at the end of a show" {
   tab = opening_night()
   tab.set_reduced_motion(true)
-  give_up(tab)
+  reveal_row(tab)
   wait(1s)
   expect tab.value("Lamps") == "100" and tab.is_visible("Next show")
 }

@@ -18,8 +18,8 @@ header { display: flex; align-items: center; justify-content: space-between; }
 h2 { margin: 0; color: var(--lamp); font: 700 1.5rem / 1.1 var(--font-heading); }
 h2::first-letter { text-transform: uppercase; }
 
-.verdict { display: flex; align-items: center; gap: 0.25rem; margin: 0; color: var(--faint); font-size: 0.8125rem; }
-.done .verdict { color: var(--lamp); font-weight: 700; letter-spacing: 0.08em; }
+.caption { display: flex; align-items: center; gap: 0.25rem; margin: 0; color: var(--faint); font-size: 0.8125rem; }
+.done .caption { color: var(--lamp); font-weight: 700; letter-spacing: 0.08em; }
 
 .answers { display: grid; grid-template-columns: repeat(4, 1fr); gap: 0.1875rem; }
 

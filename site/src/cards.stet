@@ -18,7 +18,7 @@ pub view Card(lamp: Lamp) {
   >
     <header>
       <h2>{@request}</h2>
-      <p class="verdict">
+      <p class="caption">
         if game.is_listed.at(lamp) {
           <Icon name={icons.check}/>
           {spell(game.draft.row.shadow(lamp))}

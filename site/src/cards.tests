@@ -9,7 +9,7 @@ test "a second word is shown what it can share, and its tiles merge it in" {
   tab = opening_night()
   tab.click("CRANE")
   expect shadows(tab) == ["CRANE", "nothing", "nothing"]
-  expect tab.texts(css(".verdict")) == ["CRANE", "green lamp", "blue lamp"]
+  expect tab.texts(css(".caption")) == ["CRANE", "green lamp", "blue lamp"]
   expect tab.texts(css("[aria-label=ORANGE] .shared")) == ["R", "A", "N", "E"]
   expect tab.count(css(".lamp-red .shared")) == 0
 

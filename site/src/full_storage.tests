@@ -2,8 +2,8 @@
 import random
 import test_tabs { BrowserTab, css }
 import ./player {
-  cast, finds_in_lobby, found, give_up, open_lobby, open_show, opening_night, other_shows, rating,
-  shadows, stars_in_lobby, type_in,
+  cast, finds_in_lobby, found, open_lobby, open_show, opening_night, other_shows, rating,
+  reveal_row, shadows, stars_in_lobby, type_in,
 }
 import ./rules/drafts { Draft }
 import ./rules/program { code_of, season }
@@ -37,7 +37,7 @@ test "a reveal that couldn't be saved outlasts the lobby, and is saved once ther
   set_time_limit(120s)
   tab = opening_night()
   tab.set_storage_full(true)
-  give_up(tab)
+  reveal_row(tab)
   for label in ["All shows", "Raise the curtain", "Clear the stage"] { tab.click(label) }
 
   tab.set_storage_full(false)
@@ -135,7 +135,7 @@ test "a find that wasn't saved keeps its stars, though another tab has since rev
   cast(tab, ["CRANE", "RAKE", "DATE"])
   expect rating(tab) == "3 of 3 stars"
   tab.set_storage_full(false)
-  give_up(other)
+  reveal_row(other)
   expect rating(tab) == "0 of 3 stars"
   tab.click("Clear the stage")
   other.reload()

@@ -12,7 +12,7 @@ import ./rules/program { nightly, place_in_season, season }
 import ./rules/repertoires { News, Repertoire }
 import ./rules/rows { Refusal }
 import ./rules/shows { Bill, Show, Stars }
-import ./theater { prefers_stillness }
+import ./stage { prefers_stillness }
 
 pub var tonight = bill_for_today()
 
@@ -28,7 +28,7 @@ task watch_the_date {
   }
 }
 
-// Staging a show merges all of its trios, so it waits until one is opened.
+// Setting up a show merges all of its trios, so it waits until one is opened.
 var opened: Play? = none
 live play = @opened else panic("only a show that's open is drawn or played")
 pub live show = @play.show
@@ -77,8 +77,8 @@ pub live title: Text = match place_in_season(@bill) {
 pub fn is_open(wanted: Bill) -> Bool { @opened is some(it) and it.show.bill == wanted }
 
 pub fn open(requested: Bill) {
-  staged = if is_open(requested) { @show } else { Show(requested) }
-  @opened = Play(staged, progress.draft(requested), progress.is_revealed(requested))
+  requested_show = if is_open(requested) { @show } else { Show(requested) }
+  @opened = Play(requested_show, progress.draft(requested), progress.is_revealed(requested))
   progress.count_saved_row(@show)
   @refusal = none
   @latest_news = :already_found
@@ -137,7 +137,7 @@ action offer_to_reveal() {
     decline: "Keep trying",
     is_destructive: true,
   )
-  if is_wanted { change(it => it.give_up()) }
+  if is_wanted { change(it => it.reveal_row()) }
 }
 
 pub fn make(move: Move) {

@@ -1,4 +1,4 @@
-main.house { grid-template-rows: minmax(0, 1fr); column-gap: 2rem; padding-block: 1.25rem; }
+main.screen { grid-template-rows: minmax(0, 1fr); column-gap: 2rem; padding-block: 1.25rem; }
 
 .playbill { display: flex; flex-direction: column; justify-content: safe center; gap: 1rem; }
 
@@ -65,12 +65,12 @@ li :global(.rating) { font-size: 0.6875rem; text-align: center; }
 
 /* The playbill may be longer than the window, and then scrolls past the stage. */
 @media (width >= 60rem) {
-  main.house { height: auto; }
-  main.house > :global(.stage) { position: sticky; top: 1.25rem; height: calc(clamp(38rem, 100dvh, 64rem) - 2.5rem); }
+  main.screen { height: auto; }
+  main.screen > :global(.stage) { position: sticky; top: 1.25rem; height: calc(clamp(38rem, 100dvh, 64rem) - 2.5rem); }
 }
 
 @media (width < 60rem) {
-  main.house { padding-top: 0.5rem; }
+  main.screen { padding-top: 0.5rem; }
   .playbill { padding: 1rem 0.25rem; }
   .doors > .primary { flex-basis: 100%; }
   ol { grid-template-columns: repeat(auto-fill, minmax(min(13rem, 100%), 1fr)); }

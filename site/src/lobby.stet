@@ -11,7 +11,7 @@ import ./rules/program { code_of, season, surprise }
 import ./rules/shows { Bill, Show }
 import ./rules/spelling { word_of }
 import ./rules/tallies { tally }
-import ./theater { Stage, prefers_stillness }
+import ./stage { Stage, prefers_stillness }
 
 const overture =
   merge(Trio { red: word_of("THREE"), green: word_of("SHARED"), blue: word_of("SHADES") })
@@ -19,7 +19,7 @@ const overture =
 const shows_to_a_page = 10
 
 pub view Lobby() {
-  <main class="house">
+  <main class="screen">
     <Overture/>
     <div class="playbill">
       <h1>"Three Shadows, " <br/> "Three Words"</h1>

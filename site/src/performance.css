@@ -1,18 +1,18 @@
-main.house { grid-template-rows: auto minmax(0, 1fr); }
+main.screen { grid-template-rows: auto minmax(0, 1fr); }
 
 header { display: flex; align-items: center; gap: 0.5rem; }
 hgroup { flex: 1; display: flex; flex-flow: row wrap; align-items: baseline; gap: 0 1rem; }
 h1 { margin: 0; color: var(--gold); font-size: 1.75rem; }
 hgroup p { margin: 0; color: var(--cream); font: italic 1.2rem var(--font-heading); }
 
-.playhouse { display: grid; grid-template: minmax(0, 1fr) / minmax(0, 1fr); gap: 0.5rem; }
+.stage-and-prompter { display: grid; grid-template: minmax(0, 1fr) / minmax(0, 1fr); gap: 0.5rem; }
 .cards { display: grid; grid-auto-rows: 1fr; gap: 0.625rem; }
 
 @media (width < 60rem) {
   header { gap: 0.125rem; }
   h1 { font-size: 1.25rem; }
   hgroup p { font-size: 0.9rem; }
-  .playhouse { display: block; }
+  .stage-and-prompter { display: block; }
   .cards { gap: 0.375rem; }
 }
 
@@ -26,7 +26,7 @@ hgroup p { margin: 0; color: var(--cream); font: italic 1.2rem var(--font-headin
 
 /* On a phone, the cards scroll beneath the stage, so that a move's shadows are always in sight. */
 @media (width < 60rem) and (height >= 38rem) {
-  .playhouse { position: sticky; top: 0; z-index: 1; margin-block: -0.25rem -0.5rem; padding-top: 0.25rem; background: var(--night); }
+  .stage-and-prompter { position: sticky; top: 0; z-index: 1; margin-block: -0.25rem -0.5rem; padding-top: 0.25rem; background: var(--night); }
   .cards :global(button) { scroll-margin-top: max(26rem, 45svh + 6rem); }
 }
 
@@ -43,7 +43,7 @@ hgroup p { margin: 0; color: var(--cream); font: italic 1.2rem var(--font-headin
 /* On a phone that's held sideways, all else scrolls beside the stage and the prompter. The toolbar
    and the prompter have the same query. */
 @media (35rem <= width < 60rem) and (height < 38rem) and (orientation: landscape), (width >= 60rem) and (height < 30rem) {
-  main.house {
+  main.screen {
     display: grid;
     grid-template: auto auto 1fr / minmax(0, 5fr) minmax(0, 4fr);
     gap: 0.375rem 0.5rem;
@@ -53,7 +53,7 @@ hgroup p { margin: 0; color: var(--cream); font: italic 1.2rem var(--font-headin
 
   h1 { font-size: 1.125rem; }
   hgroup p { font-size: 0.85rem; }
-  .playhouse { position: sticky; top: 0.25rem; display: grid; grid-area: 1 / 1 / 4; gap: 0; height: calc(100svh - 0.5rem); }
-  .playhouse :global(.stage) { height: auto; }
+  .stage-and-prompter { position: sticky; top: 0.25rem; display: grid; grid-area: 1 / 1 / 4; gap: 0; height: calc(100svh - 0.5rem); }
+  .stage-and-prompter :global(.stage) { height: auto; }
   .cards { grid-template-columns: minmax(0, 1fr); }
 }

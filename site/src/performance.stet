@@ -12,7 +12,7 @@ import ./rules/program { request_of }
 import ./toolbar { Toolbar }
 
 pub view Performance() {
-  <main class="house">
+  <main class="screen">
     <header>
       <a class="button ghost icon" href="?" aria-label="All shows">
         <Icon name={icons.arrow_left}/>
@@ -24,7 +24,7 @@ pub view Performance() {
       <RepertoireButton/>
     </header>
     <Toolbar/>
-    <div class="playhouse">
+    <div class="stage-and-prompter">
       <PlayableStage/>
       <Prompter/>
     </div>

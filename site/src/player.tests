@@ -72,7 +72,7 @@ pub fn build(tab: BrowserTab, notation: Str) {
 }
 
 // Takes all three hints, and then the theater's row.
-pub fn give_up(tab: BrowserTab) {
+pub fn reveal_row(tab: BrowserTab) {
   for label in ["Hint", "Hint", "Hint", "Hint", "Reveal"] { tab.click(label) }
 }
 
@@ -99,7 +99,7 @@ pub fn shadows(tab: BrowserTab) -> List<Text> {
 
 pub fn prompt(tab: BrowserTab) -> Text { tab.texts(css(".prompter p")).join(" ") }
 
-pub fn news(tab: BrowserTab) -> Text { tab.texts(css(".bulletin")).join(" ") }
+pub fn news(tab: BrowserTab) -> Text { tab.texts(css(".news")).join(" ") }
 
 pub fn rating(tab: BrowserTab) -> Text { tab.name_of(css(".rating")) }
 

@@ -1,6 +1,6 @@
 // Saving across reloads and tabs, and saves that are damaged.
 import test_tabs { css }
-import ./player { cast, give_up, open_lobby, open_show, opening_night, rating, shadows }
+import ./player { cast, open_lobby, open_show, opening_night, rating, reveal_row, shadows }
 import ./saves { stars_before_lasting_reveals, store_save, stored_save }
 
 with test_tabs
@@ -51,7 +51,7 @@ test "a refused move leaves what's saved as it was, even if another tab saved it
 
 test "a revealed row earns nothing, even after a reload and a change back and forth" {
   tab = opening_night()
-  give_up(tab)
+  reveal_row(tab)
   tab.reload()
   for _ in 0..2 { tab.click("C on stand 1 blocks blue") }
 

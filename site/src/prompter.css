@@ -6,7 +6,7 @@ p { flex: 1; margin: 0; font: 1.125rem / 1.2 var(--font-heading); text-align: ce
 .solved p { text-align: start; }
 strong { color: #ffb067; }
 button, .button { flex: none; }
-.bulletin { flex-basis: 100%; color: var(--gold); font: 700 1.125rem / 1.2 var(--font-heading); text-align: center; }
+.news { flex-basis: 100%; color: var(--gold); font: 700 1.125rem / 1.2 var(--font-heading); text-align: center; }
 
 /* It's narrow on a phone, whichever way that's held, and also where the cards have only just moved beside it. */
 @media (width < 40rem), (60rem <= width < 70rem),
@@ -15,7 +15,7 @@ button, .button { flex: none; }
   .prompter > :global(.rating) { display: grid; font-size: 1.125rem; }
   p { font-size: 0.95rem; }
   .solved p { font-size: 0.85rem; line-height: 1.1; text-wrap: wrap; }
-  .bulletin { font-size: 0.85rem; line-height: 1.1; }
+  .news { font-size: 0.85rem; line-height: 1.1; }
 }
 
 @media (35rem <= width < 60rem) and (height < 38rem) and (orientation: landscape), (width >= 60rem) and (height < 30rem) {

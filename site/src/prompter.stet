@@ -5,7 +5,7 @@ import widgets/toasts
 import ./game
 import ./lobby { open_a_surprise }
 import ./rating { Rating }
-import ./rules/coaching { advice, bulletin, explain, review }
+import ./rules/coaching { advice, news_line, explain, verdict }
 import ./rules/program { code_of, next_in_season, request_of }
 import ./rules/spelling { spell }
 
@@ -19,14 +19,14 @@ pub view Prompter() {
           {advice(game.show, game.draft)}
         }
         some(refusal) => <strong>{explain(refusal)}</strong>
-        none if game.is_solved => "{review(game.show, game.draft, game.is_revealed)}"
+        none if game.is_solved => "{verdict(game.show, game.draft, game.is_revealed)}"
         none => "{advice(game.show, game.draft)}"
       }
     </p>
     if game.is_solved { <Exits/> }
-    <div class="bulletin" role="status">
+    <div class="news" role="status">
       if game.is_solved {
-        "{bulletin(game.show, game.draft, game.repertoire, game.news)}"
+        "{news_line(game.show, game.draft, game.repertoire, game.news)}"
       }
     </div>
   </div>

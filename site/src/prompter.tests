@@ -1,6 +1,8 @@
 import test_tabs { BrowserTab, css, wait }
 import ./audience { read_band, read_wall, sees_confetti }
-import ./player { cast, give_up, news, open_show, opening_night, prompt, rating, shadows, type_in }
+import ./player {
+  cast, news, open_show, opening_night, prompt, rating, reveal_row, shadows, type_in,
+}
 import ./rules/finds { Find }
 import ./rules/merging { merge }
 import ./rules/program { season }
@@ -46,7 +48,7 @@ test "a longer row earns less, and is told what's possible" {
 test "at the curtain call the lamps close and part, and the words draw together" {
   set_time_limit(120s)
   tab = opening_night()
-  give_up(tab)
+  reveal_row(tab)
   expect rating(tab) == "0 of 3 stars"
   wait(1s)
   expect tab.value("Lamps") == "0"
@@ -76,13 +78,13 @@ test "confetti falls only on a row that earns stars" {
   set_time_limit(120s)
   is_revealed = each(true, false)
   tab = opening_night()
-  if is_revealed { give_up(tab) } else { cast(tab, ["CRANE", "RAKE", "DATE"]) }
+  if is_revealed { reveal_row(tab) } else { cast(tab, ["CRANE", "RAKE", "DATE"]) }
   expect sees_confetti(tab, 9) == not is_revealed
 }
 
 test "a move in the middle of the curtain call ends it, with the lamps apart" {
   tab = opening_night()
-  give_up(tab)
+  reveal_row(tab)
   wait(1s)
   tab.click("Remove C on stand 1")
   expect tab.value("Lamps") == "100" and tab.count(css(".rating")) == 0
@@ -116,7 +118,7 @@ test "at any width, each verdict fits the room that the prompter keeps" {
   match stars {
     3 => cast(tab, ["CRANE", "RAKE", "GRAPE"])
     2 => cast(tab, ["WREN", "WRENCH", "LEMON"])
-    else => give_up(tab)
+    else => reveal_row(tab)
   }
 
   expect rating(tab) == "{stars} of 3 stars"
@@ -128,7 +130,7 @@ test "at any width, the longest news of the repertoire fits beside its verdict" 
   show = Show(season[0].bill)
   rows = show.fitting_trios.map(words => Find(merge(words)).text())
   tab = opening_night()
-  others = rows.filter(row => row != Find(show.house_row).text())
+  others = rows.filter(row => row != Find(show.theaters_row).text())
   store_finds(tab, "bird-tool-fruit-1", others + ["Cr Db Rrg Argb Kg Nr Tb Erg Eb"])
   cast(tab, ["CRANE", "RAKE", "DATE"])
   expect news(tab) == "Shorter than before: 135 of 135. Full house!"

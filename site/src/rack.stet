@@ -8,7 +8,7 @@ import ./picture/motion { Cue }
 import ./rules/light { Lamp, trio_of }
 import ./rules/rows { Glass }
 import ./rules/spelling { spell }
-import ./theater { Stage }
+import ./stage { Stage }
 
 pub view PlayableStage() {
   live lists = [game.draft.row.glasses]

@@ -1,6 +1,6 @@
 import test_tabs { BrowserTab, css, role, wait }
 import ./audience { layout_of, read_band, read_wall }
-import ./player { cast, give_up, opening_night, prompt, shadows, type_in }
+import ./player { cast, opening_night, prompt, reveal_row, shadows, type_in }
 
 with test_tabs
 
@@ -52,7 +52,7 @@ test "the shadows follow a glass while it's dragged, and after it's dropped" {
   expect read_band(tab, 9, :red, shift: 0.1)[2] == 'C'
   tab.pointer_up()
   wait(2s)
-  expect tab.texts(css(".verdict")) == ["red lamp", "RAKE", "blue lamp"]
+  expect tab.texts(css(".caption")) == ["red lamp", "RAKE", "blue lamp"]
   expect read_wall(tab, 9) == ["RAC.NE...", "RA.K.E...", "........."]
 }
 
@@ -121,7 +121,7 @@ test "whichever key removes a glass, the focus moves only if it was on that glas
 test "Backspace hands on the focus of the verdict that it takes away" {
   set_time_limit(120s)
   tab = opening_night()
-  give_up(tab)
+  reveal_row(tab)
   tab.press_in("Next show", "backspace")
   expect tab.is_focused("Remove T on stand 7")
 }

@@ -1,8 +1,8 @@
 // Removing a show from "Other shows".
 import test_tabs { BrowserTab, css, role, wait }
 import ./player {
-  answer, build, double_tap, found, give_up, hold_enter, open_lobby, open_show, other_shows, picks,
-  rating, shadows, type_in,
+  answer, build, double_tap, found, hold_enter, open_lobby, open_show, other_shows, picks, rating,
+  reveal_row, shadows, type_in,
 }
 import ./rules/drafts { Draft }
 import ./rules/notation { row_of }
@@ -148,7 +148,7 @@ test "a removed show keeps its stars and finds" {
 test "removing a show doesn't undo its reveal" {
   set_time_limit(120s)
   tab = open_show("flower-tree-bird-0")
-  give_up(tab)
+  reveal_row(tab)
   for label in ["All shows", remove_flower] { tab.click(label) }
 
   tab.visit("/?show=flower-tree-bird-0")

@@ -1,7 +1,7 @@
 // What a reveal costs, and that it counts for good.
 import test_tabs { css }
 import ./player {
-  build, cast, give_up, news, open_show, opening_night, prompt, rating, stars_in_lobby,
+  build, cast, news, open_show, opening_night, prompt, rating, reveal_row, stars_in_lobby,
 }
 import ./rules/drafts { Draft }
 import ./rules/program { season }
@@ -18,7 +18,7 @@ const copied_row = "Cr Db Rrg Argb Kg Nr Tb Ergb"
 test "a revealed trio is accepted with no stars after Undo, clearing and a reload" {
   set_time_limit(120s)
   tab = opening_night()
-  give_up(tab)
+  reveal_row(tab)
   for label in ["Undo", "Clear the stage"] { tab.click(label) }
 
   tab.reload()
@@ -36,7 +36,7 @@ test "a revealed trio is accepted with no stars after Undo, clearing and a reloa
 test "a trio that one tab has revealed earns nothing in another" {
   set_time_limit(120s)
   (tab, other) = (opening_night(), opening_night())
-  give_up(tab)
+  reveal_row(tab)
   tab.click("Clear the stage")
   build(other, copied_row)
   expect rating(other) == "0 of 3 stars" and stars_in_lobby(other) == "0 of 36 stars"
@@ -87,7 +87,7 @@ test "another trio earns what the question said that it could" {
 test "after a reveal, the verdict points only to a row that would earn more" {
   set_time_limit(120s)
   tab = open_show("flower-tree-bird-2")
-  give_up(tab)
+  reveal_row(tab)
   tab.click("Clear the stage")
   build(tab, "Lrgb Ir Lr Argb Rgb Crg Hg Kb")
   expect prompt(tab) == "Well cast! That’s 14 letters from 8 stands. Nothing can now earn more."

@@ -1,6 +1,6 @@
 import test_tabs { css, wait }
 import ./audience { layout_of, lights_at }
-import ./player { cast, give_up, opening_night, shadows, type_in }
+import ./player { cast, opening_night, reveal_row, shadows, type_in }
 
 with test_tabs
 
@@ -28,7 +28,7 @@ test "Undo doesn't reach back into another show" {
 
 test "going back and forth between two shows gives each its own row and stands" {
   tab = opening_night()
-  give_up(tab)
+  reveal_row(tab)
   tab.click("All shows")
   tab.click(css("li a", showing: "The Tempest"))
   type_in(tab, "abcdefghi")

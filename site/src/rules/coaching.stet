@@ -76,12 +76,12 @@ pub fn cost_of_reveal(show: Show, repertoire: Repertoire, is_revealed: Bool) -> 
   }
 
   cost = "The theater’s trio will never again earn stars in this show. {prospects}"
-  if is_revealed or repertoire.has(shadows(show.house_row)) { return cost }
+  if is_revealed or repertoire.has(shadows(show.theaters_row)) { return cost }
   "{cost} You haven’t found the theater’s trio, so a reveal rules out a full house."
 }
 
 // What the theater says of a row that it has accepted.
-pub fn review(show: Show, draft: Draft, is_revealed: Bool) -> Text {
+pub fn verdict(show: Show, draft: Draft, is_revealed: Bool) -> Text {
   (used, stars) = (draft.row.glasses.size, draft.stars(show, is_revealed))
   feat = "{Lamp.all.sum(lamp => draft.row.shadow(lamp).size)} letters from {used} stands"
   trios = show.lists.red.size * show.lists.green.size * show.lists.blue.size
@@ -98,14 +98,14 @@ pub fn review(show: Show, draft: Draft, is_revealed: Bool) -> Text {
 }
 
 // What the verdict says of the repertoire. That's nothing if the row's trio isn't in it.
-pub fn bulletin(show: Show, draft: Draft, repertoire: Repertoire, news: News) -> Text {
+pub fn news_line(show: Show, draft: Draft, repertoire: Repertoire, news: News) -> Text {
   if not repertoire.has(shadows(draft.row.glasses)) { return "" }
-  report = "{headline(news)}: {repertoire.count()} of {show.fitting_trios.size}."
-  if repertoire.is_full_house(show) { "{report} Full house!" } else { report }
-}
+  opening = match news {
+    :new => "A new trio"
+    :shorter => "Shorter than before"
+    :already_found => "Already found"
+  }
 
-table headline(news: News) -> Str {
-  :new           => "A new trio"
-  :shorter       => "Shorter than before"
-  :already_found => "Already found"
+  line = "{opening}: {repertoire.count()} of {show.fitting_trios.size}."
+  if repertoire.is_full_house(show) { "{line} Full house!" } else { line }
 }

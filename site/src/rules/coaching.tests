@@ -37,7 +37,7 @@ test "the question before a reveal gives the most stars that are left" {
   )
   show = Show(parse_code(code) else panic("it's a code"))
   cost = "The theater’s trio will never again earn stars in this show. {prospects}"
-  expect cost_of_reveal(show, repertoire_of(show, [Find(show.house_row)]), is_revealed: false)
+  expect cost_of_reveal(show, repertoire_of(show, [Find(show.theaters_row)]), is_revealed: false)
     == cost
 
   // Only the first reveal of a trio that hasn't been found costs the full house.
@@ -81,7 +81,8 @@ test "the advice for a lamp with no word goes by what it casts" {
 
 test "a reveal changes the fewest stands only if no other trio is as short" {
   lilac = Draft { row: row_of(9, "Lrgb Ir Lr Argb Rgb Crg Hg Kb") }
-  expect review(Show(season[3].bill), lilac, is_revealed: false).ends_with("It can be done with 7.")
+  expect verdict(Show(season[3].bill), lilac, is_revealed: false)
+    .ends_with("It can be done with 7.")
   grape = Draft { row: row_of(9, "Cr Gb Rrgb Argb Nr Kg Pb Erg Eb") }
-  expect review(Show(season[0].bill), grape, is_revealed: true).ends_with("It can be done with 8.")
+  expect verdict(Show(season[0].bill), grape, is_revealed: true).ends_with("It can be done with 8.")
 }

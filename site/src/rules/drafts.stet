@@ -8,7 +8,7 @@ import ./spelling { Letter, Word }
 
 part proofs/drafts
 
-const smoked = Tint { red: true, green: true, blue: true }
+const silver = Tint { red: true, green: true, blue: true }
 
 // The picks only guide the player. It's the row alone that's judged.
 pub data Draft {
@@ -23,13 +23,13 @@ pub Draft is Json { removed = ["has_peeked"] }
 
 pub fn Draft.new(stands: Size) -> Draft { Draft { row: Row(stands) } }
 
-// The game's own answer, for a player who gives up.
+// What a reveal puts on the stage.
 pub fn Draft.revealed(show: Show) -> Draft {
   claim show.accepts(result.row.glasses)
   claim result.stars(show, is_revealed: true) == 0
   claim result.suits(show)
 
-  Draft.staging(show.stands, show.house_row)
+  Draft.staging(show.stands, show.theaters_row)
 }
 
 // A finished row, with its words picked.
@@ -172,7 +172,7 @@ fn lit_after_press(matches: [Match], position: Size) -> List<Size> {
 }
 
 // A typed letter goes to the first picked word that lacks it. If none does, it joins the end of the
-// row as smoked glass, which blocks every lamp until the player tints it.
+// row as silver glass, which blocks every lamp until the player tints it.
 pub fn Draft.type_letter(edit self, letter: Letter) {
   claim every lamp: Lamp {
     every position: Size {
@@ -185,7 +185,7 @@ pub fn Draft.type_letter(edit self, letter: Letter) {
 
   claim if every lamp: Lamp { not old @wants(lamp, letter) } {
     fails == (old @row.glasses.size == @row.stands)
-      and (fails or is_inserted(old @row, @row, old @row.glasses.size, letter, smoked))
+      and (fails or is_inserted(old @row, @row, old @row.glasses.size, letter, silver))
   }
 
   claim if fails { self == old self } else { changes_only_glass_and_tiles(old self, self) }
@@ -194,7 +194,7 @@ pub fn Draft.type_letter(edit self, letter: Letter) {
     if @first_lacking(lamp, letter) is some(position) { return @place(lamp, position) }
   }
 
-  @row.insert(@row.glasses.size, letter, smoked)
+  @row.insert(@row.glasses.size, letter, silver)
 }
 
 fn Draft.first_lacking(self, lamp: Lamp, letter: Letter) -> Size? {
@@ -206,27 +206,27 @@ fn Draft.first_lacking(self, lamp: Lamp, letter: Letter) -> Size? {
   none
 }
 
-// A hint gives away one of the game's own words. Returns none once all three are picked.
+// A hint gives away one of the theater's own words. Returns none once all three are picked.
 pub fn Draft.next_hint(self, show: Show) -> (Lamp, Word)? {
   claim if result is some((lamp, word)) {
-    word == cast_by(show.house_row, lamp) and @picks.at(lamp) != word
+    word == cast_by(show.theaters_row, lamp) and @picks.at(lamp) != word
   } else {
     every lamp: Lamp {
-      @picks.at(lamp) is some(word) and word == cast_by(show.house_row, lamp)
+      @picks.at(lamp) is some(word) and word == cast_by(show.theaters_row, lamp)
     }
   }
 
-  lamp = try Lamp.all.first_where(lamp => @picks.at(lamp) != shadow(show.house_row, lamp))
-  (lamp, shadow(show.house_row, lamp))
+  lamp = try Lamp.all.first_where(lamp => @picks.at(lamp) != shadow(show.theaters_row, lamp))
+  (lamp, shadow(show.theaters_row, lamp))
 }
 
-// The game's own trio earns nothing once it has been revealed.
+// The theater's own trio earns nothing once it has been revealed.
 pub fn Draft.stars(self, show: Show, is_revealed: Bool) -> Stars {
-  spec is_copied = is_revealed and show.is_house_trio(@row.glasses)
+  spec is_copied = is_revealed and show.is_theaters_trio(@row.glasses)
   claim result == if is_copied { 0 } else { show.stars(@row.glasses) }
 
-  is_house_trio = Lamp.all.all(lamp => @row.shadow(lamp) == shadow(show.house_row, lamp))
-  if is_revealed and is_house_trio { 0 } else { show.stars(@row.glasses) }
+  is_theaters_trio = Lamp.all.all(lamp => @row.shadow(lamp) == shadow(show.theaters_row, lamp))
+  if is_revealed and is_theaters_trio { 0 } else { show.stars(@row.glasses) }
 }
 
 // The lamp's word has a letter at this position, and its tile hasn't been pressed.

@@ -31,7 +31,7 @@ pub type Play {
   claim every method {
     if old @is_revealed { @is_revealed }
   }
-  claim every method except [give_up, hear_of_reveal] { @is_revealed == old @is_revealed }
+  claim every method except [reveal_row, hear_of_reveal] { @is_revealed == old @is_revealed }
 
 pub fn Play.new(show: Show, saved: Draft?, is_revealed: Bool) -> Play {
   claim result.show == show and result.is_revealed == is_revealed
@@ -44,7 +44,7 @@ pub fn Play.new(show: Show, saved: Draft?, is_revealed: Bool) -> Play {
 }
 
 pub fn Play.stars(self) -> Stars {
-  spec is_copied = @is_revealed and @show.is_house_trio(@draft.row.glasses)
+  spec is_copied = @is_revealed and @show.is_theaters_trio(@draft.row.glasses)
   claim result == if is_copied { 0 } else { @show.stars(@draft.row.glasses) }
 
   @draft.stars(@show, @is_revealed)
@@ -86,14 +86,14 @@ fn Play.draft_after(self, move: Move) -> Draft fails Refusal {
   draft
 }
 
-pub fn Play.give_up(edit self) {
+pub fn Play.reveal_row(edit self) {
   claim @is_revealed and @show.accepts(@draft.row.glasses) and @stars() == 0
 
   @is_revealed = true
   @step_to(Draft.revealed(@show))
 }
 
-// Another tab has given up.
+// Another tab has revealed the theater's row.
 pub fn Play.hear_of_reveal(edit self) { @is_revealed = true }
 
 // Takes up a draft that another tab has saved. That's a step to undo, so this one's isn't lost.

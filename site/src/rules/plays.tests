@@ -34,18 +34,18 @@ test "a refused move is no step to undo, and leaves a step to redo" {
   expect play.draft == Draft(9) and not play.history.can_undo()
 }
 
-type Step = type_letters(Word) | clear | give_up | back | forward
+type Step = type_letters(Word) | clear | reveal_row | back | forward
 
 test "undo and redo walk along a plain list of the drafts so far" (steps: List<Step>) {
   var play = opening_night(none)
   var drafts: List<Draft> = [Draft(9)], at = 0
   for step in steps {
-    // None stands for giving up.
+    // None stands for a reveal.
     var moves = List<Move?>()
     match step {
       :type_letters(word) => moves = word.map(letter => some(Move.type_letter(letter)))
       :clear => moves = [some(:clear)]
-      :give_up => moves = [none]
+      :reveal_row => moves = [none]
       :back => {
         play.step_back()
         at = max(at - 1, 0)
@@ -60,7 +60,7 @@ test "undo and redo walk along a plain list of the drafts so far" (steps: List<S
       if choice is some(move) {
         play.make(move) catch _ { continue }
       } else {
-        play.give_up()
+        play.reveal_row()
       }
 
       if play.draft == drafts[at] { continue }

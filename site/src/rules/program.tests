@@ -2,10 +2,10 @@ import ./shows { Show }
 
 // These figures were worked out by a separate program.
 test "the season gets harder" {
-  staged = season.map(entry => Show(entry.bill))
-  expect staged.map(show => Int(show.fitting_trios.size))
+  shows = season.map(entry => Show(entry.bill))
+  expect shows.map(show => Int(show.fitting_trios.size))
     == [135, 64, 55, 38, 37, 23, 20, 16, 14, 10, 4, 2]
-  expect staged.map(show => Int(show.stands)) == [9, 9, 10, 9, 10, 10, 9, 10, 9, 9, 8, 8]
+  expect shows.map(show => Int(show.stands)) == [9, 9, 10, 9, 10, 10, 9, 10, 9, 9, 8, 8]
 }
 
 expect next_in_season(season[0].bill) == season[1].bill

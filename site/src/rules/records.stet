@@ -168,7 +168,7 @@ pub fn Progress.record(edit self, play: Play) {
   claim @shows.keys() == (old @shows).keys().filter(code => code != code_of(bill)) + [code_of(bill)]
 
   // The theater's trio gains nothing after a reveal, even one that this play hasn't heard of.
-  claim if @is_revealed(bill) and play.show.is_house_trio(play.draft.row.glasses) {
+  claim if @is_revealed(bill) and play.show.is_theaters_trio(play.draft.row.glasses) {
     @stars(bill) == old @stars(bill) and @finds(bill) == old @finds(bill)
   }
 

@@ -82,13 +82,13 @@ test "an earlier version's mark of a reveal counts, whatever has happened to its
 }
 
 // Rows for The Dawn Chorus, with the stars that each earns. The theater's is ASTER, ASPEN and TERN.
-table Cast        | notation: Str                     | trio: Str | stars: Int {
-  house           | "Arg Srg Pg Trb Ergb Rrb Ngb"     | "house"   | 3
-  unlisted        | "Arg Srg Trb Pg Ergb Ngb Rr"      | "none"    | 0
-  house_split     | "Ar Ag Srg Pg Trb Ergb Rrb Ngb"   | "house"   | 2
-  lilac           | "Lrgb Ir Lr Argb Rgb Crg Hg Kb"   | "lilac"   | 2
-  lilac_reordered | "Lr Ir Lrgb Argb Rgb Kb Crg Hg"   | "lilac"   | 2
-  lilac_split     | "Lr Lgb Ir Lr Argb Rgb Crg Hg Kb" | "lilac"   | 1
+table Cast        | notation: Str                     | trio: Str  | stars: Int {
+  theaters        | "Arg Srg Pg Trb Ergb Rrb Ngb"     | "theaters" | 3
+  unlisted        | "Arg Srg Trb Pg Ergb Ngb Rr"      | "none"     | 0
+  theaters_split  | "Ar Ag Srg Pg Trb Ergb Rrb Ngb"   | "theaters" | 2
+  lilac           | "Lrgb Ir Lr Argb Rgb Crg Hg Kb"   | "lilac"    | 2
+  lilac_reordered | "Lr Ir Lrgb Argb Rgb Kb Crg Hg"   | "lilac"    | 2
+  lilac_split     | "Lr Lgb Ir Lr Argb Rgb Crg Hg Kb" | "lilac"    | 1
 }
 
 type Step = cast(Cast) | reveal_row | remove | reload
@@ -101,11 +101,11 @@ test "the repertoire matches a plain list of the rows that earned stars" (steps:
     match step {
       :cast(cast) => {
         progress.record(Play(show, Draft { row: row_of(9, cast.notation) }, is_revealed: false))
-        if cast.stars > 0 and not (is_revealed and cast.trio == "house") { earners.push(cast) }
+        if cast.stars > 0 and not (is_revealed and cast.trio == "theaters") { earners.push(cast) }
       }
       :reveal_row => {
         var play = Play(show, none, is_revealed: false)
-        play.give_up()
+        play.reveal_row()
         progress.record(play)
         is_revealed = true
       }
@@ -143,28 +143,28 @@ test "other shows are listed from the latest move, and an earlier version's come
 
 type Visit = move | open | remove | reload
 
-// Staging is too slow to do for each generated input, so this takes one long walk.
+// Setting up a show is too slow to do for each generated input, so this takes one long walk.
 test "other shows match a plain list of the moves and removals" {
-  staged = List.filled_by(4, seed => Show(surprise(seed)))
+  shows = List.filled_by(4, seed => Show(surprise(seed)))
   var progress = Progress(), listed = List<Int>(), rng = random.new(1)
   for _ in 0..1000 {
-    chosen = rng.below(staged.size)
+    chosen = rng.below(shows.size)
     match Visit.all[rng.below(Visit.all.size)] {
       :move => {
-        draft = Draft { row: row_of(staged[chosen].stands, "Ar") }
-        progress.record(Play(staged[chosen], draft, is_revealed: false))
+        draft = Draft { row: row_of(shows[chosen].stands, "Ar") }
+        progress.record(Play(shows[chosen], draft, is_revealed: false))
         listed = [chosen] + listed.filter(other => other != chosen)
       }
-      :open => progress.count_saved_row(staged[chosen])
+      :open => progress.count_saved_row(shows[chosen])
       :remove => {
-        progress.remove(staged[chosen])
+        progress.remove(shows[chosen])
         listed.retain(other => other != chosen)
       }
       :reload => progress = read_progress(json.encode(progress)) else panic("it was just written")
     }
 
-    expect progress.other_shows() == listed.map(at => staged[at].bill)
-    for at, show in staged {
+    expect progress.other_shows() == listed.map(at => shows[at].bill)
+    for at, show in shows {
       has_a_row = progress.draft(show.bill) is some(draft) and draft != Draft(show.stands)
       expect has_a_row == listed.has(at)
     }
@@ -173,7 +173,7 @@ test "other shows match a plain list of the moves and removals" {
 
 test "removing a show counts an earlier version's row, unless a reveal has made it earn nothing" {
   is_revealed = each(false, true)
-  (show, row) = (Show(season[3].bill), Cast.house.notation)
+  (show, row) = (Show(season[3].bill), Cast.theaters.notation)
   var progress = Progress()
   progress.shows[code_of(show.bill)] = Entry {
     draft: Draft { row: row_of(9, row) },

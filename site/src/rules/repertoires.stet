@@ -82,14 +82,16 @@ pub fn Repertoire.left_to_find(self, show: Show, is_revealed: Bool) -> List<Trio
   claim (result is none) == (@count() == 0)
   claim if result is some(left) {
     every words: Trio<Word> {
-      is_lost = is_revealed and casts(show.house_row, words)
+      is_lost = is_revealed and casts(show.theaters_row, words)
       left.has(words) == (fits(show.lists, show.stands, words) and not @has(words) and not is_lost)
     }
   }
 
   if @count() == 0 { return none }
-  house_trio = shadows(show.house_row)
-  show.fitting_trios.filter(words => not @has(words) and not (is_revealed and words == house_trio))
+  theaters_trio = shadows(show.theaters_row)
+  show.fitting_trios.filter(
+    words => not @has(words) and not (is_revealed and words == theaters_trio)
+  )
 }
 
 // Fewest stands come first, and then the words in alphabetical order.

@@ -21,27 +21,27 @@ pub type Show {
   pub readonly lists: Trio<List<Word>>,
   pub readonly stands: Size,
   // This is the row that the game merged itself, from the trio that needs the fewest stands.
-  pub readonly house_row: List<Glass>,
+  pub readonly theaters_row: List<Glass>,
   // This is a shortest row of any other trio, whether or not it fits.
   runner_up: List<Glass>,
   pub readonly fitting_trios: List<Trio<Word>>,
 }
   claim every lamp: Lamp { @lists.at(lamp) == @bill.subjects.at(lamp).answers() }
-  claim @stands == @house_row.size + @bill.spare
+  claim @stands == @theaters_row.size + @bill.spare
   // No show is impossible.
-  claim is_answer(@lists, @stands, @house_row)
-  // No answer is shorter than the game's own, whichever listed words it casts.
+  claim is_answer(@lists, @stands, @theaters_row)
+  // No answer is shorter than the theater's own, whichever listed words it casts.
   claim every glasses: List<Glass> {
-    if is_answer(@lists, @stands, glasses) { @house_row.size <= glasses.size }
+    if is_answer(@lists, @stands, glasses) { @theaters_row.size <= glasses.size }
   }
-  claim is_answer(@lists, @runner_up.size, @runner_up) and not cast_alike(@runner_up, @house_row)
+  claim is_answer(@lists, @runner_up.size, @runner_up) and not cast_alike(@runner_up, @theaters_row)
   claim every glasses: List<Glass> {
-    if is_answer(@lists, @stands, glasses) and not cast_alike(glasses, @house_row) {
+    if is_answer(@lists, @stands, glasses) and not cast_alike(glasses, @theaters_row) {
       @runner_up.size <= glasses.size
     }
   }
   claim every trio: Trio<Word> {
-    if is_from(@lists, trio) { @house_row.size <= fewest_stands(trio) }
+    if is_from(@lists, trio) { @theaters_row.size <= fewest_stands(trio) }
   }
   claim not @fitting_trios.is_empty()
   claim every trio: Trio<Word> { @fitting_trios.has(trio) == fits(@lists, @stands, trio) }
@@ -74,13 +74,13 @@ pub fn Show.new(bill: Bill) -> Show {
   trios = all_trios(lists)
   needs = trios.map(stands_needed)
   fewest = needs.min() else panic("no list is empty")
-  house_trio = trios[needs.find(fewest) else panic("the least is in the list")]
-  house_row = merge(house_trio)
-  next_trio = next_best(trios, needs, house_trio)
+  theaters_trio = trios[needs.find(fewest) else panic("the least is in the list")]
+  theaters_row = merge(theaters_trio)
+  next_trio = next_best(trios, needs, theaters_trio)
   runner_up = merge(next_trio)
   prove is_from(lists, next_trio)
   prove is_answer(lists, runner_up.size, runner_up)
-  stands = house_row.size + bill.spare
+  stands = theaters_row.size + bill.spare
   prove every glasses: List<Glass> {
     if is_answer(lists, stands, glasses) { fewest <= glasses.size }
   } by {
@@ -88,20 +88,20 @@ pub fn Show.new(bill: Bill) -> Show {
   }
 
   prove every glasses: List<Glass> {
-    if is_answer(lists, stands, glasses) and not cast_alike(glasses, house_row) {
+    if is_answer(lists, stands, glasses) and not cast_alike(glasses, theaters_row) {
       runner_up.size <= glasses.size
     }
   } by {
     words = listed_words(lists, glasses)
     no_row_is_shorter(words, glasses)
-    prove trios.has(words) and words != house_trio
+    prove trios.has(words) and words != theaters_trio
   }
 
   Show {
     bill,
     lists,
     stands,
-    house_row,
+    theaters_row,
     runner_up,
     fitting_trios: trios_within(trios, needs, stands),
   }
@@ -180,10 +180,12 @@ fn trios_with(lists: Trio<List<Word>>, red: Word) -> List<Trio<Word>> {
 
 pub fn Show.is_listed(self, lamp: Lamp, word: Word) -> Bool { @lists.at(lamp).has(word) }
 
-// The row casts the game's own three words, in whatever order its glass stands.
-pub spec fn Show.is_house_trio(self, glasses: [Glass]) -> Bool { cast_alike(glasses, @house_row) }
+// The row casts the theater's own three words, in whatever order its glass stands.
+pub spec fn Show.is_theaters_trio(self, glasses: [Glass]) -> Bool {
+  cast_alike(glasses, @theaters_row)
+}
 
-// Any listed answers that fit are accepted, whether or not they're the game's own.
+// Any listed answers that fit are accepted, whether or not they're the theater's own.
 pub fn Show.accepts(self, glasses: [Glass]) -> Bool {
   claim result == is_answer(@lists, @stands, glasses)
 
@@ -196,11 +198,11 @@ pub fn is_accepted(lists: Trio<List<Word>>, stands: Int, glasses: [Glass]) -> Bo
   glasses.size <= stands and Lamp.all.all(lamp => lists.at(lamp).has(shadow(glasses, lamp)))
 }
 
-// A row as short as the game's own earns three stars, and each further stand costs one.
+// A row as short as the theater's own earns three stars, and each further stand costs one.
 pub fn Show.stars(self, glasses: [Glass]) -> Stars {
   claim (result > 0) == @accepts(glasses)
-  claim (result == 3) == (@accepts(glasses) and glasses.size <= @house_row.size)
-  claim if result > 0 { result == 3 - (glasses.size - @house_row.size) }
+  claim (result == 3) == (@accepts(glasses) and glasses.size <= @theaters_row.size)
+  claim if result > 0 { result == 3 - (glasses.size - @theaters_row.size) }
 
   // The page says of three stars that no row is shorter.
   claim every other: List<Glass> {
@@ -208,14 +210,14 @@ pub fn Show.stars(self, glasses: [Glass]) -> Stars {
   }
 
   if not @accepts(glasses) { return 0 }
-  extra = glasses.size - @house_row.size
+  extra = glasses.size - @theaters_row.size
   if extra <= 0 { 3 } else if extra == 1 { 2 } else { 1 }
 }
 
-// The most stars that any trio but the game's own can earn. That's 0 if no other fits.
+// The most stars that any trio but the theater's own can earn. That's 0 if no other fits.
 pub fn Show.best_other_stars(self) -> Stars {
-  claim every glasses: List<Glass> { @is_house_trio(glasses) or @stars(glasses) <= result }
-  claim any glasses: List<Glass> { not @is_house_trio(glasses) and @stars(glasses) == result }
+  claim every glasses: List<Glass> { @is_theaters_trio(glasses) or @stars(glasses) <= result }
+  claim any glasses: List<Glass> { not @is_theaters_trio(glasses) and @stars(glasses) == result }
 
   @stars(@runner_up)
 }
@@ -232,10 +234,10 @@ pub fn Show.fewest_to_beat(self, stars: Stars, is_revealed: Bool) -> Size? {
     }
   }
 
-  best = if is_revealed { @runner_up } else { @house_row }
+  best = if is_revealed { @runner_up } else { @theaters_row }
   if @stars(best) > stars { best.size } else { none }
 }
 
 spec fn Show.earnings(self, glasses: [Glass], is_revealed: Bool) -> Int {
-  if is_revealed and @is_house_trio(glasses) { 0 } else { @stars(glasses) }
+  if is_revealed and @is_theaters_trio(glasses) { 0 } else { @stars(glasses) }
 }

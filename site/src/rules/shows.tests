@@ -8,17 +8,17 @@ test "a bird, a tool and a fruit get nine stands" {
   show = Show(bill)
   expect show.stands == 9
   expect show.fitting_trios.size == 135
-  expect spell(show.house_row.map(glass => glass.letter)) == "CRDANKTE"
+  expect spell(show.theaters_row.map(glass => glass.letter)) == "CRDANKTE"
 }
 
-// The claims say nothing of a show whose staging panics.
-test "any subject can be staged, for any lamp" {
+// The claims say nothing of a show that panics as it's set up.
+test "a show can be set up with any subject, for any lamp" {
   first = each(0..Subject.all.size)
   subjects = trio_of(lamp => Subject.all[(first + Int(lamp) * 7) % Subject.all.size])
   show = Show(Bill { subjects, spare: 0 })
-  expect show.stars(show.house_row) == 3
+  expect show.stars(show.theaters_row) == 3
   for lamp in Lamp.all {
-    cast = spell(shadow(show.house_row, lamp))
+    cast = spell(shadow(show.theaters_row, lamp))
     expect " {subjects.at(lamp).listing} ".contains(" {cast} ")
   }
 }
@@ -46,7 +46,7 @@ test "a missing letter, an extra one or a wrong order is refused" {
   expect not Show(bill).accepts(row_of(9, notation).glasses)
 }
 
-test "another trio may tie with the game's own, need another stand, or not fit at all" {
+test "another trio may tie with the theater's own, need another stand, or not fit at all" {
   expect Show(bill).best_other_stars() == 3
   subjects: Trio<Subject> = Trio { red: :flower, green: :tree, blue: :bird }
   expect Show(Bill { subjects, spare: 2 }).best_other_stars() == 2

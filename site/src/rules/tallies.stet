@@ -1,4 +1,4 @@
-// What the lobby says of a show's repertoire. Staging each show to find that out would take
+// What the lobby says of a show's repertoire. Setting up each show to find that out would take
 // seconds, so this merges only the few trios that counting their letters can't rule out.
 import ./finds { Find }
 import ./light { Lamp, Trio }
@@ -36,7 +36,7 @@ pub fn tally(bill: Bill, saved: [Find]) -> Tally {
   prove every show: Show {
     if show.bill == bill { show.lists == lists and show.stands == stands }
   } by {
-    house_row_is_fewest(show, trios, stands - bill.spare)
+    theaters_row_is_fewest(show, trios, stands - bill.spare)
   }
 
   repertoire = Repertoire(lists, stands, saved)

@@ -2,7 +2,7 @@ import ./merging { merge }
 import ./notation { find_of }
 import ./program { season, surprise }
 
-test "the lobby's tally is that of the staged show" {
+test "the lobby's tally is that of the show itself" {
   bill = (season.map(entry => entry.bill) + List.filled_by(12, surprise))[each(0..24)]
   finds = Show(bill).fitting_trios.map(words => Find(merge(words)))
   expect tally(bill, finds + finds) == Tally { found: finds.size, is_full_house: true }

@@ -16,12 +16,12 @@ proof fn row_has_enough(glasses: [Glass], lamp: Lamp, place: Int) {
   if glasses.size > 0 { row_has_enough(glasses[..glasses.size - 1], lamp, place) }
 }
 
-proof fn house_row_is_fewest(show: Show, trios: [Trio<Word>], fewest: Int) {
+proof fn theaters_row_is_fewest(show: Show, trios: [Trio<Word>], fewest: Int) {
   require every trio: Trio<Word> { trios.has(trio) == is_from(show.lists, trio) }
   require any trio in trios { fewest_stands(trio) == fewest }
   require every trio in trios { fewest <= fewest_stands(trio) }
-  claim show.house_row.size == fewest
+  claim show.theaters_row.size == fewest
 
-  house_trio = shadows(show.house_row)
-  no_row_is_shorter(house_trio, show.house_row)
+  theaters_trio = shadows(show.theaters_row)
+  no_row_is_shorter(theaters_trio, show.theaters_row)
 }

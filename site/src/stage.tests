@@ -32,9 +32,9 @@ test "with the lamps together, a glass and its shadow have the color that it let
   (wall, glass) = (stage.band_y(:green, 0.0), stage.stand_top() - stage.glass_height() / 2.0)
 
   // The H blocks every lamp, so its shadow is black and its glass is silvered.
-  for (y, smoked) in [(wall, ""), (glass, "rgb")] {
+  for (y, silver) in [(wall, ""), (glass, "rgb")] {
     expect [0.0, 2.0, 5.0, 7.0, 8.0].map(stand => lights_at(tab, stage.x_of(stand), y))
-      == ["gb", smoked, "b", "g", "rg"]
+      == ["gb", silver, "b", "g", "rg"]
   }
 
   expect lights_at(tab, stage.x_of(4.5), stage.band_y(:green, 0.0)) == "rgb"
