@@ -1,5 +1,5 @@
 // A player's record: each show's latest draft, the most stars that it has earned, its finds,
-// and whether it has been revealed or removed.
+// and whether it has been revealed or removed. This file has the record and its moves.
 import json { Json }
 import ./drafts { Draft }
 import ./finds { Find }
@@ -10,7 +10,7 @@ import ./repertoires { Repertoire, best_of }
 import ./shows { Bill, Show, Stars }
 import ./spelling { Word }
 
-part proofs/records
+part records/reading, records/joining, proofs/records
 
 data Entry {
   draft: Draft,
@@ -52,39 +52,6 @@ pub Progress is Json
 
 pub fn Progress.new() -> Progress { Progress {} }
 
-// Earlier versions of the page marked a reveal by this field of the draft, which decoding skips.
-const earlier_mark = "has_peeked"
-
-// Returns none if nothing in the text can be read.
-pub fn read_progress(text: Str) -> Progress? {
-  if text.contains(earlier_mark) { return salvage(text) }
-  progress = json.decode_saved<Progress>(text) catch _ { return salvage(text) }
-
-  // Decoding takes a missing table for an empty one.
-  if progress.shows.is_empty() { salvage(text) } else { progress }
-}
-
-// Reads each part of each entry by itself, so that damage to one costs no other.
-fn salvage(text: Str) -> Progress? {
-  document = json.parse(text) catch _ { return none }
-  var progress = Progress()
-  for show in try document.at("shows").as_object() {
-    // A draft with no stands suits no show, so it's set aside like any other that doesn't.
-    draft = show.value.at("draft").decode<Draft>() catch _ { Draft(0) }
-    stars = show.value.at("stars").decode<Stars>() catch _ { 0 }
-    is_revealed = show.value.at("is_revealed").as_bool() == true
-      or show.value.at("draft").at(earlier_mark).as_bool() == true
-    finds = (show.value.at("finds").as_list() else json.no_items).filter_map(
-      find => Find.read(try find.as_text())
-    )
-    is_removed = show.value.at("is_removed").as_bool() == true
-    progress.shows[show.name] = Entry { draft, stars, is_revealed, finds, is_removed }
-  }
-
-  has_read_any = progress.shows.any((_, entry) => entry != Entry { draft: Draft(0), stars: 0 })
-  if has_read_any or progress.shows.is_empty() { progress } else { none }
-}
-
 pub fn Progress.stars(self, bill: Bill) -> Stars { @shows.get(code_of(bill))?.stars else 0 }
 
 pub fn Progress.draft(self, bill: Bill) -> Draft? { @shows.get(code_of(bill))?.draft }
@@ -114,48 +81,6 @@ fn other_show(code: Str) -> Bill? {
   if code_of(bill) == code and place_in_season(bill) is none { bill } else { none }
 }
 
-// This is what the show's repertoire has for a trio.
-spec fn Progress.best_find(self, show: Show, words: Trio<Word>) -> Find? {
-  best_of(show.lists, show.stands, @finds(show.bill), words)
-}
-
-// If a row has earned stars, it's the find for its trio, unless that had one as short. Nothing else
-// in the repertoire has changed.
-spec fn is_credited(
-  before: Progress,
-  after: Progress,
-  show: Show,
-  find: Find,
-  earned: Stars,
-) -> Bool {
-  every words: Trio<Word> {
-    earlier = before.best_find(show, words)
-    is_beaten = earlier is some(best) and best.glasses.size <= find.glasses.size
-    after.best_find(show, words)
-      == if earned > 0 and words == find.words() and not is_beaten { some(find) } else { earlier }
-  }
-}
-
-// Whatever is saved later, no trio leaves a repertoire, and its row never gets longer.
-pub proof fn no_find_gets_worse(before: Progress, after: Progress, show: Show, words: Trio<Word>) {
-  require after.finds(show.bill).starts_with(before.finds(show.bill))
-  claim if before.best_find(show, words) is some(earlier) {
-    after.best_find(show, words) is some(later) and later.glasses.size <= earlier.glasses.size
-  }
-}
-
-spec fn keeps_other_shows(before: Progress, after: Progress, bill: Bill) -> Bool {
-  every other: Bill {
-    if code_of(other) != code_of(bill) {
-      after.stars(other) == before.stars(other)
-        and after.draft(other) == before.draft(other)
-        and after.is_revealed(other) == before.is_revealed(other)
-        and after.finds(other) == before.finds(other)
-        and after.is_removed(code_of(other)) == before.is_removed(code_of(other))
-    }
-  }
-}
-
 pub fn Progress.record(edit self, play: Play) {
   spec bill = play.show.bill
   claim @draft(bill) == play.draft and not @is_removed(code_of(bill))
@@ -181,6 +106,18 @@ pub fn Progress.record(edit self, play: Play) {
   put_last(edit @shows, code, entry)
 }
 
+// Gives the entry what its draft earns.
+fn Entry.credit(edit self, show: Show) {
+  @stars = max(@stars, @draft.stars(show, @is_revealed))
+  if @has_a_new_find(show) { @finds.push(Find(@draft.row.glasses)) }
+}
+
+fn Entry.has_a_new_find(self, show: Show) -> Bool {
+  @draft.stars(show, @is_revealed) > 0
+    and Repertoire(show.lists, show.stands, @finds).news_of(Find(@draft.row.glasses))
+      != :already_found
+}
+
 fn put_last(edit shows: Map<Text, Entry>, code: Text, take entry: Entry) {
   claim identical(shows.get(code), some(entry))
   claim every other: Text {
@@ -202,14 +139,8 @@ pub fn Progress.has_an_uncounted_row(self, show: Show) -> Bool {
 }
 
 pub fn Progress.count_saved_row(edit self, show: Show) {
-  claim if old @draft(show.bill) is some(draft) and draft.suits(show) {
-    earned = draft.stars(show, @is_revealed(show.bill))
-    is_credited(old self, self, show, Find(draft.row.glasses), earned)
-      and @stars(show.bill) == max(old @stars(show.bill), earned)
-  } else {
-    self == old self
-  }
-
+  claim gains_only_its_saved_row(old self, self, show)
+  claim (old @draft(show.bill) is some(draft) and draft.suits(show)) or self == old self
   claim keeps_other_shows(old self, self, show.bill) and @shows.keys() == (old @shows).keys()
   claim @draft(show.bill) == old @draft(show.bill)
   claim @is_revealed(show.bill) == old @is_revealed(show.bill)
@@ -238,13 +169,7 @@ pub fn Progress.remove(edit self, show: Show) {
   claim @is_revealed(bill) == old @is_revealed(bill)
 
   // Clearing the row never costs the find that it earns, and nothing else is gained.
-  claim if old @draft(bill) is some(draft) and draft.suits(show) {
-    earned = draft.stars(show, @is_revealed(bill))
-    is_credited(old self, self, show, Find(draft.row.glasses), earned)
-      and @stars(bill) == max(old @stars(bill), earned)
-  } else {
-    @stars(bill) == old @stars(bill) and @finds(bill) == old @finds(bill)
-  }
+  claim gains_only_its_saved_row(old self, self, show)
 
   // An earlier version's row may be all that's saved of a find.
   @count_saved_row(show)
@@ -253,82 +178,56 @@ pub fn Progress.remove(edit self, show: Show) {
   entry.is_removed = true
 }
 
-// Takes in what a tab couldn't save. That tab built on `base`, and any change from there to this
-// record is another tab's, and came later.
-pub fn Progress.take_in(edit self, unsaved: Progress, base: Progress) {
-  claim every bill: Bill { @stars(bill) == max(old @stars(bill), unsaved.stars(bill)) }
-  claim every bill: Bill {
-    @is_revealed(bill) == (old @is_revealed(bill) or unsaved.is_revealed(bill))
-  }
+// This is what the show's repertoire has for a trio.
+spec fn Progress.best_find(self, show: Show, words: Trio<Word>) -> Find? {
+  best_of(show.lists, show.stands, @finds(show.bill), words)
+}
 
-  claim every bill: Bill {
-    every find: Find {
-      @finds(bill).has(find) == (old @finds(bill).has(find) or unsaved.finds(bill).has(find))
+// If a row has earned stars, it's the find for its trio, unless that had one as short. Nothing else
+// in the repertoire has changed.
+spec fn is_credited(
+  before: Progress,
+  after: Progress,
+  show: Show,
+  find: Find,
+  earned: Stars,
+) -> Bool {
+  every words: Trio<Word> {
+    earlier = before.best_find(show, words)
+    is_beaten = earlier is some(best) and best.glasses.size <= find.glasses.size
+    after.best_find(show, words)
+      == if earned > 0 and words == find.words() and not is_beaten { some(find) } else { earlier }
+  }
+}
+
+// The show has gained the stars and the find that its saved row earns, and no others.
+spec fn gains_only_its_saved_row(before: Progress, after: Progress, show: Show) -> Bool {
+  bill = show.bill
+  if before.draft(bill) is some(draft) and draft.suits(show) {
+    earned = draft.stars(show, after.is_revealed(bill))
+    is_credited(before, after, show, Find(draft.row.glasses), earned)
+      and after.stars(bill) == max(before.stars(bill), earned)
+  } else {
+    after.stars(bill) == before.stars(bill) and after.finds(bill) == before.finds(bill)
+  }
+}
+
+spec fn keeps_other_shows(before: Progress, after: Progress, bill: Bill) -> Bool {
+  every other: Bill {
+    if code_of(other) != code_of(bill) {
+      after.stars(other) == before.stars(other)
+        and after.draft(other) == before.draft(other)
+        and after.is_revealed(other) == before.is_revealed(other)
+        and after.finds(other) == before.finds(other)
+        and after.is_removed(code_of(other)) == before.is_removed(code_of(other))
     }
   }
+}
 
-  // A row or a removal that another tab has saved wins, and otherwise the unsaved one does.
-  claim every code: Text {
-    is_theirs = (old self).has_changed(code, base) or not unsaved.shows.has(code)
-    @stage(code) == if is_theirs { old @stage(code) } else { unsaved.stage(code) }
+// Whatever is saved later, no trio leaves a repertoire, and its row never gets longer.
+pub proof fn no_find_gets_worse(before: Progress, after: Progress, show: Show, words: Trio<Word>) {
+  require after.finds(show.bill).starts_with(before.finds(show.bill))
+  claim if before.best_find(show, words) is some(earlier) {
+    after.best_find(show, words) is some(later) and later.glasses.size <= earlier.glasses.size
   }
-
-  @shows = @shows_with(unsaved, base)
-}
-
-fn Progress.shows_with(self, unsaved: Progress, base: Progress) -> Map<Text, Entry> {
-  claim every code: Text {
-    if @shows.get(code) is some(saved) {
-      own = unsaved.shows.get(code) else saved
-      saved.joined_to(own, @has_changed(code, base)) returns _
-        and identical(result.get(code), some(saved.joined_to(own, @has_changed(code, base))))
-    } else {
-      identical(result.get(code), unsaved.shows.get(code))
-    }
-  }
-
-  // The shows that other tabs have changed are taken out, so that they're put back last.
-  var shows = copy unsaved.shows
-  shows.retain((code, _) => not @has_changed(code, base))
-  for code, saved in @shows {
-    shows[code] = saved.joined_to(unsaved.shows.get(code) else saved, @has_changed(code, base))
-  }
-
-  shows
-}
-
-fn Entry.joined_to(self, unsaved: Entry, is_later: Bool) -> Entry {
-  known = Set.of(@finds)
-  Entry {
-    draft: if is_later { @draft } else { unsaved.draft },
-    stars: max(@stars, unsaved.stars),
-    is_revealed: @is_revealed or unsaved.is_revealed,
-    finds: @finds + unsaved.finds.filter(find => not known.has(find)),
-    is_removed: if is_later { @is_removed } else { unsaved.is_removed },
-  }
-}
-
-// A show's draft, and whether it has been removed.
-fn Progress.stage(self, code: Str) -> (Draft, Bool)? {
-  entry = try @shows.get(code)
-  (entry.draft, entry.is_removed)
-}
-
-// There has been a move or a removal in the show. A reveal is a move even if the row stays the
-// same.
-fn Progress.has_changed(self, code: Str, base: Progress) -> Bool {
-  entry = @shows.get(code) else return false
-  @stage(code) != base.stage(code) or entry.is_revealed != base.shows.get(code)?.is_revealed
-}
-
-// Gives the entry what its draft earns.
-fn Entry.credit(edit self, show: Show) {
-  @stars = max(@stars, @draft.stars(show, @is_revealed))
-  if @has_a_new_find(show) { @finds.push(Find(@draft.row.glasses)) }
-}
-
-fn Entry.has_a_new_find(self, show: Show) -> Bool {
-  @draft.stars(show, @is_revealed) > 0
-    and Repertoire(show.lists, show.stands, @finds).news_of(Find(@draft.row.glasses))
-      != :already_found
 }
