@@ -1,16 +1,16 @@
 // The address says which show is on. With none, or one that can't be read, this shows the lobby.
-import router
 import widgets/dialog
 import widgets/toasts
 import widgets/tooltips
 import ./chimes
 import ./commands
 import ./game
+import ./links
 import ./lobby { Lobby }
 import ./performance { Performance }
 import ./progress
 import ./rules/drafts { Draft }
-import ./rules/program { code_of, parse_code }
+import ./rules/program { code_of }
 import ./taps
 
 // No handler goes around the rules that saved stars never go down, and that no find is lost.
@@ -25,15 +25,14 @@ claim never uses Storage.set except [
 // No handler lays out the theater's row unless the player has said yes to a question.
 claim before Draft.revealed(_) { dialog.confirm returned true }
 
-live requested = parse_code(router.query("show") else "")
-live is_playing = @requested is some(bill) and game.is_open(bill)
+live is_playing = links.requested is some(bill) and game.is_open(bill)
 
 task follow_the_address {
-  restart on @requested
+  restart on links.requested
 
   commands.close_help()
   commands.close_repertoire()
-  if @requested is some(bill) { game.open(bill) }
+  if links.requested is some(bill) { game.open(bill) }
 }
 
 view Page() {
@@ -43,7 +42,7 @@ view Page() {
     on.keydown={if @is_playing { commands.hear(event) }}
     on.mousedown={lobby.keep_focus_after_removal(event)}
   >
-    if @requested is none {
+    if links.requested is none {
       <Lobby/>
     } else if @is_playing {
       <Performance key={code_of(game.bill)}/>

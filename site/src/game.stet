@@ -1,6 +1,4 @@
 // The state of the show that's being played, and the moves that change it.
-import locale
-import time
 import widgets/dialog
 import ./chimes
 import ./progress
@@ -8,25 +6,12 @@ import ./rules/coaching { cost_of_reveal }
 import ./rules/finds { Find }
 import ./rules/light { Lamp, trio_of }
 import ./rules/plays { Move, Play }
-import ./rules/program { nightly, place_in_season, season }
+import ./rules/program { place_in_season, season }
 import ./rules/repertoires { News, Repertoire }
 import ./rules/rows { Refusal }
 import ./rules/shows { Bill, Show, Stars }
 import ./stage { prefers_stillness }
-
-pub var tonight = bill_for_today()
-
-fn bill_for_today() -> Bill {
-  nightly(locale.local_date(Clock.now()) else time.date(Clock.now()))
-}
-
-// A tab may be left open overnight.
-task watch_the_date {
-  loop {
-    await sleep(10m)
-    @tonight = bill_for_today()
-  }
-}
+import ./tonight
 
 // Setting up a show merges all of its trios, so it waits until one is opened.
 var opened: Play? = none
@@ -71,7 +56,7 @@ pub live strays = trio_of(lamp => @draft.strays(@show, lamp))
 
 pub live title: Text = match place_in_season(@bill) {
   some(index) => season[index].title
-  none => if @bill == @tonight { "Tonight’s Show" } else { "By Request" }
+  none => if @bill == tonight.bill { "Tonight’s Show" } else { "By Request" }
 }
 
 pub fn is_open(wanted: Bill) -> Bool { @opened is some(it) and it.show.bill == wanted }

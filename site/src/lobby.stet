@@ -1,17 +1,17 @@
 // The first screen, where the stage performs by itself.
-import router
 import extra/data_table/pagination { Pagination }
-import ./game
+import ./links { link_to, open_a_surprise }
 import ./picture/motion { Cue }
 import ./progress
 import ./rating { Rating }
 import ./rules/light { Lamp, Trio }
 import ./rules/merging { merge }
-import ./rules/program { code_of, season, surprise }
+import ./rules/program { code_of, season }
 import ./rules/shows { Bill, Show }
 import ./rules/spelling { word_of }
 import ./rules/tallies { tally }
 import ./stage { Stage, prefers_stillness }
+import ./tonight
 
 const overture =
   merge(Trio { red: word_of("THREE"), green: word_of("SHARED"), blue: word_of("SHADES") })
@@ -28,13 +28,10 @@ pub view Lobby() {
         "lamp casts a word of its own. There are too few stands, so the words will have to share."
       </p>
       <div class="doors">
-        <a
-          class="button primary"
-          href="?show={code_of(progress.first_unsolved else season[0].bill)}"
-        >
+        <a class="button primary" href={link_to(progress.first_unsolved else season[0].bill)}>
           if progress.season_stars == 0 { "Raise the curtain" } else { "Play on" }
         </a>
-        <a class="button" href="?show={code_of(game.tonight)}">"Tonight’s show"</a>
+        <a class="button" href={link_to(tonight.bill)}>"Tonight’s show"</a>
         <button id="surprise" on.click={open_a_surprise()}>"Surprise me"</button>
       </div>
       <Season/>
@@ -52,16 +49,12 @@ pub fn keep_focus_after_removal(press: PointerEvent) {
   if @removed_at_ms is some(then) and press.time_stamp - then < 500.0 { press.prevent_default() }
 }
 
-pub fn open_a_surprise() {
-  router.push("?show={code_of(surprise(Random.below(1_000_000)))}")
-}
-
 view Season() {
   <h2>"The season " <span>"{progress.season_stars} of {season.size * 3} stars"</span></h2>
   <ol>
     for place, entry in season {
       <li>
-        <a href="?show={code_of(entry.bill)}">
+        <a href={link_to(entry.bill)}>
           <span class="place">{place + 1}</span>
           <b>{entry.title}</b>
           <Rating stars={progress.stars(entry.bill)}/>
@@ -104,7 +97,7 @@ view OtherShows() {
   <ol class="others">
     for line, bill in @shown key code_of(bill) {
       <li>
-        <a href="?show={code_of(bill)}">
+        <a href={link_to(bill)}>
           <b><Subjects bill={bill}/></b>
           <Rating stars={progress.stars(bill)}/>
           <small>{spare_stands(bill)}</small>

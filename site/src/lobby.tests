@@ -1,7 +1,7 @@
 import test_tabs { css, wait }
 import ./player { build, news, open_lobby, open_show, other_shows }
 import ./rules/drafts { Draft }
-import ./rules/program { place_in_season, season }
+import ./rules/program { place_in_season, season, surprise }
 import ./saves { SavedShow, store_shows }
 
 with test_tabs

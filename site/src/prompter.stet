@@ -3,10 +3,10 @@ import browser
 import icons { Icon }
 import widgets/toasts
 import ./game
-import ./lobby { open_a_surprise }
+import ./links { link_to, open_a_surprise }
 import ./rating { Rating }
 import ./rules/coaching { advice, news_line, explain, verdict }
-import ./rules/program { code_of, next_in_season, request_of }
+import ./rules/program { next_in_season, request_of }
 import ./rules/spelling { spell }
 
 pub view Prompter() {
@@ -38,7 +38,7 @@ view Exits() {
     <span class="wide-only">"Share"</span>
   </button>
   if next_in_season(game.bill) is some(next) {
-    <a class="button primary" href="?show={code_of(next)}">"Next show"</a>
+    <a class="button primary" href={link_to(next)}>"Next show"</a>
   } else {
     <button class="primary" on.click={open_a_surprise()}>"Encore"</button>
   }
