@@ -4,6 +4,7 @@ import widgets/toasts
 import widgets/tooltips
 import ./chimes
 import ./commands
+import ./dialogs
 import ./game
 import ./links
 import ./lobby { Lobby }
@@ -30,8 +31,8 @@ live is_playing = links.requested is some(bill) and game.is_open(bill)
 task follow_the_address {
   restart on links.requested
 
-  commands.close_help()
-  commands.close_repertoire()
+  dialogs.close_help()
+  dialogs.close_repertoire()
   if links.requested is some(bill) { game.open(bill) }
 }
 

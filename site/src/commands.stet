@@ -1,5 +1,7 @@
 // The keys that work during a show.
 import widgets/shortcuts { Command }
+import ./dialogs
+import ./focus { keep_focus }
 import ./game
 import ./rules/spelling { Letter }
 
@@ -13,20 +15,13 @@ pub const all: List<Command<Order>> = [
 ]
 
 var listener = shortcuts.Listener()
-pub var is_help_open = false
-pub var is_repertoire_open = false
 
-pub fn close_help() { @is_help_open = false }
-
-pub fn open_repertoire() { @is_repertoire_open = true }
-pub fn close_repertoire() { @is_repertoire_open = false }
-
-pub fn obey(order: Order) {
+fn obey(order: Order) {
   match order {
     :undo => game.step_back()
     :redo => game.step_forward()
     :remove_last => game.remove_last()
-    :help => @is_help_open = true
+    :help => dialogs.open_help()
   }
 }
 
@@ -36,32 +31,6 @@ pub fn hear(event: KeyEvent) {
     event.prevent_default()
     game.make(:type_letter(letter))
   }
-}
-
-// Takes a key's step. If that removes the glass that has the focus, the focus goes to the × that
-// takes its place, or else to the last ×, or else to Undo.
-pub fn keep_focus(step: fn()) {
-  stand = focused_stand() else return step()
-  id = game.draft.row.glasses[stand].id
-  step()
-  glasses = game.draft.row.glasses
-  if glasses.is_empty() {
-    Window.focus("undo")
-  } else if not glasses.any(glass => glass.id == id) {
-    Window.focus_match(".rack .remove", min(stand, glasses.size - 1))
-  }
-}
-
-fn focused_stand() -> Int? {
-  glasses = game.draft.row.glasses
-
-  // The verdict's buttons go when the last glass does.
-  if game.is_solved and not Window.find(".prompter :focus", "").is_empty() {
-    return glasses.size - 1
-  }
-
-  (id, _) = try Window.find(".rack li:focus-within .controls", "data-glass").first()
-  glasses.find_where(glass => glass.id == id.to_int())
 }
 
 fn typed_letter(event: KeyEvent) -> Letter? {

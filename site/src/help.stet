@@ -1,9 +1,10 @@
 import widgets/dialog
 import widgets/shortcuts
 import ./commands
+import ./dialogs
 
 pub view Help() {
-  <dialog.Dialog aria-label="How to play" on.close={commands.close_help()}>
+  <dialog.Dialog aria-label="How to play" on.close={dialogs.close_help()}>
     <div class="stack">
       <h2 tabindex="-1" autofocus>"How to play"</h2>
       <p>
@@ -45,7 +46,7 @@ pub view Help() {
         ". If you reveal the theater’s trio before you’ve found it, it can never be found."
       </p>
       <div class="wide-only"><shortcuts.Sheet commands={commands.all}/></div>
-      <button class="primary" on.click={commands.close_help()}>"On with the show"</button>
+      <button class="primary" on.click={dialogs.close_help()}>"On with the show"</button>
     </div>
   </dialog.Dialog>
 }

@@ -1,7 +1,7 @@
 // The screen on which a show is played.
 import icons { Icon }
 import ./cards { Card }
-import ./commands
+import ./dialogs
 import ./game
 import ./help { Help }
 import ./prompter { Prompter }
@@ -31,7 +31,7 @@ pub view Performance() {
     <div class="cards">
       for lamp in Lamp.all { <Card lamp={lamp}/> }
     </div>
-    if commands.is_help_open { <Help/> }
-    if commands.is_repertoire_open { <RepertoireList/> }
+    if dialogs.is_help_open { <Help/> }
+    if dialogs.is_repertoire_open { <RepertoireList/> }
   </main>
 }

@@ -2,7 +2,7 @@
 // glass, a bead for each lamp, and a button that takes the glass away.
 import icons { Icon }
 import extra/sortable
-import ./commands
+import ./focus { keep_focus }
 import ./game
 import ./picture/motion { Cue }
 import ./rules/light { Lamp, trio_of }
@@ -67,9 +67,5 @@ view Controls(glass: Glass) {
 // After a tap, moving the focus could scroll the page.
 fn remove(stand: Size, event: PointerEvent) {
   is_by_key = event.click_count == 0
-  if is_by_key {
-    commands.keep_focus(() => game.make(:remove(stand)))
-  } else {
-    game.make(:remove(stand))
-  }
+  if is_by_key { keep_focus(() => game.make(:remove(stand))) } else { game.make(:remove(stand)) }
 }

@@ -2,7 +2,7 @@
 import icons { Icon }
 import widgets/dialog
 import widgets/list_keys
-import ./commands
+import ./dialogs
 import ./game
 import ./picture/colors { color_of }
 import ./rating { Rating }
@@ -18,7 +18,7 @@ pub view RepertoireButton() {
     aria-label="Repertoire, {@count} found"
     aria-haspopup="dialog"
     data-tip="Your repertoire"
-    on.click={commands.open_repertoire()}
+    on.click={dialogs.open_repertoire()}
   >
     <Icon name={icons.book_open}/>
     {@count}
@@ -35,11 +35,11 @@ pub view RepertoireList() {
     Window.focus_match("dialog .find", to)
   }
 
-  <dialog.Dialog class="repertoire" aria-label="Repertoire" on.close={commands.close_repertoire()}>
+  <dialog.Dialog class="repertoire" aria-label="Repertoire" on.close={dialogs.close_repertoire()}>
     <header>
       <h2>"Repertoire"</h2>
       <p>{@count}</p>
-      <button class="ghost icon" aria-label="Close" on.click={commands.close_repertoire()}>
+      <button class="ghost icon" aria-label="Close" on.click={dialogs.close_repertoire()}>
         <Icon name={icons.x}/>
       </button>
     </header>
@@ -82,6 +82,6 @@ view Line(find: Find, is_first: Bool) {
 }
 
 fn choose(find: Find) {
-  commands.close_repertoire()
+  dialogs.close_repertoire()
   game.make(:restage(find))
 }

@@ -1,7 +1,7 @@
 import browser
 import icons { Icon }
 import ./chimes
-import ./commands
+import ./dialogs
 import ./game
 import ./taps
 
@@ -34,7 +34,7 @@ pub view Toolbar() {
     <Tool label={if chimes.is_on { "Mute" } else { "Unmute" }} on.click={chimes.toggle()}>
       <Icon name={if chimes.is_on { icons.volume_2 } else { icons.volume_x }}/>
     </Tool>
-    <Tool label="How to play" on.click={commands.obey(:help)}>
+    <Tool label="How to play" on.click={dialogs.open_help()}>
       <Icon name={icons.circle_question_mark}/>
     </Tool>
   </div>
