@@ -1,6 +1,7 @@
 // The state of the show that's being played, and the moves that change it.
 import widgets/dialog
 import ./chimes
+import ./lamps
 import ./progress
 import ./rules/coaching { cost_of_reveal }
 import ./rules/finds { Find }
@@ -8,7 +9,7 @@ import ./rules/light { Lamp, trio_of }
 import ./rules/plays { Move, Play }
 import ./rules/program { place_in_season, season }
 import ./rules/repertoires { News, Repertoire }
-import ./rules/rows { Refusal }
+import ./rules/rows { Refusal, Row }
 import ./rules/shows { Bill, Show, Stars }
 import ./stage { prefers_stillness }
 import ./tonight
@@ -38,9 +39,6 @@ tested claim if @saved_draft is some(saved) and saved.suits(@show) { @draft == s
 // A reveal counts in every tab.
 tested claim if @is_reveal_saved { @play.is_revealed }
 
-// How far apart the lamps are.
-pub var spread_percent = 100
-
 // Why the latest move was refused, if it was.
 pub var refusal: Refusal? = none
 
@@ -67,7 +65,7 @@ pub fn open(requested: Bill) {
   progress.count_saved_row(@show)
   @refusal = none
   @latest_news = :already_found
-  spread_lamps(100)
+  lamps.spread(100)
 }
 
 task follow_other_tabs {
@@ -86,19 +84,16 @@ fn catch_up() {
   @latest_news = :already_found
 }
 
-pub fn spread_lamps(percent: Int) {
-  curtain_call.stop()
-  @spread_percent = percent
-}
+type Sync = draft_kept | draft_replaced
 
-// The lamps close until the wall shows one jumbled row, and then part to reveal the three words.
-pub action curtain_call() {
-  restart if running
-
-  await sleep(500ms)
-  @spread_percent = 0
-  await sleep(1700ms)
-  @spread_percent = 100
+// Rereads storage, since a tab that was frozen may have missed a save. It then tries any failed
+// save again, and takes up the draft that's saved, which may replace the one in play.
+fn sync_with_storage() -> Sync {
+  before = copy @draft
+  progress.read_again()
+  progress.retry_failed_save()
+  catch_up()
+  if @draft == before { :draft_kept } else { :draft_replaced }
 }
 
 pub fn remove_last() {
@@ -108,7 +103,7 @@ pub fn remove_last() {
 pub fn take_hint() {
   match @draft.next_hint(@show) {
     some((lamp, word)) => make(:pick(lamp, word))
-    none => if not finds_a_missed_row() { offer_to_reveal() }
+    none => if sync_with_storage() == :draft_kept { offer_to_reveal() }
   }
 }
 
@@ -122,40 +117,44 @@ action offer_to_reveal() {
     decline: "Keep trying",
     is_destructive: true,
   )
-  if is_wanted { change(it => it.reveal_row()) }
+  if is_wanted { press(it => it.reveal_row()) }
 }
 
 pub fn make(move: Move) {
-  change(it => it.make(move)) catch reason {
+  press(it => it.make(move)) catch reason {
     @refusal = reason
     chimes.knock()
   }
 }
 
-pub fn step_back() { change(it => it.step_back()) }
-pub fn step_forward() { change(it => it.step_forward()) }
+pub fn step_back() { press(it => it.step_back()) }
+pub fn step_forward() { press(it => it.step_forward()) }
 
-// A tab that was frozen may have missed a save. Its press was then meant for a row that has gone.
-fn finds_a_missed_row() -> Bool {
-  before = copy @draft
-  progress.read_again()
-  progress.retry_failed_save()
-  catch_up()
-  @draft != before
-}
+// Every press that can change the play comes through here, and the order of its parts matters.
+fn press<E>(step: fn(edit Play) fails E) fails E {
+  // Syncing comes first, so that the step can't save over another tab's draft. If that replaces
+  // this one, the press was meant for a row that has gone.
+  if sync_with_storage() == :draft_replaced { return }
 
-fn change<E>(step: fn(edit Play) fails E) fails E {
-  if finds_a_missed_row() { return }
+  // A step that's refused, or that changes nothing, goes no further.
   before = copy @draft
   was_revealed = @play.is_revealed
   if edit @opened is some(it) { step(edit it) }
   if @draft == before and @play.is_revealed == was_revealed { return }
   @refusal = none
+
+  // The news comes before the save, which would make the row "already found".
   if @draft.row != before.row { @latest_news = @repertoire.news_of(Find(@draft.row.glasses)) }
   progress.save(@play)
-  if curtain_call.running { spread_lamps(100) }
-  changed_lamps = Lamp.all.filter(lamp => @draft.row.shadow(lamp) != before.row.shadow(lamp))
-  if @draft.row != before.row and @is_solved {
+
+  // The last row's curtain call ends before this one's can begin.
+  lamps.cut_curtain_call_short()
+  ring_or_end_show(before.row)
+}
+
+fn ring_or_end_show(before: Row) {
+  changed_lamps = Lamp.all.filter(lamp => @draft.row.shadow(lamp) != before.shadow(lamp))
+  if @draft.row != before and @is_solved {
     end_show(@stars, changed_lamps)
   } else {
     chimes.ring(changed_lamps)
@@ -166,5 +165,5 @@ fn end_show(earned: Stars, changed_lamps: [Lamp]) {
   claim if earned == 0 { chimes.fanfare never called } else { chimes.fanfare called }
 
   if earned > 0 { chimes.fanfare() } else { chimes.ring(changed_lamps) }
-  if not prefers_stillness() { curtain_call() }
+  if not prefers_stillness() { lamps.curtain_call() }
 }

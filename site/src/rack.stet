@@ -4,6 +4,7 @@ import icons { Icon }
 import extra/sortable
 import ./focus { keep_focus }
 import ./game
+import ./lamps
 import ./picture/motion { Cue }
 import ./rules/light { Lamp, trio_of }
 import ./rules/rows { Glass }
@@ -36,10 +37,10 @@ fn cue_during(drag: sortable.Move<Int>?) -> Cue {
   Cue {
     glasses: row.glasses,
     held_id: drag?.id,
-    spread: F64(game.spread_percent) / 100.0,
+    spread: F64(lamps.spread_percent) / 100.0,
     emblems: trio_of(lamp => Text(game.bill.subjects.at(lamp).emblem)),
     is_listed: game.is_listed,
-    is_taking_a_bow: game.is_solved and not game.curtain_call.running and drag is none,
+    is_taking_a_bow: game.is_solved and not lamps.curtain_call.running and drag is none,
     has_earned_applause: game.stars > 0,
   }
 }

@@ -3,6 +3,7 @@ import icons { Icon }
 import ./chimes
 import ./dialogs
 import ./game
+import ./lamps
 import ./taps
 
 pub view Toolbar() {
@@ -15,8 +16,8 @@ pub view Toolbar() {
         min="0"
         max="100"
         data-tip="Bring the lamps together, or part them"
-        value={game.spread_percent}
-        on.input={game.spread_lamps(value)}
+        value={lamps.spread_percent}
+        on.input={lamps.spread(value)}
         on.mount={taps.guard_slider(element)}
       />
     </label>
