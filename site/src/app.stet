@@ -5,6 +5,7 @@ import widgets/tooltips
 import ./chimes
 import ./commands
 import ./dialogs
+import ./double_presses
 import ./game
 import ./links
 import ./lobby { Lobby }
@@ -12,7 +13,6 @@ import ./performance { Performance }
 import ./progress
 import ./rules/drafts { Draft }
 import ./rules/program { code_of }
-import ./taps
 
 // No handler goes around the rules that saved stars never go down, and that no find is lost.
 claim never uses Storage.set except [
@@ -39,17 +39,16 @@ task follow_the_address {
 view Page() {
   <div
     class="dark"
-    on.mount={taps.guard_page()}
+    on.mount={double_presses.guard_page()}
+    on.mousedown={double_presses.keep_held_focus(event)}
     on.keydown={if @is_playing { commands.hear(event) }}
-    on.mousedown={lobby.keep_focus_after_removal(event)}
   >
     if links.requested is none {
       <Lobby/>
     } else if @is_playing {
       <Performance key={code_of(game.bill)}/>
     }
-    // The second half of a double tap would take the focus from the question's safe answer.
-    <div on.mousedown={event.prevent_default()}><dialog.ConfirmDialog/></div>
+    <double_presses.GuardedQuestion/>
     <toasts.ToastList/>
     <tooltips.Tooltips/>
   </div>

@@ -1,5 +1,6 @@
 // The first screen, where the stage performs by itself.
 import extra/data_table/pagination { Pagination }
+import ./double_presses
 import ./links { link_to, open_a_surprise }
 import ./picture/motion { Cue }
 import ./progress
@@ -40,15 +41,6 @@ pub view Lobby() {
   </main>
 }
 
-// When Remove was last pressed, by the clock of events.
-var removed_at_ms: F64? = none
-
-// Stet drops the second half of a double click or tap, but that would still take the focus. The
-// list has closed up by then, so it may land anywhere in the window.
-pub fn keep_focus_after_removal(press: PointerEvent) {
-  if @removed_at_ms is some(then) and press.time_stamp - then < 500.0 { press.prevent_default() }
-}
-
 view Season() {
   <h2>"The season " <span>"{progress.season_stars} of {season.size * 3} stars"</span></h2>
   <ol>
@@ -82,7 +74,7 @@ view OtherShows() {
   }
 
   fn remove(bill: Bill, line: Size, press: PointerEvent) {
-    @removed_at_ms = press.time_stamp
+    double_presses.hold_focus_after(press)
     place = (@shown_page - 1) * shows_to_a_page + line
     progress.remove(Show(bill))
     left = progress.other_shows.size

@@ -2,9 +2,9 @@ import browser
 import icons { Icon }
 import ./chimes
 import ./dialogs
+import ./double_presses
 import ./game
 import ./lamps
-import ./taps
 
 pub view Toolbar() {
   <div class="toolbar">
@@ -18,7 +18,7 @@ pub view Toolbar() {
         data-tip="Bring the lamps together, or part them"
         value={lamps.spread_percent}
         on.input={lamps.spread(value)}
-        on.mount={taps.guard_slider(element)}
+        on.mount={double_presses.guard_slider(element)}
       />
     </label>
     <Tool label="Undo" id="undo" disabled={not game.can_undo} on.click={game.step_back()}>

@@ -1,10 +1,19 @@
-// Drops the second half of a double tap, if the first has put something else in its place. Stet
-// does that too, but not on a phone so slow that it hears the second half late. So this goes by
-// when the taps were made.
+// All that guards against the second half of a double click or tap.
+//
+// If the first half puts another control in its place, Stet itself drops the second's click for
+// half a second, from a mouse or a finger. That leaves three gaps, and each needs its own guard.
+//
+// 1. A finger or a pen. Stet misses a second tap that a slow phone hears late, or that lands on the
+//    slider. `guard_page` and `guard_slider` drop it, by when the taps were made.
+// 2. A mouse, or a finger that the first guard lets through. After Remove, the second half would
+//    still move the focus. `hold_focus_after` and `keep_held_focus` stop that.
+// 3. A mouse or a finger. After Hint, a second half that takes over half a second would take the
+//    focus from the question's safe answer. `GuardedQuestion` keeps it there.
 import browser
 import page { Rect }
+import widgets/dialog
 
-const double_tap_ms = 500.0
+const double_press_ms = 500.0
 
 // The box is where the control was when it was tapped.
 data Tap { control: Element, box: Rect, x: F64, y: F64, time_ms: F64 }
@@ -24,7 +33,7 @@ pub fn guard_slider(slider: Element) {
   }, passive: false)
 }
 
-// A mouse needs no help, since the browser counts its clicks.
+// Stet never misses a mouse's second click, since the browser counts those.
 fn hear_click(event: browser.PointerEvent) {
   if event.pointer_type is not ("touch" | "pen") { return }
   (x, y) = (event.client_x, event.client_y)
@@ -33,7 +42,7 @@ fn hear_click(event: browser.PointerEvent) {
 
 fn drop_if_second(event: Event, x: F64, y: F64) -> ignorable Bool {
   first = @last_counted else return false
-  if event.time_stamp - first.time_ms >= double_tap_ms { return false }
+  if event.time_stamp - first.time_ms >= double_press_ms { return false }
   if first.control.contains(event.target_element) { return false }
 
   // A finger never lands twice on the same spot, so either tap may be just off the other's control.
@@ -56,4 +65,20 @@ fn tap_at(event: Event, x: F64, y: F64) -> Tap? {
 
 fn covers(box: Rect, x: F64, y: F64) -> Bool {
   box.x < x < box.x + box.width and box.y < y < box.y + box.height
+}
+
+var focus_held_at_ms: F64? = none
+
+// For the next half second no press moves the focus, though a click still counts. A list that has
+// closed up may have left anything under the pointer, or nothing.
+pub fn hold_focus_after(press: PointerEvent) { @focus_held_at_ms = press.time_stamp }
+
+pub fn keep_held_focus(press: PointerEvent) {
+  then = @focus_held_at_ms else return
+  if press.time_stamp - then < double_press_ms { press.prevent_default() }
+}
+
+// The question before a reveal, in which no press ever moves the focus.
+pub view GuardedQuestion() {
+  <div on.mousedown={event.prevent_default()}><dialog.ConfirmDialog/></div>
 }
