@@ -2,7 +2,8 @@
 
 @palette { color: #e8b85c }
 
-/* Each view's own rules are in the sheet beside its file. */
+/* Each view's own rules are in the sheet beside its file. src/layouts.json lists the layouts, and the
+   width at which each begins. */
 :root {
   --font-heading: "Iowan Old Style", "Palatino Linotype", Palatino, Georgia, "Liberation Serif", serif;
   --night: #100a14;
@@ -45,7 +46,6 @@ dialog { background: var(--panel); color: var(--cream); }
   .screen { display: flex; flex-direction: column; gap: 0.5rem; height: auto; padding: 0.5rem; }
 }
 
-/* Large text makes a phone this narrow. */
 @media (width < 20rem) {
   dialog { padding: 0.75rem; }
 }

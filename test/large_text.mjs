@@ -1,6 +1,7 @@
 #!/usr/bin/env node
 // The page with the browser's font enlarged.
 import assert from "node:assert/strict"
+import layouts from "../site/src/layouts.json" with { type: "json" }
 import { named, openingNight, runTests } from "./support/chromium.mjs"
 
 const longestWords = "?show=insect-dog-spice-2"
@@ -104,10 +105,11 @@ const screens = {
   "the question": tab => tab.press("dialog .primary", ...Array(4).fill(".hint")),
 }
 
-// A layout has least room at the width where it begins.
-function tightestWindows(font) {
-  const upright = [15, 16, 18, 20, 22.5, 30, 40, 46, 60].map(rem => [rem * font, 38 * font])
-  const sideways = [35, 42, 60].map(rem => [rem * font, 320])
+function windowsToTry(font) {
+  const widths = way => [...layouts[way].map(it => it.from_rem), ...layouts[`also_tried_${way}_rem`]]
+    .map(rem => Math.ceil(rem * font))
+  const upright = widths("upright").map(width => [width, 38 * font])
+  const sideways = widths("sideways").map(width => [width, 320])
   return [[320, 568], [568, 320], ...upright, ...sideways].filter(([width]) => width >= 320)
 }
 
@@ -117,7 +119,7 @@ for (const font of [16, 24]) {
     const faults = []
     for (const [screen, show] of Object.entries(screens)) {
       await show(tab)
-      for (const [width, height] of tightestWindows(font)) {
+      for (const [width, height] of windowsToTry(font)) {
         await tab.resize(width, height)
         const found = await tab.run(misfits)
         if (found.length) faults.push(`${screen}, at ${width} × ${height}: ${found.join(", ")}`)

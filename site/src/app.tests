@@ -1,5 +1,6 @@
 import test_tabs { css, wait }
 import ./audience { read_glass, read_wall }
+import ./layouts { upright_widths }
 import ./player { cast, open_lobby, open_page, open_show, opening_night, reveal_row, tile }
 
 with test_tabs
@@ -39,8 +40,9 @@ test "on a phone held sideways, the wall, the row and the advice are in sight of
 }
 
 test "the longest words fit their cards at any width" {
+  set_time_limit(120s)
   tab = open_show("spice-dog-insect-2")
-  for width in [320, 375, 740, 820, 960] {
+  for width in upright_widths() {
     tab.resize(width, 900)
     expect not tab.overflows_horizontally(css("html, .answers, .tiles"))
   }
@@ -67,7 +69,7 @@ test "no control is squeezed too small to press, at any width" {
     for _ in 0..3 { tab.click("Hint") }
   }
 
-  for width in [320, 360, 480, 736, 960] {
+  for width in upright_widths() {
     tab.resize(width, 900)
     boxes = tab.bounding_boxes(css("main :is(a, button, input):not(.rack *)"))
     expect boxes.size >= 15 and boxes.filter(box => box.width < 24.0) == []

@@ -86,7 +86,6 @@ h2::first-letter { text-transform: uppercase; }
   .answer { min-height: 2rem; font-size: 0.8125rem; letter-spacing: 0.03em; }
 }
 
-/* Large text makes a phone this narrow. */
 @media (width < 20rem) {
   .answers { grid-template-columns: repeat(auto-fit, minmax(4.5rem, 1fr)); }
   .tiles { gap: 0.125rem; }

@@ -3,7 +3,6 @@ p, ul { margin: 0; }
 ul { display: grid; gap: 0.5rem; padding-inline-start: 1.25rem; }
 b { color: var(--gold); }
 
-/* Large text makes a phone this narrow. */
 @media (width < 20rem) {
   button { white-space: normal; }
 }

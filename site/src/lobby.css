@@ -81,7 +81,7 @@ li :global(.rating) { font-size: 0.6875rem; text-align: center; }
   .playbill :global(nav button) { min-width: 1.75rem; padding-inline: 0.25rem; }
 }
 
-/* Large text makes a phone this narrow. Each Remove button goes below its show. */
+/* Each Remove button goes below its show. */
 @media (width < 20rem) {
   .others li { grid-template-columns: minmax(0, 1fr); gap: 0.125rem; margin-bottom: 0.375rem; }
   .others .remove { justify-self: end; min-height: 2rem; }

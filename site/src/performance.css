@@ -30,7 +30,6 @@ hgroup p { margin: 0; color: var(--cream); font: italic 1.2rem var(--font-headin
   .cards :global(button) { scroll-margin-top: max(26rem, 45svh + 6rem); }
 }
 
-/* Large text makes a phone this narrow. */
 @media (width < 20rem) {
   header { flex-wrap: wrap; justify-content: space-between; }
   hgroup { flex-basis: 100%; order: 1; }
@@ -40,8 +39,8 @@ hgroup p { margin: 0; color: var(--cream); font: italic 1.2rem var(--font-headin
   .cards :global(button) { scroll-margin-top: calc(max(320px, 45svh) + 10.5rem); }
 }
 
-/* On a phone that's held sideways, all else scrolls beside the stage and the prompter. The toolbar
-   and the prompter have the same query. */
+/* On a phone that's held sideways, all else scrolls beside the stage and the prompter. The toolbar's
+   and the prompter's rules for that are here too, since sheets can't share a query. */
 @media (35rem <= width < 60rem) and (height < 38rem) and (orientation: landscape), (width >= 60rem) and (height < 30rem) {
   main.screen {
     display: grid;
@@ -56,4 +55,12 @@ hgroup p { margin: 0; color: var(--cream); font: italic 1.2rem var(--font-headin
   .stage-and-prompter { position: sticky; top: 0.25rem; display: grid; grid-area: 1 / 1 / 4; gap: 0; height: calc(100svh - 0.5rem); }
   .stage-and-prompter :global(.stage) { height: auto; }
   .cards { grid-template-columns: minmax(0, 1fr); }
+
+  .screen :global(.prompter .wide-only) { display: none; }
+
+  .screen :global(.toolbar) { flex-wrap: wrap; }
+  .screen :global(.toolbar label) { flex-basis: 3rem; }
+  .screen :global(.toolbar :is(label span, .hint svg)) { display: none; }
+  .screen :global(.toolbar button.icon) { width: 2rem; min-width: 0; }
+  .screen :global(.toolbar .hint) { min-width: 4rem; }
 }

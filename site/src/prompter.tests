@@ -1,5 +1,6 @@
 import test_tabs { BrowserTab, css, wait }
 import ./audience { read_band, read_wall, sees_confetti }
+import ./layouts { sideways_widths, upright_widths }
 import ./player {
   cast, news, open_show, opening_night, prompt, rating, reveal_row, shadows, type_in,
 }
@@ -98,12 +99,9 @@ test "the verdict isn't hidden behind the stage in a small window" {
   expect not tab.bounding_box(css(".prompter p")).overlaps(tab.bounding_box(css("canvas")))
 }
 
-// A layout has least room at the width where it begins.
-const tightest_widths = [320, 360, 384, 480, 576, 640, 736, 960, 1024, 1120, 1280]
-const tightest_sideways = [(560, 320), (672, 360), (800, 380), (960, 440)]
-
 fn overflowing_widths(tab: BrowserTab) -> List<(Int, Int)> {
-  (tightest_widths.map(width => (width, 700)) + tightest_sideways).filter(((width, height)) => {
+  upright = upright_widths().map(width => (width, 700))
+  (upright + sideways_widths().map(width => (width, 320))).filter(((width, height)) => {
     tab.resize(width, height)
     room = tab.bounding_box(css(".prompter"))
     tab.bounding_boxes(css(".prompter > :not(:empty)"))

@@ -36,7 +36,6 @@ li { margin: 0; padding: 0.25rem; content-visibility: auto; contain-intrinsic-bl
   .glass { font-size: 1rem; }
 }
 
-/* Large text makes a phone this narrow. */
 @media (width < 20rem) {
   header { flex-wrap: wrap; justify-content: space-between; gap: 0 0.5rem; }
   header p { flex-basis: 100%; order: 1; }

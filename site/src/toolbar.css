@@ -13,19 +13,10 @@ input { flex: 1; width: 3rem; min-width: 44px; max-width: 12rem; }
   label span { display: none; }
 }
 
-/* Large text makes a phone this narrow. Hint and all after it go on a second line. */
+/* Hint and all after it go on a second line. */
 @media (width < 20rem) {
   .toolbar { flex-wrap: wrap; }
   label { flex-basis: calc(100% - 7rem); }
   input { max-width: none; }
   .hint { flex: 1; }
-}
-
-/* On a phone that's held sideways, it has only the column beside the stage. */
-@media (35rem <= width < 60rem) and (height < 38rem) and (orientation: landscape), (width >= 60rem) and (height < 30rem) {
-  .toolbar { flex-wrap: wrap; }
-  label { flex-basis: 3rem; }
-  label span, .hint :global(svg) { display: none; }
-  .icon { width: 2rem; min-width: 0; }
-  .hint { min-width: 4rem; }
 }
