@@ -1,9 +1,37 @@
-import test_tabs { css, wait }
+import test_tabs { BrowserTab, css, wait }
 import ./audience { read_glass, read_wall }
 import ./layouts { upright_widths }
-import ./player { cast, open_lobby, open_page, open_show, opening_night, reveal_row, tile }
+import ./player {
+  cast, open_lobby, open_page, open_show, opening_night, prompt, rating, reveal_row, tile,
+}
 
 with test_tabs
+
+fn row_on_stage(tab: BrowserTab) -> Text {
+  letters = List.filled_by(tab.count(css(".rack li")), at => {
+    tab.name_of(css(".rack li:nth-child({at + 1}) > button")).replace("Move ", "")
+  })
+
+  letters.join("")
+}
+
+test "README.md's example wins Opening Night, press by press" {
+  set_time_limit(120s)
+  tab = open_lobby()
+  for label in ["Raise the curtain", "CRANE"] { tab.click(label) }
+
+  expect row_on_stage(tab) == "CRANE"
+  tab.click("RAKE")
+  expect tab.texts(css(".lamp-green .tile:not(.cast, .missing)")) == ["R", "A", "E"]
+  expect tab.texts(css(".tile.missing")) == ["K"]
+  for number in 1..=4 { tab.click(tile("RAKE", number)) }
+
+  expect row_on_stage(tab) == "CRAKNE"
+  cast(tab, ["GRAPE"])
+  expect row_on_stage(tab) == "GCRAPKNE" and rating(tab) == "3 of 3 stars"
+  expect prompt(tab).starts_with("Bravo! 14 letters from 8 stands, and no row is shorter.")
+  expect tab.is_visible("Next show")
+}
 
 test "on a phone nothing spills sideways, and the stage stays in sight" {
   tab = open_lobby()
